@@ -1,0 +1,50 @@
+// The possible width, scale and sign of a value, and what it loses when only part of it is kept.
+//
+// A digit's place is its power of ten: 0 for the units, 2 for the hundreds, and -1 for the first
+// decimal place. Text counts as a whole number with a digit for each character.
+import ./span { Span }
+
+// `places` are those whose digit may be other than zero.
+pub data Shape { places: Span, may_be_negative: Bool }
+
+// What a move has room for.
+pub data Room { places: Span, has_sign: Bool }
+
+// How many of a value's digits of each sort are lost, and whether its sign is.
+pub data Damage { leading: Int = 0, trailing: Int = 0, decimals: Int = 0, sign: Bool = false }
+
+// What's left of the value, or none if none of its digits is.
+pub fn Shape.kept_in(self, room: Room) -> Shape? {
+  places = @places.intersection(room.places)
+  if places.is_empty() { return none }
+
+  Shape { places, may_be_negative: @may_be_negative and room.has_sign }
+}
+
+// A lost whole digit is trailing if a higher one is kept, and otherwise it's leading.
+pub fn Shape.damage_in(self, room: Room) -> Damage {
+  whole = Span { start: max(@places.start, 0), end: @places.end }
+  decimal = Span { start: @places.start, end: min(@places.end, 0) }
+  kept_whole = whole.intersection(room.places)
+  trailing = if kept_whole.is_empty() { 0 } else { kept_whole.start - whole.start }
+
+  Damage {
+    leading: whole.size() - kept_whole.size() - trailing,
+    trailing,
+    decimals: decimal.size() - decimal.intersection(room.places).size(),
+    sign: @may_be_negative and not room.has_sign,
+  }
+}
+
+// Writes the shape like a picture, as in S9(7)V99. A place that's always zero is a 0.
+pub fn Shape.notation(self) -> Text {
+  Span { start, end } = @places
+  sign = if @may_be_negative { "S" } else { "" }
+  whole = repeated("9", end - max(start, 0)) + repeated("0", start)
+  decimals = repeated("0", -end) + repeated("9", min(end, 0) - start)
+  if decimals.is_empty() { "{sign}{whole}" } else { "{sign}{whole}V{decimals}" }
+}
+
+fn repeated(symbol: Str, count: Int) -> Text {
+  if count <= 0 { "" } else if count <= 2 { symbol.repeat(count) } else { "{symbol}({count})" }
+}
