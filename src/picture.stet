@@ -1,0 +1,107 @@
+// A field's COBOL picture and usage: how many digits it has, and which bytes they're stored in.
+import ./shape { Room, Shape }
+import ./span { Span }
+
+// COBOL's own limits.
+pub const max_length = 999_999_999
+const max_binary_digits = 18
+
+pub type Length = Int where 0 <= it <= max_length
+
+pub type Usage =
+  | text    // a character in each byte
+  | zoned   // a digit in each byte, and the sign in the last one too
+  | packed  // two digits in each byte, except the last, which has one digit and the sign
+  | binary  // a big-endian integer of 2, 4 or 8 bytes
+
+// `digits` counts the characters of a text. The last `scale` of them are decimal places.
+pub data Picture { usage: Usage, digits: Length, scale: Length = 0, is_signed: Bool = false }
+
+pub table BadPicture  | message: Str {
+  malformed           | "isn't a picture that's understood, such as X(10) or S9(7)V99"
+  too_long            | "is longer than COBOL allows"
+  not_a_number        | "can't be packed or binary"
+  too_long_for_binary | "has more than the 18 digits that a binary field can hold"
+}
+
+// A symbol of a picture, and how many times it's repeated.
+data Run { symbol: u8, count: Length }
+
+fn read_runs(spelling: Str) -> List<Run> {
+  var runs = List<Run>(), rest = spelling.bytes[..], total = 0
+  while rest.first() is some(symbol) {
+    rest = rest[1..]
+    var count = 1
+    if rest.strip_prefix("(") is some(inside) {
+      (digits, some(after)) = inside.cut(')') else fail BadPicture.malformed
+      number = digits.parse_digits(10) else fail BadPicture.malformed
+      count = Length.of(number) else fail BadPicture.too_long
+      if count == 0 { fail BadPicture.malformed }
+      rest = after
+    }
+
+    total += count
+    if total > max_length { fail BadPicture.too_long }
+    runs.push(Run { symbol, count })
+  }
+
+  runs
+}
+
+fn count_of(runs: [Run], symbols: Str) -> Int {
+  runs.sum(run => if symbols.bytes.has(run.symbol) { run.count } else { 0 })
+}
+
+fn has_only(runs: [Run], symbols: Str) -> Bool { runs.all(run => symbols.bytes.has(run.symbol)) }
+
+// Reads an upper-case picture such as X(10) or S9(7)V99, whose usage is DISPLAY.
+pub fn parse(spelling: Str) -> Picture {
+  runs = read_runs(spelling)
+  if count_of(runs, "XA") > 0 and has_only(runs, "XA9") {
+    return Picture { usage: :text, digits: count_of(runs, "XA9") }
+  }
+
+  is_signed = runs.first() == Run { symbol: 'S', count: 1 }
+  body = if is_signed { runs[1..] } else { runs[..] }
+  digits = count_of(body, "9")
+  if not has_only(body, "9V") or digits == 0 or count_of(body, "V") > 1 {
+    fail BadPicture.malformed
+  }
+
+  point = body.find_where(run => run.symbol == 'V') else body.size
+  Picture { usage: :zoned, digits, scale: count_of(body[point..], "9"), is_signed }
+}
+
+// The same number, stored as packed or binary.
+pub fn Picture.stored_as(self, usage: Usage) -> Picture {
+  if @usage is not :zoned { fail BadPicture.not_a_number }
+  if usage is :binary and @digits > max_binary_digits { fail BadPicture.too_long_for_binary }
+
+  Picture { ..self, usage }
+}
+
+pub fn Picture.byte_count(self) -> Int {
+  match @usage {
+    :text | :zoned => @digits
+    :packed => @digits / 2 + 1
+    :binary => if @digits <= 4 { 2 } else if @digits <= 9 { 4 } else { 8 }
+  }
+}
+
+pub fn Picture.room(self) -> Room {
+  Room { places: Span { start: -@scale, end: @digits - @scale }, has_sign: @is_signed }
+}
+
+// The shape of any value that the picture can hold.
+pub fn Picture.widest(self) -> Shape {
+  Shape { places: @room().places, may_be_negative: @is_signed }
+}
+
+pub fn Picture.notation(self) -> Text {
+  match @usage {
+    :text => "X({@digits})"
+    :zoned => @widest().notation()
+    :packed => "{@widest().notation()} COMP-3"
+    :binary => "{@widest().notation()} COMP"
+  }
+}

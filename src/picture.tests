@@ -1,0 +1,34 @@
+test "a picture gives the digits, the scale and the sign" {
+  expect parse("S9(7)V99") == Picture { usage: :zoned, digits: 9, scale: 2, is_signed: true }
+  expect parse("99(2)9") == Picture { usage: :zoned, digits: 4 }
+  expect parse("V9(04)") == Picture { usage: :zoned, digits: 4, scale: 4 }
+  expect parse("99V") == Picture { usage: :zoned, digits: 2 }
+  expect parse("XX9(3)A") == Picture { usage: :text, digits: 6 }
+}
+
+test "what isn't a picture is refused" {
+  expect parse(
+    each("", "S", "V", "9S", "SS9", "S(2)9", "9V9V9", "SX", "XV9", "9PP", "N(4)")
+  ) fails :malformed
+  expect parse(each("9(", "9()", "9(0)", "9(-1)", "(3)", "9(2)(2)", "9)")) fails :malformed
+  expect parse(each("X(1000000000)", "X(999999999)X")) fails :too_long
+  expect parse("X(4)").stored_as(:packed) fails :not_a_number
+  expect parse("9(19)").stored_as(:binary) fails :too_long_for_binary
+}
+
+test "each usage takes the bytes that it does on a mainframe" {
+  expect parse("S9(7)V99").byte_count() == 9
+  sizes = [1, 4, 5, 9, 10, 18].map(digits => {
+    number = Picture { usage: :zoned, digits }
+    (number.stored_as(:packed).byte_count(), number.stored_as(:binary).byte_count())
+  })
+
+  expect sizes == [(1, 2), (3, 2), (3, 4), (5, 4), (6, 8), (10, 8)]
+}
+
+test "a picture's notation reads back" (whole: u8, scale: u8, is_signed: Bool) {
+  digits = Int(whole) + scale
+  if digits == 0 { return }
+  number = Picture { usage: :zoned, digits, scale, is_signed }
+  expect parse(number.notation()) == number
+}
