@@ -97,6 +97,25 @@ pub fn Picture.widest(self) -> Shape {
   Shape { places: @room().places, may_be_negative: @is_signed }
 }
 
+// How many of the digits are stored in the first `offset` bytes. A binary number's digits aren't
+// in any one byte.
+fn Picture.digits_before(self, offset: Int) -> Int {
+  require @usage is not :binary
+
+  // A packed number with an even count of digits begins with an unused half byte.
+  slots = if @usage is :packed { 2 * offset - (1 - @digits % 2) } else { offset }
+  slots.clamp(0, @digits)
+}
+
+// The places, and the sign, that are stored in these bytes of the field, counted from 0.
+pub fn Picture.room_in(self, bytes: Span) -> Room {
+  require @usage is not :binary
+
+  top = @digits - @scale
+  places = Span { start: top - @digits_before(bytes.end), end: top - @digits_before(bytes.start) }
+  Room { places, has_sign: @is_signed and bytes.has(@byte_count() - 1) }
+}
+
 pub fn Picture.notation(self) -> Text {
   match @usage {
     :text => "X({@digits})"

@@ -1,0 +1,76 @@
+import ./picture
+
+// A picture such as "S9(5)V99 COMP-3".
+fn pic(spelling: Str) -> Picture {
+  (symbols, usage) = spelling.cut(' ')
+  display = picture.parse(symbols)
+  name = usage else return display
+  display.stored_as(if name == "COMP-3" { :packed } else { :binary })
+}
+
+// The widest value of a picture that begins at the byte `origin` of area 0.
+fn full(spelling: Str, origin: Int = 0) -> Value {
+  Value(0, origin, pic(spelling), pic(spelling).widest())
+}
+
+// A value no wider than `source`, in a field at the start of area 0.
+fn holding(spelling: Str, source: Str) -> Value { Value(0, 0, pic(spelling), pic(source).widest()) }
+
+fn group(start: Int, end: Int) -> Field {
+  Field { area: 0, bytes: Span { start, end }, picture: none }
+}
+
+// Moves the value into area 1, and describes each loss and then what arrives, and where.
+fn moved(value: Value, sender: Field, receiver: Field) -> Text {
+  outcome = Move { sender, receiver: Field { ..receiver, area: 1 } }.carry(value)
+  var parts = outcome.losses.map(loss => "{loss.stage.name} {loss.kind.name} {loss.count}")
+  if outcome.arrival is some(arrival) {
+    expect arrival.area == 1
+    parts.push("{arrival.shape.notation()} at {arrival.bytes.start}..{arrival.bytes.end}")
+  }
+
+  parts.join(", ")
+}
+
+test "a whole-record move keeps each byte's position" {
+  expect moved(full("S9(5)V99", 12), group(10, 30), group(100, 109)) == "S9(5)V99 at 102..109"
+}
+
+test "a short record cuts a number on the right" {
+  amount = full("S9(5)V99")
+  expect moved(amount, group(0, 7), group(0, 6))
+    == "storing decimal_places 1, storing sign 1, 9(5)V9 at 0..6"
+  expect moved(amount, group(0, 7), group(0, 3))
+    == "storing decimal_places 2, storing trailing_digits 2, storing sign 1, 9(3)00 at 0..3"
+}
+
+test "a field that's past the end of a short record is lost altogether" {
+  expect moved(full("9(5)V99", 10), group(0, 20), group(0, 10))
+    == "storing leading_digits 5, storing decimal_places 2"
+}
+
+test "a group that begins inside a number leaves its leading digits behind" {
+  expect moved(full("9(12)"), group(2, 12), group(0, 10))
+    == "reading leading_digits 2, 9(10) at 0..10"
+  expect moved(holding("9(12)", "9(10)"), group(2, 12), group(0, 10)) == "9(10) at 0..10"
+}
+
+test "a packed byte holds two digits, and the last one holds the sign" {
+  amount = full("S9(6)V99 COMP-3")
+  expect moved(amount, group(0, 5), group(0, 4))
+    == "storing decimal_places 1, storing sign 1, 9(6)V9 at 0..4"
+  expect moved(amount, group(1, 5), group(0, 4)) == "reading leading_digits 1, S9(5)V99 at 0..4"
+  expect moved(amount, group(2, 5), group(0, 4)) == "reading leading_digits 3, S9(3)V99 at 0..3"
+}
+
+test "a binary number can lose only the high bytes that it doesn't need" {
+  expect moved(full("9(9) COMP"), group(0, 4), group(0, 3)) == "storing garbled 1"
+  expect moved(holding("9(9) COMP", "9(5)"), group(2, 4), group(0, 2)) == "reading garbled 1"
+  expect moved(holding("9(9) COMP", "9(4)"), group(2, 4), group(0, 2)) == "9(4) at 0..2"
+  expect moved(full("9(9) COMP", 4), group(0, 8), group(0, 4)) == "storing leading_digits 9"
+}
+
+test "what's left of a text is a shorter text" {
+  expect moved(full("X(12)"), group(0, 12), group(0, 10))
+    == "storing trailing_digits 2, 9(10) at 0..10"
+}

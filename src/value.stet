@@ -1,0 +1,63 @@
+// A source's value, or what's left of it, as it lies in storage.
+import ./picture { Length, Picture }
+import ./shape { Damage, Room, Shape }
+import ./span { Span }
+
+// The value lies in a record or a file, whose number is `area`. It was last stored by `picture`,
+// which begins at the byte `origin`. After a whole-record move, only `bytes` of that may be left.
+pub data Value { area: Size, picture: Picture, origin: Int, bytes: Span, shape: Shape }
+
+// What becomes of a value in one step. It's garbled if its bytes no longer spell its digits.
+pub type Fate = cut(damage: Damage, left: Value?) | garbled
+
+// A value of this shape in the field that begins at the byte `origin`.
+pub fn Value.new(area: Size, origin: Int, picture: Picture, shape: Shape) -> Value {
+  bytes = Span { start: origin, end: origin + picture.byte_count() }
+  Value { area, picture, origin, bytes, shape }
+}
+
+pub fn text_in(area: Size, bytes: Span) -> Value {
+  picture = Picture { usage: :text, digits: Length(bytes.size()) }
+  Value(area, bytes.start, picture, picture.widest())
+}
+
+// Where the picture ends, even if its last bytes are gone.
+fn Value.end(self) -> Int { @origin + @picture.byte_count() }
+
+// How many digits the value has, counting from the picture's last one.
+fn Value.stored_digits(self) -> Int { @shape.places.end + @picture.scale }
+
+// The most digits that always fit in this many bytes, with a sign. A bit holds 0.3 of a digit.
+fn binary_capacity(byte_count: Int) -> Int { (8 * byte_count - 1) * 3 / 10 }
+
+// The part of the value that's stored in `window`, or none if that part means nothing by itself.
+fn Value.room_in(self, window: Span) -> Room? {
+  inside = @bytes.intersection(window)
+  if inside.is_empty() {
+    return Room { places: Span { start: 0, end: 0 }, has_sign: false }
+  }
+
+  if @picture.usage is not :binary { return @picture.room_in(inside.shifted(-@origin)) }
+
+  // A binary number can only do without the high bytes that it doesn't need.
+  if inside.end < @end() or @stored_digits() > binary_capacity(inside.size()) { return none }
+  @picture.room()
+}
+
+// Keeps only the bytes that are in `window`.
+pub fn Value.clipped(self, window: Span) -> Fate {
+  room = @room_in(window) else return :garbled
+  bytes = @bytes.intersection(window)
+
+  // Text has no decimal point to keep track of, so a piece of one is just a shorter text.
+  left = @shape.kept_in(room).map(shape => {
+    if @picture.usage is :text { text_in(@area, bytes) } else { Value { ..self, bytes, shape } }
+  })
+
+  :cut(@shape.damage_in(room), left)
+}
+
+// The same bytes, copied into `area`, `distance` bytes further along.
+pub fn Value.copied(self, area: Size, distance: Int) -> Value {
+  Value { ..self, area, origin: @origin + distance, bytes: @bytes.shifted(distance) }
+}
