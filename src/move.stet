@@ -40,10 +40,25 @@ fn record(edit losses: List<Loss>, stage: Stage, value: Value, fate: Fate) -> Va
   left
 }
 
-fn Move.read(self, value: Value) -> Fate { value.clipped(@sender.bytes) }
+// Returns the two fields' pictures if the move converts a number, and none if it copies bytes.
+fn Move.conversion(self) -> (Picture, Picture)? {
+  from = try @sender.picture
+  to = try @receiver.picture
+  if from.usage is :text and to.usage is :text { none } else { (from, to) }
+}
+
+fn Move.read(self, value: Value) -> Fate {
+  (from, _) = @conversion() else return value.clipped(@sender.bytes)
+  value.read_as(from, @sender.bytes)
+}
 
 fn Move.store(self, value: Value) -> Fate {
-  value.copied(@receiver.area, @receiver.bytes.start - @sender.bytes.start).clipped(@receiver.bytes)
+  Field { area, bytes, .. } = @receiver
+  (_, to) =
+    @conversion() else return value.copied(area, bytes.start - @sender.bytes.start).clipped(bytes)
+
+  if to.usage is :text { return value.spelled_in(area, bytes) }
+  value.stored_as(area, bytes.start, to)
 }
 
 // Carries a value that overlaps the sending field through the move.

@@ -20,6 +20,10 @@ fn group(start: Int, end: Int) -> Field {
   Field { area: 0, bytes: Span { start, end }, picture: none }
 }
 
+fn field(spelling: Str, start: Int = 0) -> Field {
+  Field { ..group(start, start + pic(spelling).byte_count()), picture: pic(spelling) }
+}
+
 // Moves the value into area 1, and describes each loss and then what arrives, and where.
 fn moved(value: Value, sender: Field, receiver: Field) -> Text {
   outcome = Move { sender, receiver: Field { ..receiver, area: 1 } }.carry(value)
@@ -73,4 +77,70 @@ test "a binary number can lose only the high bytes that it doesn't need" {
 test "what's left of a text is a shorter text" {
   expect moved(full("X(12)"), group(0, 12), group(0, 10))
     == "storing trailing_digits 2, 9(10) at 0..10"
+}
+
+test "a move between numbers lines up the decimal points, whatever the usage" {
+  from = "S9(7)V99{each("", " COMP-3", " COMP")}"
+  to = "9(5)V9{each("", " COMP-3", " COMP")}"
+  expect moved(full(from), field(from), field(to))
+    .starts_with("storing leading_digits 2, storing decimal_places 1, storing sign 1, 9(5)V9 at")
+}
+
+test "a small value passes through a smaller field" {
+  expect moved(holding("S9(11)V9(4)", "9(5)V99"), field("S9(11)V9(4)"), field("9(5)V99"))
+    == "9(5)V99 at 0..7"
+}
+
+test "a number goes into a text from the left, with its leading zeros" {
+  expect moved(holding("S9(12)", "S9(8)"), field("S9(12)"), field("X(10)"))
+    == "storing trailing_digits 2, storing sign 1, 9(6)00 at 0..10"
+  expect moved(full("9(5) COMP-3"), field("9(5) COMP-3"), field("X(8)")) == "9(5) at 0..5"
+}
+
+test "a text goes into a number from the right, with its trailing spaces" {
+  expect moved(full("X(8)"), field("X(12)"), field("9(10)"))
+    == "storing leading_digits 2, 9(6)0(4) at 0..10"
+}
+
+test "a move between texts, or to or from a group, converts nothing" {
+  amount = full("S9(5) COMP-3")
+  expect moved(amount, field("X(3)"), field("X(9)")) == "S9(5) at 0..3"
+  expect moved(amount, field("S9(5) COMP-3"), group(0, 9)) == "S9(5) at 0..3"
+  expect moved(amount, group(0, 3), field("9(9)")) == "S9(5) at 0..3"
+}
+
+test "an overlay reads only its own bytes" {
+  expect moved(full("9(12)"), field("9(10)", 2), field("9(12)"))
+    == "reading leading_digits 2, 9(10) at 0..12"
+  expect moved(full("9(12)"), field("9(10)"), field("9(12)"))
+    == "reading trailing_digits 2, 9(10) at 0..12"
+  expect moved(full("S9(5)"), field("9(5)"), field("S9(5)")) == "reading sign 1, 9(5) at 0..5"
+  expect moved(full("S9(5)"), field("S9(6)"), field("S9(6)")) == "reading sign 1, 9(5)0 at 0..6"
+}
+
+test "an overlay with another scale moves the decimal point" {
+  usage = each("", " COMP-3", " COMP")
+  expect moved(full("9(5)V99{usage}"), field("9(7){usage}"), field("9(5)V99"))
+    == "storing leading_digits 2, 9(5) at 0..7"
+}
+
+test "an old packed field reads the front of a widened one" {
+  expect moved(full("S9(11)V99 COMP-3"), field("S9(9)V99 COMP-3"), field("S9(9)V99"))
+    == "reading decimal_places 2, reading sign 1, 9(9)V99 at 0..11"
+}
+
+test "bytes that are read in another format are garbled" {
+  garbled = "reading garbled 1"
+  wide = field("S9(18)")
+  expect moved(full("9(5) COMP-3"), field(each("9(3)", "X(3)", "9(4) COMP")), wide) == garbled
+  expect moved(full("9(4)"), field(each("9(7) COMP-3", "9(9) COMP")), wide) == garbled
+  expect moved(full("9(5) COMP-3"), field("9(7) COMP-3"), wide) == garbled
+  expect moved(full("9(9) COMP"), field("9(4) COMP", each(0, 2)), wide) == garbled
+  expect moved(full("S9(4) COMP"), field("9(4) COMP"), wide) == garbled
+  expect moved(full("S9(4) COMP", 2), field("S9(9) COMP"), wide) == garbled
+}
+
+test "a small binary number can be read from its low half" {
+  expect moved(holding("S9(9) COMP", "S9(4)"), field("S9(4) COMP", 2), field("S9(4)"))
+    == "S9(4) at 0..4"
 }

@@ -61,3 +61,61 @@ pub fn Value.clipped(self, window: Span) -> Fate {
 pub fn Value.copied(self, area: Size, distance: Int) -> Value {
   Value { ..self, area, origin: @origin + distance, bytes: @bytes.shifted(distance) }
 }
+
+// Where a picture that begins at `origin` has its decimal point, counted in digits from the start
+// of the area. Two pictures' points can be compared if one can read the other's values.
+fn point_position(picture: Picture, origin: Int) -> Int {
+  match picture.usage {
+    :text | :zoned => origin + picture.digits - picture.scale
+    :packed => 2 * (origin + picture.byte_count()) - 1 - picture.scale
+    :binary => -picture.scale
+  }
+}
+
+// Whether a field with this picture, in these bytes, would find the value's digits there.
+fn Value.is_legible_to(self, reader: Picture, field: Span) -> Bool {
+  match @picture.usage {
+    :text | :zoned => reader.usage is :text | :zoned
+
+    // The half byte that holds the sign mustn't be taken for a digit.
+    :packed => reader.usage is :packed and (field.end <= @end() or @bytes.end < @end())
+
+    // A negative number fills all of its bytes, and no others.
+    :binary => reader.usage is :binary
+      and field.end == @end()
+      and @stored_digits() <= reader.digits
+      and (not @shape.may_be_negative or (reader.is_signed and field.start >= @bytes.start))
+  }
+}
+
+// Reads the value as a number, through a field that overlaps it. If the field's decimal point is
+// somewhere else, the digits change their places.
+pub fn Value.read_as(self, reader: Picture, field: Span) -> Fate {
+  if not @is_legible_to(reader, field) { return :garbled }
+
+  shift = point_position(reader, field.start) - point_position(@picture, @origin)
+  room = Room {
+    places: reader.room().places.shifted(-shift),
+    has_sign: reader.is_signed and field.end == @end(),
+  }
+
+  left = @shape.kept_in(room).map(kept => {
+    Value(@area, field.start, reader, Shape { ..kept, places: kept.places.shifted(shift) })
+  })
+
+  :cut(@shape.damage_in(room), left)
+}
+
+// Stores the value as a number, lined up on the decimal point, in the field at `origin` of `area`.
+pub fn Value.stored_as(self, area: Size, origin: Int, picture: Picture) -> Fate {
+  room = picture.room()
+  left = @shape.kept_in(room).map(shape => Value(area, origin, picture, shape))
+  :cut(@shape.damage_in(room), left)
+}
+
+// Stores a number in a text field. Its digits go in from the left, leading zeros and all, and its
+// sign has no place.
+pub fn Value.spelled_in(self, area: Size, field: Span) -> Fate {
+  digits = Picture { usage: :zoned, digits: @picture.digits, scale: @picture.scale }
+  Value(area, field.start, digits, @shape).clipped(field)
+}
