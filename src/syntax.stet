@@ -1,0 +1,173 @@
+// Reads one line of an extract. README.md describes the format.
+import ./picture { Length, Picture, Usage }
+
+pub data Location { input: Text, line: Int }
+
+pub fn Location.notation(self) -> Text { "{@input}:{@line}" }
+
+// A mistake in an extract.
+pub data Mistake { location: Location, message: Text }
+
+// A field's name, and then those of some groups that it's in, from the inside out.
+pub data Reference { name: Text, groups: List<Text> = [] }
+
+pub fn Reference.notation(self) -> Text { ([@name] + @groups).join(" OF ") }
+
+// A line of a record layout. A record's level is 1, and a group has no picture.
+pub data Entry { level: Int, name: Text, redefines: Text? = none, picture: Picture? = none }
+
+// The name of a field that nothing can refer to.
+pub const filler = "FILLER"
+
+pub type Statement =
+  | source(field: Reference, picture: Picture?)
+  | move(sender: Reference, receivers: List<Reference>)
+  | write(record: Reference, file: Text)
+  | read(file: Text, record: Reference)
+
+pub type Line =
+  | blank
+  | program(Text)
+  | file(name: Text, length: Length)
+  | entry(Entry)
+  | statement(Statement)
+
+const name_bytes = ascii_set("ABCDEFGHIJKLMNOPQRSTUVWXYZ0123456789-_.$#@")
+
+const keywords: List<Text> = [
+  "IN", "INTO", "IS", "OF", "PIC", "PICTURE", "REDEFINES", "TO", "USAGE",
+]
+
+table usage_named(word: Str) -> Usage? {
+  "DISPLAY" => :zoned
+  "COMP-3" or "COMPUTATIONAL-3" or "PACKED-DECIMAL" => :packed
+  "COMP" or "COMP-4" or "COMPUTATIONAL" or "BINARY" => :binary
+  else      => none
+}
+
+fn is_name(word: Str) -> Bool {
+  word.bytes.all(byte => name_bytes.has(byte))
+    and word.bytes.any(byte => byte.is_letter())
+    and not keywords.any(keyword => keyword == word)
+    and usage_named(word) is none
+}
+
+// The words of a line, of which the first `at` have been read.
+type Words { words: List<Text>, at: Size = 0, location: Location }
+
+fn Words.is_at_end(self) -> Bool { @at == @words.size }
+
+fn Words.mistake(self, message: Str) -> Mistake { Mistake { location: @location, message } }
+
+fn Words.expected(self, what: Str) -> Mistake {
+  word = @words.get(@at) else return @mistake("expected {what}, but the line ends")
+  @mistake("expected {what}, but found {word}")
+}
+
+// Reads the next word if `convert` accepts it.
+fn Words.next_as<T: Owned>(edit self, convert: fn(Str) -> T?) -> T? {
+  converted = try convert(try @words.get(@at))
+  @at += 1
+  converted
+}
+
+fn Words.next_if(edit self, accepts: fn(Str) -> Bool) -> Text? {
+  @next_as<Text>(word => if accepts(word) { word } else { none })
+}
+
+fn Words.eat(edit self, keyword: Str) -> Bool { @next_if(word => word == keyword) is not none }
+
+fn Words.demand(edit self, keyword: Str) {
+  if not @eat(keyword) { fail @expected(keyword) }
+}
+
+fn Words.name(edit self) -> Text { @next_if(is_name) else fail @expected("a name") }
+
+fn Words.reference(edit self) -> Reference {
+  var reference = Reference { name: @name() }
+  while @eat("OF") or @eat("IN") { reference.groups.push(@name()) }
+  reference
+}
+
+fn Words.usage(edit self) -> Usage? {
+  if not @eat("USAGE") { return @next_as(usage_named) }
+  _ = @eat("IS")
+  @next_as(usage_named) else fail @expected("DISPLAY, COMP-3 or COMP")
+}
+
+fn Words.picture(edit self) -> Picture? {
+  if not (@eat("PIC") or @eat("PICTURE")) { return none }
+  _ = @eat("IS")
+  spelling = @next_if(_ => true) else fail @expected("a picture")
+  usage = @usage() else :zoned
+
+  {
+    display = picture.parse(spelling)
+    if usage is :zoned { display } else { display.stored_as(usage) }
+  } catch problem {
+    fail @mistake("{spelling} {problem.message}")
+  }
+}
+
+fn Words.entry(edit self, level: u64) -> Entry {
+  if level is not (1..=49 | 77) { fail @mistake("a level must be from 01 to 49, or 77") }
+
+  name = @next_if(is_name) else filler
+  redefines: Text? = if @eat("REDEFINES") { @name() } else { none }
+  Entry { level: if level == 77 { 1 } else { Int(level) }, name, redefines, picture: @picture() }
+}
+
+fn Words.file(edit self) -> Line {
+  name = @name()
+  @demand("LENGTH")
+  length = @next_as(word => {
+    count = try Length.of(try word.to_u64())
+    if count > 0 { count } else { none }
+  })
+
+  :file(name, length else fail @expected("a length from 1 to {picture.max_length}"))
+}
+
+fn Words.statement(edit self) -> Statement {
+  if @eat("SOURCE") {
+    field = @reference()
+    :source(field, @picture())
+  } else if @eat("MOVE") {
+    sender = @reference()
+    @demand("TO")
+    var receivers: List<Reference> = [@reference()]
+    while not @is_at_end() { receivers.push(@reference()) }
+    :move(sender, receivers)
+  } else if @eat("WRITE") {
+    record = @reference()
+    @demand("TO")
+    :write(record, @name())
+  } else if @eat("READ") {
+    file = @name()
+    @demand("INTO")
+    :read(file, @reference())
+  } else {
+    fail @expected("a level number, PROGRAM, FILE, SOURCE, MOVE, WRITE or READ")
+  }
+}
+
+fn Words.line(edit self) -> Line {
+  if @is_at_end() { return :blank }
+  if @eat("PROGRAM") { return :program(@name()) }
+  if @eat("FILE") { return @file() }
+  if @next_as(word => word.to_u64()) is some(level) { return :entry(@entry(level)) }
+
+  :statement(@statement())
+}
+
+pub fn parse_line(text: Str, location: Location) -> Line {
+  code = text.cut_text("*>").0.trim()
+  if code.starts_with("*") { return :blank }
+
+  upper = code.trim_suffix(".").upper_ascii()
+  var words = Words { words: upper.words().map(word => Text(word)), location }
+  line = words.line()
+  if not words.is_at_end() { fail words.expected("the end of the line") }
+
+  line
+}

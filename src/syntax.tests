@@ -1,0 +1,56 @@
+fn parsed(text: Str) -> Line { parse_line(text, Location { input: "in", line: 1 }) }
+
+fn complaint(text: Str) -> Text {
+  _ = parsed(text) catch mistake { return mistake.message }
+  "none"
+}
+
+fn named(name: Str) -> Reference { Reference { name } }
+
+test "comments and empty lines are blank" {
+  expect parsed(each("", " \t", "      * MOVE A TO B", "*> 01 A")) == :blank
+  expect parsed("program Post. *> nightly") == :program("POST")
+}
+
+test "a layout's line has a level, and may have a name, an overlay and a picture" {
+  packed = Picture { usage: :packed, digits: 5, scale: 2, is_signed: true }
+  expect parsed("01 REC.") == :entry(Entry { level: 1, name: "REC" })
+  expect parsed("  05 b redefines a pic s999v99 comp-3.")
+    == :entry(Entry { level: 5, name: "B", redefines: "A", picture: packed })
+  expect parsed("77 C PICTURE IS S9(3)V99 USAGE IS PACKED-DECIMAL")
+    == :entry(Entry { level: 1, name: "C", picture: packed })
+  expect parsed("10 PIC X DISPLAY")
+    == :entry(Entry { level: 10, name: filler, picture: Picture { usage: :text, digits: 1 } })
+}
+
+test "each statement is read" {
+  qualified = Reference { name: "A", groups: ["G", "R"] }
+  expect parsed("MOVE A OF G IN R TO B C.")
+    == :statement(:move(qualified, [named("B"), named("C")]))
+  expect parsed("SOURCE A") == :statement(:source(named("A"), none))
+  expect parsed("SOURCE A PIC 9(3)")
+    == :statement(:source(named("A"), Picture { usage: :zoned, digits: 3 }))
+  expect parsed("WRITE R TO PROD.LEDGER") == :statement(:write(named("R"), "PROD.LEDGER"))
+  expect parsed("READ F INTO R") == :statement(:read("F", named("R")))
+  expect parsed("FILE F LENGTH 80") == :file("F", 80)
+}
+
+test "what would change a layout, but isn't understood, is refused" {
+  expect complaint("05 A PIC 9 OCCURS 3") == "expected the end of the line, but found OCCURS"
+  expect complaint("05 A PIC 9 COMP-5") == "expected the end of the line, but found COMP-5"
+  expect complaint("05 COMP-3") == "expected the end of the line, but found COMP-3"
+  expect complaint("05 A PIC 9 USAGE INDEX") == "expected DISPLAY, COMP-3 or COMP, but found INDEX"
+  expect complaint("05 A PIC X COMP") == "X can't be packed or binary"
+  expect complaint("{each(0, 50, 66, 88)} A") == "a level must be from 01 to 49, or 77"
+}
+
+test "a broken statement says what was expected" {
+  expect complaint("MOVE A B") == "expected TO, but found B"
+  expect complaint("MOVE A TO") == "expected a name, but the line ends"
+  expect complaint("MOVE 0 TO A") == "expected a name, but found 0"
+  expect complaint("MOVE A(1:3) TO B") == "expected a name, but found A(1:3)"
+  expect complaint("FILE F LENGTH 0") == "expected a length from 1 to 999999999, but found 0"
+  expect complaint("ADD A TO B").ends_with("WRITE or READ, but found ADD")
+}
+
+test "no line makes the reader panic" (text: Text) { _ = complaint(text) }
