@@ -1,0 +1,143 @@
+// The whole batch system, with every name resolved to bytes and every statement to moves.
+import ./extract { Extract, Listed }
+import ./layout { Area, Item, Layout }
+import ./move { Field, Move }
+import ./picture { Picture }
+import ./span { Span }
+import ./syntax { Location, Mistake, Reference }
+import ./value { Value }
+
+// A move, and how the extract wrote it.
+pub data Step {
+  move: Move,
+  location: Location,
+  program: Text,
+  statement: Text,
+  sender_name: Text,
+  receiver_name: Text,
+}
+
+// Each source's value starts in an area of its own, and a step moves it to its field. So a source
+// that's too wide for its own field is reported like any other narrowing.
+pub data Batch { areas: List<Area> = [], steps: List<Step> = [], sources: List<Value> = [] }
+
+type Builder { batch: Batch, file_areas: Map<Text, Size> }
+
+// A field or a file, and what the extract calls it.
+data Operand { field: Field, name: Text }
+
+// Where a statement stands.
+data Context { program: Text, location: Location }
+
+pub fn resolve(extract: Extract) -> Batch {
+  var builder = Builder { batch: Batch {}, file_areas: Map() }
+  for name, program in extract.programs {
+    records = Layout(program.declarations, edit builder.batch.areas)
+    for listed in program.statements { builder.add_statement(records, name, listed) }
+  }
+
+  builder.size_files(extract)
+  take builder.batch
+}
+
+fn Builder.add_statement(edit self, records: Layout, program: Str, listed: Listed) {
+  context = Context { program, location: listed.location }
+  match listed.statement {
+    :source(reference, declared) => {
+      item = records.find(reference, context.location)
+      statement = "SOURCE {reference.notation()}"
+      if declared is some(picture) {
+        return @add_source(context, "{statement} PIC {picture.notation()}", item, picture)
+      }
+
+      elements = records.elements(item)
+      if elements.is_empty() {
+        message = "{item.name} has only fillers and overlays, so name an overlay as the source"
+        fail Mistake { location: context.location, message }
+      }
+
+      for element in elements {
+        picture = element.field.picture else panic("an elementary field has a picture")
+        @add_source(context, statement, element, picture)
+      }
+    }
+    :move(sender, receivers) => {
+      from = operand(records, sender, context)
+      for receiver in receivers {
+        to = operand(records, receiver, context)
+        @add_step(context, "MOVE {from.name} TO {to.name}", from, to)
+      }
+    }
+    :write(record, file) => {
+      from = operand(records, record, context)
+      to = @file(file)
+      @add_step(context, "WRITE {from.name} TO {file}", from, to)
+    }
+    :read(file, record) => {
+      from = @file(file)
+      to = operand(records, record, context)
+      @add_step(context, "READ {file} INTO {to.name}", from, to)
+    }
+  }
+}
+
+fn operand(records: Layout, reference: Reference, context: Context) -> Operand {
+  Operand { field: records.find(reference, context.location).field, name: reference.notation() }
+}
+
+fn Builder.add_area(edit self, name: Str) -> Size {
+  @batch.areas.push(Area { name })
+  @batch.areas.size - 1
+}
+
+fn Builder.add_step(edit self, context: Context, statement: Str, from: Operand, to: Operand) {
+  @batch.steps.push(Step {
+    move: Move { sender: from.field, receiver: to.field },
+    location: context.location,
+    program: context.program,
+    statement,
+    sender_name: from.name,
+    receiver_name: to.name,
+  })
+}
+
+fn Builder.add_source(edit self, context: Context, statement: Str, item: Item, picture: Picture) {
+  name = "the source"
+  source = Value(@add_area(name), 0, picture, picture.widest())
+  from = Operand { field: Field { area: source.area, bytes: source.bytes, picture }, name }
+  @add_step(context, statement, from, Operand { field: item.field, name: item.name })
+  @batch.sources.push(source)
+}
+
+// A file's bytes stay empty until `size_files` has seen all of its writers.
+fn Builder.file(edit self, name: Str) -> Operand {
+  area = @file_areas.get(name) else @add_area(name)
+  @file_areas[name] = area
+  Operand { field: Field { area, bytes: Span { start: 0, end: 0 }, picture: none }, name }
+}
+
+// A file's records have the length that was declared, or else that of the longest one written.
+fn Builder.size_files(edit self, extract: Extract) {
+  var lengths = Map.of(@file_areas.values(), area => (area, 0))
+  for step in @batch.steps {
+    if edit lengths.get(step.move.receiver.area) is some(length) {
+      length = max(length, step.move.sender.bytes.size())
+    }
+  }
+
+  for name, declared in extract.file_lengths {
+    area = @file_areas.get(name) else fail Mistake {
+      location: declared.location,
+      message: "no program reads or writes {name}",
+    }
+
+    lengths[area] = declared.length
+  }
+
+  for edit step in @batch.steps {
+    if lengths.get(step.move.sender.area) is some(length) { step.move.sender.bytes.end = length }
+    if lengths.get(step.move.receiver.area) is some(length) {
+      step.move.receiver.bytes.end = length
+    }
+  }
+}
