@@ -44,6 +44,12 @@ fn Value.room_in(self, window: Span) -> Room? {
   @picture.room()
 }
 
+// Whether `window` holds any of the value's digits, and not just the zeros around them.
+pub fn Value.has_digits_in(self, window: Span) -> Bool {
+  room = @room_in(window) else return true
+  @shape.places.overlaps(room.places)
+}
+
 // Keeps only the bytes that are in `window`.
 pub fn Value.clipped(self, window: Span) -> Fate {
   room = @room_in(window) else return :garbled

@@ -1,0 +1,86 @@
+import ./helpers { batch_of }
+
+// Each finding's kind and count, and the statements of its path.
+fn found(inputs: [Str]) -> List<Text> {
+  batch = batch_of(inputs)
+  reached = flow.reach(batch)
+  find(batch, reached).map(finding => {
+    steps = flow.path_to(reached, finding.sent).map(hop => hop.step) + [finding.step]
+    path = steps.map(step => batch.steps[step].statement).join(", ")
+    "{finding.loss.kind.name} {finding.loss.count}: {path}"
+  })
+}
+
+const fields = "01 A PIC 9(12); 01 B PIC 9(12); 01 C PIC 9(10); 01 D PIC 9(10)"
+
+test "a smaller field is flagged only if a large value reaches it" {
+  moves = "MOVE A TO B; MOVE B TO C"
+  expect found([fields, moves, "SOURCE A PIC 9(10)"]) == []
+  expect found([fields, moves, "SOURCE A"])
+    == ["leading_digits 2: SOURCE A, MOVE A TO B, MOVE B TO C"]
+}
+
+test "a value that's been chopped isn't flagged again for the same digits" {
+  expect found([fields, "SOURCE A; MOVE A TO C; MOVE C TO B; MOVE B TO D"])
+    == ["leading_digits 2: SOURCE A, MOVE A TO C"]
+}
+
+test "a move is fed by later ones, and a cycle ends" {
+  expect found([fields, "MOVE B TO C; MOVE B TO A; MOVE A TO B; MOVE A TO A; SOURCE A"])
+    == ["leading_digits 2: SOURCE A, MOVE A TO B, MOVE B TO C"]
+}
+
+test "the largest value is reported, by its shortest path" {
+  moves = "SOURCE B PIC 9(11); SOURCE A; MOVE A TO E; MOVE E TO B; MOVE A TO B; MOVE B TO C"
+  expect found([fields, "01 E PIC 9(15)", moves])
+    == ["leading_digits 2: SOURCE A, MOVE A TO B, MOVE B TO C"]
+}
+
+test "leading digits and decimal places each get the path of their own source" {
+  extract = "01 BIG PIC 9(9); 01 FINE PIC 9V9(4); 01 WORK PIC 9(9)V9(4); 01 OUT PIC 9(7)V99;"
+    + "SOURCE BIG; SOURCE FINE; MOVE BIG TO WORK; MOVE FINE TO WORK; MOVE WORK TO OUT"
+  expect found([extract]) == [
+    "leading_digits 2: SOURCE BIG, MOVE BIG TO WORK, MOVE WORK TO OUT",
+    "decimal_places 2: SOURCE FINE, MOVE FINE TO WORK, MOVE WORK TO OUT",
+  ]
+}
+
+test "a source that's wider than its own field is flagged" {
+  expect found([fields, "SOURCE C PIC 9(12)"]) == ["leading_digits 2: SOURCE C PIC 9(12)"]
+}
+
+test "a whole-record move goes by position, and not by name" {
+  records = "01 R; 05 A PIC 9(6); 05 B PIC 9(6); 01 S; 05 B PIC 9(6); 05 A PIC 9(6); 01 T PIC 9(4)"
+  moves = "SOURCE A OF R; MOVE R TO S; MOVE A OF S TO T; MOVE B OF S TO T"
+  expect found([records, moves])
+    == ["leading_digits 2: SOURCE A OF R, MOVE R TO S, MOVE B OF S TO T"]
+}
+
+test "each field that a short record cuts has its own finding" {
+  extract = "01 R; 05 A PIC 9(4); 05 B PIC 9(3); 05 C PIC 9(2); 01 S PIC XX; SOURCE R; MOVE R TO S"
+  expect found([extract]).map(finding => finding.cut(':').0)
+    == ["trailing_digits 2", "leading_digits 3", "leading_digits 2"]
+}
+
+test "an old layout chops a widened field, though the record is as long as ever" {
+  writer = "PROGRAM NEW; 01 R; 05 REF PIC 9(12); 05 FILLER PIC X(8); WRITE R TO F"
+  reader = "PROGRAM OLD; 01 R; 05 REF PIC 9(10); 05 FILLER PIC X(10); 01 W PIC 9(12);"
+    + "READ F INTO R; MOVE REF TO W"
+  path = "WRITE R TO F, READ F INTO R, MOVE REF TO W"
+  expect found([writer + "; SOURCE REF", reader]) == ["trailing_digits 2: SOURCE REF, {path}"]
+
+  // The old field gets nothing but the padding of a small value.
+  expect found([writer + "; SOURCE REF PIC 99", reader])
+    == ["leading_digits 2: SOURCE REF PIC 99, {path}"]
+}
+
+test "an overlay on a number's padding doesn't send the number" {
+  record = "01 N PIC 9(12); 01 R REDEFINES N; 05 HIGH PIC 9(4); 05 LOW PIC 9(8); 01 W PIC 9(8)"
+  expect found([record, "SOURCE N PIC 9(8); MOVE HIGH TO W; MOVE LOW TO W"]) == []
+}
+
+test "a number that's made of two fields reports its top one" {
+  record = "01 R; 05 HIGH PIC 9(4); 05 LOW PIC 9(8); 01 N REDEFINES R PIC 9(12); 01 W PIC 999"
+  expect found([record, "SOURCE LOW; SOURCE HIGH; MOVE N TO W"])
+    == ["leading_digits 4: SOURCE HIGH, MOVE N TO W"]
+}
