@@ -116,11 +116,14 @@ pub fn Picture.room_in(self, bytes: Span) -> Room {
   Room { places, has_sign: @is_signed and bytes.has(@byte_count() - 1) }
 }
 
-pub fn Picture.notation(self) -> Text {
+pub fn Picture.notation(self) -> Text { @notation_of(@widest()) }
+
+// Writes the picture, narrowed to a value that it holds.
+pub fn Picture.notation_of(self, shape: Shape) -> Text {
   match @usage {
-    :text => "X({@digits})"
-    :zoned => @widest().notation()
-    :packed => "{@widest().notation()} COMP-3"
-    :binary => "{@widest().notation()} COMP"
+    :text => "X({shape.places.size()})"
+    :zoned => shape.notation()
+    :packed => "{shape.notation()} COMP-3"
+    :binary => "{shape.notation()} COMP"
   }
 }

@@ -1,0 +1,94 @@
+// Writes the findings for an analyst, with a section for each kind of loss.
+import io
+import unicode
+import ./batch { Batch, Step }
+import ./findings { Finding }
+import ./flow { Reached }
+import ./move { Field, Kind, Loss }
+import ./span { Span }
+import ./value { Value }
+
+table heading(kind: Kind) -> Str {
+  :leading_digits  => "LEADING DIGITS"
+  :decimal_places  => "DECIMAL PLACES"
+  :trailing_digits => "TRAILING DIGITS"
+  :sign            => "SIGNS"
+  :garbled         => "GARBLED VALUES"
+}
+
+// Analysts count bytes from 1.
+fn bytes_text(bytes: Span) -> Text {
+  if bytes.size() == 1 { "byte {bytes.end}" } else { "bytes {bytes.start + 1}-{bytes.end}" }
+}
+
+fn value_text(value: Value) -> Text { value.picture.notation_of(value.shape) }
+
+fn whereabouts(batch: Batch, value: Value) -> Text {
+  area = batch.areas[value.area]
+  position = "{bytes_text(value.bytes)} of {area.name}"
+  name = area.fields.get(value.bytes) else return position
+  if name == area.name { name } else { "{name}, {position}" }
+}
+
+fn step_cells(step: Step) -> List<Text> {
+  statement = if step.program.is_empty() {
+    step.statement
+  } else {
+    "{step.program}: {step.statement}"
+  }
+
+  [step.location.notation(), statement]
+}
+
+fn harm_text(loss: Loss) -> Text {
+  unit = if loss.value.picture.usage is :text { "character" } else { "digit" }
+  counted = match loss.kind {
+    :leading_digits => "leading {unit}"
+    :trailing_digits => "trailing {unit}"
+    :decimal_places => "decimal place"
+    :sign => return "Loses the sign of {value_text(loss.value)}"
+    :garbled => return "Garbles {value_text(loss.value)}"
+  }
+
+  "Loses {loss.count.with_noun(counted, "{counted}s")} of {value_text(loss.value)}"
+}
+
+fn field_text(field: Field) -> Text {
+  field.picture?.notation() else "{field.bytes.size().with_noun("byte", "bytes")} long"
+}
+
+fn cause_text(step: Step, loss: Loss) -> Text {
+  sender = step.move.sender
+  match loss.stage {
+    :reading => "{step.sender_name} is {field_text(sender)}, at {bytes_text(sender.bytes)}"
+    :storing => "{step.receiver_name} is {field_text(step.move.receiver)}"
+  }
+}
+
+fn indented_table(rows: [List<Text>]) -> Text {
+  unicode.format_table(rows, []).lines().map(line => "    {line}\n").join("")
+}
+
+fn finding_text(batch: Batch, reached: [Reached], finding: Finding) -> Text {
+  step = batch.steps[finding.step]
+  path = flow.path_to(reached, finding.sent).map(hop => {
+    arrival = "{value_text(hop.value)} in {whereabouts(batch, hop.value)}"
+    step_cells(batch.steps[hop.step]) + [arrival]
+  })
+
+  unicode.format_table([step_cells(step)], [])
+    + "  {harm_text(finding.loss)}, because {cause_text(step, finding.loss)}.\n"
+    + indented_table(path + [step_cells(step) + ["<- lost here"]])
+}
+
+pub fn write(batch: Batch, reached: [Reached], found: [Finding], add: fn([u8]) fails io.Error) {
+  for kind in Kind.all {
+    section = found.filter(finding => finding.loss.kind == kind)
+    if section.is_empty() { continue }
+
+    add("{heading(kind)} ({section.size})\n\n")
+    for finding in section { add("{finding_text(batch, reached, finding)}\n") }
+  }
+
+  add("{found.size.with_noun("loss", "losses")} found.\n")
+}
