@@ -19,7 +19,12 @@ pub data Step {
 
 // Each source's value starts in an area of its own, and a step moves it to its field. So a source
 // that's too wide for its own field is reported like any other narrowing.
-pub data Batch { areas: List<Area> = [], steps: List<Step> = [], sources: List<Value> = [] }
+pub data Batch {
+  areas: List<Area> = [],
+  steps: List<Step> = [],
+  sources: List<Value> = [],
+  unwritten_files: Set<Size> = Set(),
+}
 
 type Builder { batch: Batch, file_areas: Map<Text, Size> }
 
@@ -123,6 +128,10 @@ fn Builder.size_files(edit self, extract: Extract) {
     if edit lengths.get(step.move.receiver.area) is some(length) {
       length = max(length, step.move.sender.bytes.size())
     }
+  }
+
+  for area, length in lengths {
+    if length == 0 { @batch.unwritten_files.add(area) }
   }
 
   for name, declared in extract.file_lengths {

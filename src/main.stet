@@ -1,4 +1,4 @@
-// truncations FILE...
+// truncations [--unchecked] FILE...
 //
 // Reads extracts of record layouts and moves, and reports where a source's value can be chopped.
 import cli
@@ -10,10 +10,12 @@ import ./findings
 import ./flow
 import ./report
 import ./syntax { Mistake }
+import ./unchecked
 
 // Shows where moves between fixed-size fields can lose digits, decimal places or signs.
 data Options {
-  files: Files,  // extracts of layouts, sources and moves, or - for standard input
+  files: Files,     // extracts of layouts, sources and moves, or - for standard input
+  unchecked: Bool,  // also list the moves that no source reaches, but that could lose something
 }
 
 type Files = List<cli.FileOrDash> where it.size > 0
@@ -61,7 +63,12 @@ fn main() -> u8 {
 
   reached = flow.reach(resolved)
   found = findings.find(resolved, reached)
-  io.with_stdout(add => report.write(resolved, reached, found, add)) catch e {
+  unchecked_moves = unchecked.find(resolved, reached)
+  io.with_stdout(add => {
+    report.write_findings(resolved, reached, found, add)
+    if options.unchecked { add(report.unchecked_section(resolved, unchecked_moves)) }
+    add(report.summary(found.size, unchecked_moves.size))
+  }) catch e {
     return complain(:output_lost, "the report is incomplete: {e.text()}")
   }
 

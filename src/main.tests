@@ -55,6 +55,22 @@ test "each kind of loss says what's lost, and why" with scenarios {
   })
 }
 
+test "moves that no source reaches are counted, and listed on request" with scenarios {
+  input = "01 A PIC 99\n01 B PIC 9\nSOURCE B\nMOVE A TO B\nREAD F INTO A\n"
+  summary = "0 losses found. 2 moves not checked, for lack of a source (see --unchecked).\n"
+  list = """
+    NOT CHECKED (2)
+
+    -:4  MOVE A TO B    narrows, but no source reaches it
+    -:5  READ F INTO A  nothing writes the file, and the record has no source
+    """
+  with_tool(() => {
+    expect run_command("-", input: input) == CommandResult { stdout: summary }
+    expect run_command("--unchecked -", input: input)
+      == CommandResult { stdout: "{list}\n\n{summary}" }
+  })
+}
+
 test "input that can't be checked exits with 2, and gives no report" with scenarios {
   with_tool(() => {
     expect run_command("intake.txt x") == refusal("x: no such file or folder")

@@ -6,6 +6,7 @@ import ./findings { Finding }
 import ./flow { Reached }
 import ./move { Field, Kind, Loss }
 import ./span { Span }
+import ./unchecked { Reason, Unchecked }
 import ./value { Value }
 
 table heading(kind: Kind) -> Str {
@@ -81,7 +82,17 @@ fn finding_text(batch: Batch, reached: [Reached], finding: Finding) -> Text {
     + indented_table(path + [step_cells(step) + ["<- lost here"]])
 }
 
-pub fn write(batch: Batch, reached: [Reached], found: [Finding], add: fn([u8]) fails io.Error) {
+table reason_text(reason: Reason) -> Str {
+  :no_source => "narrows, but no source reaches it"
+  :no_writer => "nothing writes the file, and the record has no source"
+}
+
+pub fn write_findings(
+  batch: Batch,
+  reached: [Reached],
+  found: [Finding],
+  add: fn([u8]) fails io.Error,
+) {
   for kind in Kind.all {
     section = found.filter(finding => finding.loss.kind == kind)
     if section.is_empty() { continue }
@@ -89,6 +100,19 @@ pub fn write(batch: Batch, reached: [Reached], found: [Finding], add: fn([u8]) f
     add("{heading(kind)} ({section.size})\n\n")
     for finding in section { add("{finding_text(batch, reached, finding)}\n") }
   }
+}
 
-  add("{found.size.with_noun("loss", "losses")} found.\n")
+pub fn unchecked_section(batch: Batch, moves: [Unchecked]) -> Text {
+  if moves.is_empty() { return "" }
+
+  rows = moves.map(each => step_cells(batch.steps[each.step]) + [Text(reason_text(each.reason))])
+  "NOT CHECKED ({moves.size})\n\n{unicode.format_table(rows, [])}\n"
+}
+
+pub fn summary(loss_count: Int, unchecked_count: Int) -> Text {
+  losses = "{loss_count.with_noun("loss", "losses")} found."
+  if unchecked_count == 0 { return "{losses}\n" }
+
+  moves = unchecked_count.with_noun("move", "moves")
+  "{losses} {moves} not checked, for lack of a source (see --unchecked).\n"
 }
