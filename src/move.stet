@@ -44,7 +44,7 @@ fn record(edit losses: List<Loss>, stage: Stage, value: Value, fate: Fate) -> Va
 fn Move.conversion(self) -> (Picture, Picture)? {
   from = try @sender.picture
   to = try @receiver.picture
-  if from.usage is :text and to.usage is :text { none } else { (from, to) }
+  if from.usage is :text | :edited(_) and to.usage is :text { none } else { (from, to) }
 }
 
 fn Move.read(self, value: Value) -> Fate {

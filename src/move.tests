@@ -144,3 +144,21 @@ test "a small binary number can be read from its low half" {
   expect moved(holding("S9(9) COMP", "S9(4)"), field("S9(4) COMP", 2), field("S9(4)"))
     == "S9(4) at 0..4"
 }
+
+test "a printed amount is chopped like any other number" {
+  expect moved(full("S9(7)V99"), field("S9(7)V99"), field("$$,$$9.9"))
+    == "storing leading_digits 3, storing decimal_places 1, storing sign 1, 9(4)V9 at 0..8"
+  expect moved(full("ZZ9.99-"), field("ZZ9.99-"), field("S9(3)V99")) == "S9(3)V99 at 0..5"
+}
+
+test "a printed amount is copied to a text as it stands" {
+  expect moved(full("ZZ9.99-"), field("ZZ9.99-"), field("X(4)"))
+    == "storing decimal_places 2, storing sign 1, 9(3) at 0..4"
+}
+
+test "a printed amount is garbled by a picture with its digits elsewhere" {
+  expect moved(full("ZZ9.99"), field(each("9(6)", "X(6)", "Z9.999", "Z9.99")), field("9(9)V9(4)"))
+    == "reading garbled 1"
+  expect moved(full("ZZ9.99"), field(each("999.99", "*(3).**")), field("9(3)V99"))
+    == "9(3)V99 at 0..5"
+}

@@ -9,16 +9,20 @@ const max_binary_digits = 18
 pub type Length = Int where 0 <= it <= max_length
 
 pub type Usage =
-  | text    // a character in each byte
-  | zoned   // a digit in each byte, and the sign in the last one too
-  | packed  // two digits in each byte, except the last, which has one digit and the sign
-  | binary  // a big-endian integer of 2, 4 or 8 bytes
+  | text          // a character in each byte
+  | zoned         // a digit in each byte, and the sign in the last one too
+  | packed        // two digits in each byte, except the last, which has one digit and the sign
+  | binary        // a big-endian integer of 2, 4 or 8 bytes
+  | edited(Mask)  // printed, with commas, a point or a sign among the digits
+
+// Where an edited picture puts its digits and its sign.
+pub data Mask { spelling: Text, byte_count: Int, digit_bytes: List<Span>, sign_byte: Int? }
 
 // `digits` counts the characters of a text. The last `scale` of them are decimal places.
 pub data Picture { usage: Usage, digits: Length, scale: Length = 0, is_signed: Bool = false }
 
 pub table BadPicture  | message: Str {
-  malformed           | "isn't a picture that's understood, such as X(10) or S9(7)V99"
+  malformed           | "isn't a picture that's understood, such as X(10), S9(7)V99 or ZZ,ZZ9.99-"
   too_long            | "is longer than COBOL allows"
   not_a_number        | "can't be packed or binary"
   too_long_for_binary | "has more than the 18 digits that a binary field can hold"
@@ -54,12 +58,66 @@ fn count_of(runs: [Run], symbols: Str) -> Int {
 
 fn has_only(runs: [Run], symbols: Str) -> Bool { runs.all(run => symbols.bytes.has(run.symbol)) }
 
-// Reads an upper-case picture such as X(10) or S9(7)V99, whose usage is DISPLAY.
+// Joins neighboring digits into one span, so that ZZ9 and 999 have the same spans.
+fn Mask.add_digits(edit self, bytes: Span) {
+  if bytes.is_empty() { return }
+  if edit @digit_bytes.last() is some(last) and last.end == bytes.start {
+    last.end = bytes.end
+  } else {
+    @digit_bytes.push(bytes)
+  }
+}
+
+fn parse_edited(spelling: Str) -> Picture {
+  without_suffix = spelling.strip_suffix("CR") else spelling.strip_suffix("DB")
+  runs = read_runs(without_suffix else spelling)
+  signs = [count_of(runs, "+") > 0, count_of(runs, "-") > 0, without_suffix is not none]
+  if not has_only(runs, "9Z*$+-,./B0V") or count_of(runs, ".V") > 1 or signs.count(it => it) > 1 {
+    fail BadPicture.malformed
+  }
+
+  var mask = Mask { spelling, byte_count: 0, digit_bytes: [], sign_byte: none }
+  var scale = 0, is_past_point = false, has_currency = false
+  for Run { symbol, count } in runs {
+    if symbol is '.' | 'V' { is_past_point = true }
+    if symbol == 'V' { continue }
+
+    var digits = Span { start: mask.byte_count, end: mask.byte_count + count }
+    mask.byte_count += count
+    if symbol is ',' | '.' | '/' | 'B' | '0' { continue }
+
+    // The first $, + or - makes room for that symbol, and any others stand for digits.
+    if symbol == '$' and not has_currency {
+      has_currency = true
+      digits.start += 1
+    } else if symbol is '+' | '-' and mask.sign_byte is none {
+      mask.sign_byte = digits.start
+      digits.start += 1
+    }
+
+    mask.add_digits(digits)
+    if is_past_point { scale += digits.size() }
+  }
+
+  if without_suffix is not none {
+    mask.byte_count += 2
+    mask.sign_byte = mask.byte_count - 1
+  }
+
+  digits = mask.digit_bytes.sum(span => span.size())
+  if digits == 0 { fail BadPicture.malformed }
+
+  Picture { digits, scale, is_signed: mask.sign_byte is not none, usage: :edited(mask) }
+}
+
+// Reads an upper-case picture such as X(10), S9(7)V99 or ZZ,ZZ9.99-, whose usage is DISPLAY.
 pub fn parse(spelling: Str) -> Picture {
   runs = read_runs(spelling)
   if count_of(runs, "XA") > 0 and has_only(runs, "XA9") {
     return Picture { usage: :text, digits: count_of(runs, "XA9") }
   }
+
+  if not has_only(runs, "S9V") { return parse_edited(spelling) }
 
   is_signed = runs.first() == Run { symbol: 'S', count: 1 }
   body = if is_signed { runs[1..] } else { runs[..] }
@@ -85,6 +143,7 @@ pub fn Picture.byte_count(self) -> Int {
     :text | :zoned => @digits
     :packed => @digits / 2 + 1
     :binary => if @digits <= 4 { 2 } else if @digits <= 9 { 4 } else { 8 }
+    :edited(mask) => mask.byte_count
   }
 }
 
@@ -102,6 +161,10 @@ pub fn Picture.widest(self) -> Shape {
 fn Picture.digits_before(self, offset: Int) -> Int {
   require @usage is not :binary
 
+  if @usage is :edited(mask) {
+    return mask.digit_bytes.sum(span => span.intersection(Span { start: 0, end: offset }).size())
+  }
+
   // A packed number with an even count of digits begins with an unused half byte.
   slots = if @usage is :packed { 2 * offset - (1 - @digits % 2) } else { offset }
   slots.clamp(0, @digits)
@@ -113,10 +176,18 @@ pub fn Picture.room_in(self, bytes: Span) -> Room {
 
   top = @digits - @scale
   places = Span { start: top - @digits_before(bytes.end), end: top - @digits_before(bytes.start) }
-  Room { places, has_sign: @is_signed and bytes.has(@byte_count() - 1) }
+  sign_byte = if @usage is :edited(Mask { sign_byte: some(byte), .. }) {
+    byte
+  } else {
+    @byte_count() - 1
+  }
+
+  Room { places, has_sign: @is_signed and bytes.has(sign_byte) }
 }
 
-pub fn Picture.notation(self) -> Text { @notation_of(@widest()) }
+pub fn Picture.notation(self) -> Text {
+  if @usage is :edited(mask) { mask.spelling } else { @notation_of(@widest()) }
+}
 
 // Writes the picture, narrowed to a value that it holds.
 pub fn Picture.notation_of(self, shape: Shape) -> Text {
@@ -125,5 +196,6 @@ pub fn Picture.notation_of(self, shape: Shape) -> Text {
     :zoned => shape.notation()
     :packed => "{shape.notation()} COMP-3"
     :binary => "{shape.notation()} COMP"
+    :edited(_) => "{shape.notation()} edited"
   }
 }

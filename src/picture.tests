@@ -32,3 +32,31 @@ test "a picture's notation reads back" (whole: u8, scale: u8, is_signed: Bool) {
   number = Picture { usage: :zoned, digits, scale, is_signed }
   expect parse(number.notation()) == number
 }
+
+// The picture's shape, and a letter for each byte: d for a digit, s for the sign, or else a dot.
+fn anatomy(spelling: Str) -> Text {
+  edited = parse(spelling)
+  letters = List.filled_by(edited.byte_count(), at => {
+    room = edited.room_in(Span { start: at, end: at + 1 })
+    if room.has_sign { "s" } else if room.places.is_empty() { "." } else { "d" }
+  })
+
+  "{edited.widest().notation()} {letters.join("")}"
+}
+
+test "an edited picture has its digits between its punctuation" {
+  expect anatomy("ZZ,ZZ9.99-") == "S9(5)V99 dd.ddd.dds"
+  expect anatomy("$*(3)9.99CR") == "S9(4)V99 .dddd.dd.s"
+  expect anatomy("+9(3)V99") == "S9(3)V99 sddddd"
+  expect anatomy("99/99B0") == "9(4) dd.dd.."
+}
+
+test "the first of a floating string isn't a digit" {
+  expect anatomy("$$,$$9.99") == "9(4)V99 .d.ddd.dd"
+  expect anatomy("-(4)9") == "S9(4) sdddd"
+}
+
+test "an edited picture has one point, one sign and some digits" {
+  expect parse(each("9.9.9", "9.9V9", "+9-", "-9CR", "$", "CR", "SZ9", "XBX")) fails :malformed
+  expect parse("ZZ9").stored_as(:packed) fails :not_a_number
+}

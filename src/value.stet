@@ -74,7 +74,7 @@ fn point_position(picture: Picture, origin: Int) -> Int {
   match picture.usage {
     :text | :zoned => origin + picture.digits - picture.scale
     :packed => 2 * (origin + picture.byte_count()) - 1 - picture.scale
-    :binary => -picture.scale
+    :binary | :edited(_) => -picture.scale
   }
 }
 
@@ -91,6 +91,11 @@ fn Value.is_legible_to(self, reader: Picture, field: Span) -> Bool {
       and field.end == @end()
       and @stored_digits() <= reader.digits
       and (not @shape.may_be_negative or (reader.is_signed and field.start >= @bytes.start))
+
+    :edited(mask) => reader.usage is :edited(other)
+      and other.digit_bytes == mask.digit_bytes
+      and other.sign_byte == mask.sign_byte
+      and field == Span { start: @origin, end: @end() }
   }
 }
 
