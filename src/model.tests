@@ -1,0 +1,290 @@
+// Compares the checker with a slow model on random batch systems. The model shares no code with it,
+// and follows each digit by itself from one half byte to the next.
+import random
+import ./findings
+import ./flow
+import ./helpers { batch_of }
+
+type Format = text | zoned | packed
+data Pic { format: Format, whole: Int, scale: Int, is_signed: Bool }
+
+// A field, or with no picture, a record or the file.
+data Slot { name: Text, area: Int, start: Int, size: Int, pic: Pic? }
+data Transfer { line: Text, from: Slot, to: Slot }
+data World { layout: List<Text>, slots: List<Slot>, transfers: List<Transfer>, sources: List<Slot> }
+
+data Digit { half_byte: Int, place: Int }
+
+// `sign_at` is the half byte that's meant for the sign, if it's still there.
+data Held {
+  area: Int,
+  is_packed: Bool,
+  bytes: List<Int>,
+  digits: List<Digit>,
+  sign_at: Int?,
+  is_negative: Bool,
+}
+
+// The name of a kind of loss, and a count.
+data Harm { kind: Text, count: Int }
+
+fn Slot.has(self, byte: Int) -> Bool { @start <= byte < @start + @size }
+
+// A negative number, if the picture allows one, with all of its digits.
+fn filled(area: Int, start: Int, pic: Pic) -> Held {
+  count = pic.whole + pic.scale
+  is_packed = pic.format is :packed
+  size = size_of(pic)
+  last = 2 * (start + size) - 1
+  digits = List.filled_by(count, from_right => {
+    half_byte = if is_packed { last - 1 - from_right } else { last - 2 * from_right }
+    Digit { half_byte, place: from_right - pic.scale }
+  })
+
+  bytes = List.filled_by(size, offset => start + offset)
+  sign_at = if is_packed { last } else { last - 1 }
+  Held { area, is_packed, bytes, digits, sign_at, is_negative: pic.is_signed }
+}
+
+fn size_of(pic: Pic) -> Int {
+  count = pic.whole + pic.scale
+  if pic.format is :packed { (count + 1).ceil_div(2) } else { count }
+}
+
+// Notes the harm of keeping only some of the digits.
+fn note(edit harms: List<Harm>, held: Held, is_kept: fn(Digit) -> Bool, keeps_sign: Bool) {
+  lost = held.digits.filter(digit => not is_kept(digit)).map(digit => {
+    is_below_kept = held.digits.any(other => is_kept(other) and other.place > digit.place)
+    if digit.place < 0 {
+      "decimal_places"
+    } else if is_below_kept {
+      "trailing_digits"
+    } else {
+      "leading_digits"
+    }
+  })
+
+  for kind in lost {
+    harms.push_unique(Harm { kind, count: lost.count(other => other == kind) })
+  }
+
+  if held.is_negative and not keeps_sign { harms.push(Harm { kind: "sign", count: 1 }) }
+}
+
+// Keeps the bytes that are in the slot.
+fn cut(edit harms: List<Harm>, held: Held, slot: Slot) -> Held {
+  keeps_sign = held.sign_at is some(at) and slot.has(at / 2)
+  note(edit harms, held, digit => slot.has(digit.half_byte / 2), keeps_sign)
+  Held {
+    ..held,
+    bytes: held.bytes.filter(byte => slot.has(byte)),
+    digits: held.digits.filter(digit => slot.has(digit.half_byte / 2)),
+    sign_at: if keeps_sign { held.sign_at } else { none },
+    is_negative: held.is_negative and keeps_sign,
+  }
+}
+
+// Puts each digit in the one of `target`'s that it matches.
+fn put(
+  edit harms: List<Harm>,
+  held: Held,
+  target: Held,
+  matches: fn(Digit, Digit) -> Bool,
+  keeps_sign: Bool,
+) -> Held {
+  note(edit harms, held, digit => target.digits.any(other => matches(digit, other)), keeps_sign)
+  digits = target.digits.filter(other => held.digits.any(digit => matches(digit, other)))
+  Held { ..target, digits, is_negative: held.is_negative and keeps_sign }
+}
+
+fn copy_bytes(edit harms: List<Harm>, held: Held, from: Slot, to: Slot) -> Held {
+  sent = cut(edit harms, held, from)
+  if sent.digits.is_empty() { return sent }
+
+  distance = to.start - from.start
+  copied = Held {
+    ..sent,
+    area: to.area,
+    bytes: sent.bytes.map(byte => byte + distance),
+    digits: sent.digits.map(digit => Digit { ..digit, half_byte: digit.half_byte + 2 * distance }),
+    sign_at: sent.sign_at.map(at => at + 2 * distance),
+  }
+
+  cut(edit harms, copied, to)
+}
+
+fn convert(
+  edit harms: List<Harm>,
+  held: Held,
+  from: Slot,
+  from_pic: Pic,
+  to: Slot,
+  to_pic: Pic,
+) -> Held {
+  view = filled(from.area, from.start, from_pic)
+  is_sign_a_digit = held.is_packed and view.digits.any(digit => digit.half_byte == held.sign_at)
+  if view.is_packed != held.is_packed or is_sign_a_digit {
+    harms.push(Harm { kind: "garbled", count: 1 })
+    return Held { ..held, digits: [] }
+  }
+
+  sees_sign = from_pic.is_signed and view.sign_at == held.sign_at
+  sent = put(edit harms, held, view, (a, b) => a.half_byte == b.half_byte, sees_sign)
+  if sent.digits.is_empty() { return sent }
+
+  if to_pic.format is not :text {
+    target = filled(to.area, to.start, to_pic)
+    return put(edit harms, sent, target, (a, b) => a.place == b.place, to_pic.is_signed)
+  }
+
+  unsigned = filled(to.area, to.start, Pic { ..from_pic, format: :zoned })
+  cut(edit harms, put(edit harms, sent, unsigned, (a, b) => a.place == b.place, false), to)
+}
+
+// What the transfer leaves in its receiver, which has no digits if nothing gets there.
+fn World.run(self, edit harms: List<Harm>, transfer: Transfer, held: Held) -> Held {
+  Transfer { from, to, .. } = transfer
+  has_own_field = @slots.any(slot => {
+    slot.pic is not none
+      and slot.area == held.area
+      and List.filled_by(slot.size, i => slot.start + i) == held.bytes
+  })
+
+  bytes = if has_own_field { held.digits.map(digit => digit.half_byte / 2) } else { held.bytes }
+  if from.area != held.area or not bytes.any(byte => from.has(byte)) {
+    return Held { ..held, digits: [] }
+  }
+
+  if from.pic is some(from_pic)
+      and to.pic is some(to_pic)
+      and (from_pic.format, to_pic.format) != (:text, :text) {
+    return convert(edit harms, held, from, from_pic, to, to_pic)
+  }
+
+  copy_bytes(edit harms, held, from, to)
+}
+
+fn start_of(source: Slot) -> Held { filled(source.area, 0, source.pic else panic("it has one")) }
+
+// Runs every transfer on every value until nothing new turns up, and gives each line's losses.
+fn World.losses(self) -> Set<(Text, Text)> {
+  var all = Set.of(@sources.map(start_of)), losses = Set<(Text, Text)>(), known = 0
+  while all.size > known {
+    known = all.size
+    for held in all.keys() {
+      for transfer in @transfers {
+        var harms = List<Harm>()
+        left = @run(edit harms, transfer, held)
+        if not left.digits.is_empty() { all.add(left) }
+        for harm in harms { losses.add((transfer.line, harm.kind)) }
+      }
+    }
+  }
+
+  losses
+}
+
+fn random_pic(edit rng: random.Rng) -> Pic {
+  format = Format.all[rng.below(5) % 3]
+  if format is :text {
+    return Pic { format, whole: 1 + rng.below(6), scale: 0, is_signed: false }
+  }
+
+  scale = rng.below(3)
+  Pic {
+    format,
+    whole: rng.below(5) + if scale == 0 { 1 } else { 0 },
+    scale,
+    is_signed: rng.below(2) == 0,
+  }
+}
+
+fn spelling(pic: Pic) -> Text {
+  if pic.format is :text { return "X".repeat(pic.whole) }
+  sign = if pic.is_signed { "S" } else { "" }
+  usage = if pic.format is :packed { " COMP-3" } else { "" }
+  "{sign}{"9".repeat(pic.whole)}V{"9".repeat(pic.scale)}{usage}"
+}
+
+// Four records, of which the last redefines the third, and a file.
+fn random_world(seed: u64) -> World {
+  var rng = random.new(seed)
+  var world = World { layout: [], slots: [], transfers: [], sources: [] }
+  for record in 0..4 {
+    area = min(record, 2)
+    world.layout.push(
+      if record == area { "01 R{record}" } else { "01 R{record} REDEFINES R{area}" }
+    )
+    var start = 0
+    for index in 0..1 + rng.below(3) {
+      pic = random_pic(edit rng)
+      name = "F{record}-{index}"
+      world.layout.push("05 {name} PIC {spelling(pic)}")
+      world.slots.push(Slot { name, area, start, size: size_of(pic), pic })
+      start += size_of(pic)
+    }
+
+    world.slots.push(Slot { name: "R{record}", area, start: 0, size: start, pic: none })
+  }
+
+  file = Slot { name: "DISK", area: 3, start: 0, size: 1 + rng.below(12), pic: none }
+  for index in 0..4 + rng.below(10) {
+    from = world.slots[rng.below(world.slots.size)]
+    to = world.slots[rng.below(world.slots.size)]
+    world.transfers.push(
+      if index == 0 {
+        Transfer { line: "WRITE {from.name} TO DISK", from, to: file }
+      } else if index == 1 {
+        Transfer { line: "READ DISK INTO {to.name}", from: file, to }
+      } else if index < 4 {
+        pic = random_pic(edit rng)
+        source = Slot { name: "", area: 4 + index, start: 0, size: size_of(pic), pic }
+        world.sources.push(source)
+        Transfer { line: "SOURCE {to.name} PIC {spelling(pic)}", from: source, to }
+      } else {
+        Transfer { line: "MOVE {from.name} TO {to.name}", from, to }
+      }
+    )
+  }
+
+  world.layout.push("FILE DISK LENGTH {file.size}")
+  rng.shuffle(edit world.transfers)
+  world
+}
+
+// Checks that the checker finds the model's losses and no others, and that running just the moves
+// of each path causes its loss.
+fn check(world: World) {
+  lines = world.transfers.map(transfer => transfer.line)
+  batch = batch_of([lines.join(";"), world.layout.join(";")])
+  reached = flow.reach(batch)
+  found = findings.find(batch, reached)
+  expect Set.of(found.map(each => (lines[each.step], Text(each.loss.kind.name)))) == world.losses()
+
+  for finding in found {
+    path = flow.path_to(reached, finding.sent).map(hop => hop.step) + [finding.step]
+    expect lines[path[0]].starts_with("SOURCE")
+
+    var held = start_of(world.transfers[path[0]].from), harms = List<Harm>()
+    for step in path {
+      harms.clear()
+      held = world.run(edit harms, world.transfers[step], held)
+    }
+
+    expect harms.has(Harm { kind: finding.loss.kind.name, count: finding.loss.count })
+  }
+}
+
+test "the findings and their paths are the model's, in any order of the moves" (seed: u64) {
+  for offset in 0..5 {
+    var world = random_world(seed +% u64(offset))
+    check(world)
+    world.transfers.reverse()
+    check(world)
+  }
+}
+
+test "the random systems have every kind of loss" {
+  losses = List.filled_by(40, seed => random_world(u64(seed)).losses().keys()).join([])
+  expect Set.of(losses.map(loss => loss.1)).size == 5
+}
