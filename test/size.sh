@@ -1,0 +1,48 @@
+#!/bin/sh
+# Runs the built program, $PROGRAM, on inputs far larger than a hand-written one.
+set -eu
+
+# Runs the program on the file `in`, which has to give this summary.
+expect_summary() {
+  start=$(date +%s)
+  code=0
+  "$PROGRAM" in > out || code=$?
+  if [ "$code" != 1 ] || [ "$(tail -n 1 out)" != "$2" ]; then
+    echo "$1: expected '$2', but got exit code $code and '$(tail -n 1 out)'"
+    exit 1
+  fi
+  echo "$1 took $(( $(date +%s) - start )) s"
+}
+
+# Each job is a chain of 10 programs, and the last one has an old, narrow field.
+awk 'BEGIN {
+  for (p = 0; p < 2000; p++) {
+    print "PROGRAM P" p "\n01 IN-REC"
+    for (f = 0; f < 100; f++) print "05 I" f " PIC S9(11)V99 COMP-3"
+    print "01 OUT-REC"
+    for (f = 0; f < 100; f++) print "05 O" f " PIC S9(" (p % 10 == 9 && f == 7 ? 9 : 11) ")V99 COMP-3"
+    print (p % 10 == 0 ? "SOURCE IN-REC" : "READ F" p " INTO IN-REC")
+    for (f = 0; f < 100; f++) print "MOVE I" f " TO O" (f + 1) % 100
+    print "WRITE OUT-REC TO F" p + 1
+  }
+}' > in
+expect_summary '2,000 programs with 200,000 moves' '200 losses found.'
+
+awk 'BEGIN {
+  print "01 REC"
+  for (f = 0; f <= 10000; f++) print "05 F" f " PIC 9(" (f < 10000 ? 12 : 10) ")"
+  for (f = 10000; f > 0; f--) print "MOVE F" f - 1 " TO F" f
+  print "SOURCE F0"
+}' > in
+expect_summary 'a path through 10,000 fields of one record' '1 loss found.'
+[ "$(grep -c MOVE out)" = 10001 ]
+
+cat > in <<'END'
+01 A PIC X(999999999)
+01 B PIC 9(999999990)V9
+01 C PIC Z(999999998)-
+SOURCE A
+MOVE A TO B
+MOVE B TO C
+END
+expect_summary 'the longest fields' '1 loss found.'
