@@ -170,9 +170,21 @@ fn Picture.digits_before(self, offset: Int) -> Int {
   slots.clamp(0, @digits)
 }
 
+// The byte that holds a place's digit, counting back from the last byte as COBOL defines it.
+pub spec fn Picture.byte_of(self, place: Int) -> Int {
+  from_right = place + @scale
+  if @usage is :packed { @digits / 2 - (from_right + 1) / 2 } else { @digits - 1 - from_right }
+}
+
 // The places, and the sign, that are stored in these bytes of the field, counted from 0.
 pub fn Picture.room_in(self, bytes: Span) -> Room {
   require @usage is not :binary
+  claim if @usage is not :edited(_) {
+    every place: Int {
+      result.places.has(place)
+        == (-@scale <= place < @digits - @scale and bytes.start <= @byte_of(place) < bytes.end)
+    }
+  }
 
   top = @digits - @scale
   places = Span { start: top - @digits_before(bytes.end), end: top - @digits_before(bytes.start) }

@@ -15,18 +15,48 @@ pub data Damage { leading: Int = 0, trailing: Int = 0, decimals: Int = 0, sign: 
 
 // What's left of the value, or none if none of its digits is.
 pub fn Shape.kept_in(self, room: Room) -> Shape? {
+  claim every place: Int {
+    (result is some(kept) and kept.places.has(place))
+      == (@places.has(place) and room.places.has(place))
+  }
+
   places = @places.intersection(room.places)
   if places.is_empty() { return none }
 
   Shape { places, may_be_negative: @may_be_negative and room.has_sign }
 }
 
+pub spec fn Shape.drops(self, room: Room, place: Int) -> Bool {
+  @places.start <= place < @places.end and not (room.places.start <= place < room.places.end)
+}
+
 // A lost whole digit is trailing if a higher one is kept, and otherwise it's leading.
 pub fn Shape.damage_in(self, room: Room) -> Damage {
+  spec top = @places.end - 1
+  claim result.leading >= 0 and result.trailing >= 0 and result.decimals >= 0
+  claim (result.leading > 0) == (top >= 0 and @drops(room, top))
+  claim (result.leading + result.trailing > 0)
+    == any place: Int { place >= 0 and @drops(room, place) }
+  claim (result.decimals > 0) == any place: Int { place < 0 and @drops(room, place) }
+  claim result.sign == (@may_be_negative and not room.has_sign)
+
+  // Each digit is kept, or else counted once.
+  claim result.leading
+      + result.trailing
+      + result.decimals
+      + @places.intersection(room.places).size()
+    == @places.size()
+
   whole = Span { start: max(@places.start, 0), end: @places.end }
   decimal = Span { start: @places.start, end: min(@places.end, 0) }
   kept_whole = whole.intersection(room.places)
   trailing = if kept_whole.is_empty() { 0 } else { kept_whole.start - whole.start }
+
+  // If a run of places loses any, it loses one of its ends.
+  prove whole.size() == kept_whole.size() or @drops(room, whole.start) or @drops(room, top)
+  prove decimal.size() == decimal.intersection(room.places).size()
+    or @drops(room, decimal.start)
+    or @drops(room, decimal.end - 1)
 
   Damage {
     leading: whole.size() - kept_whole.size() - trailing,
