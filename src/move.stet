@@ -1,5 +1,6 @@
 // What one move does to one value.
 import ./picture { Picture }
+import ./shape { Damage }
 import ./span { Span }
 import ./value { Fate, Value }
 
@@ -22,6 +23,18 @@ pub data Outcome { losses: List<Loss>, arrival: Value? }
 
 // Adds a loss for each kind of harm in `fate`, and returns what's left of the value.
 fn record(edit losses: List<Loss>, stage: Stage, value: Value, fate: Fate) -> Value? {
+  claim result == match fate {
+    :cut(_, left) => left
+    :garbled => none
+  }
+
+  claim every kind: Kind {
+    has_kind(losses, kind) == (has_kind(old losses, kind) or is_harmed(fate, kind))
+  }
+
+  claim losses.is_empty()
+    == ((old losses).is_empty() and Kind.all.all(kind => not is_harmed(fate, kind)))
+
   :cut(damage, left) = fate else {
     losses.push(Loss { kind: :garbled, count: 1, stage, value })
     return none
@@ -48,11 +61,27 @@ fn Move.conversion(self) -> (Picture, Picture)? {
 }
 
 fn Move.read(self, value: Value) -> Fate {
+  claim accounts_for(result, value)
+  claim if @sender.holds(value) and @converts_to_number() {
+    result is :cut(Damage { leading: 0, trailing: 0, decimals: 0, sign: false }, some(sent))
+      and sent.shape == value.shape
+  }
+
   (from, _) = @conversion() else return value.clipped(@sender.bytes)
   value.read_as(from, @sender.bytes)
 }
 
 fn Move.store(self, value: Value) -> Fate {
+  claim accounts_for(result, value)
+  claim if @converts_to_number() and @receiver.picture is some(to) {
+    result is :cut(damage, left)
+      and damage.trailing == 0
+      and (damage.leading > 0) == (value.shape.places.end > to.digits - to.scale)
+      and (damage.decimals > 0) == (value.shape.places.start < -to.scale)
+      and damage.sign == (value.shape.may_be_negative and not to.is_signed)
+      and if left is some(arrival) { is_fitted(arrival, value, to) } else { true }
+  }
+
   Field { area, bytes, .. } = @receiver
   (_, to) =
     @conversion() else return value.copied(area, bytes.start - @sender.bytes.start).clipped(bytes)
@@ -63,10 +92,94 @@ fn Move.store(self, value: Value) -> Fate {
 
 // Carries a value that overlaps the sending field through the move.
 pub fn Move.carry(self, value: Value) -> Outcome {
+  // Nothing is reported just when all of the digits arrive, and the sign too.
+  claim result.losses.is_empty()
+    == (result.arrival is some(arrival) and is_as_large(arrival, value))
+
+  // A move between numbers has each kind of loss just when the value is too large in that way.
+  claim if @sender.holds(value) and @receiver.picture is some(to) and to.usage is not :text {
+    has_kind(result.losses, :leading_digits) == (value.shape.places.end > to.digits - to.scale)
+      and has_kind(result.losses, :decimal_places) == (value.shape.places.start < -to.scale)
+      and has_kind(result.losses, :sign) == (value.shape.may_be_negative and not to.is_signed)
+      and not has_kind(result.losses, :trailing_digits)
+      and not has_kind(result.losses, :garbled)
+      and if result.arrival is some(arrival) { is_fitted(arrival, value, to) } else { true }
+  }
+
+  // A whole-record move keeps the bytes that both records have, each at its own position.
+  spec distance = @receiver.bytes.start - @sender.bytes.start
+  claim if (@sender.picture is none or @receiver.picture is none)
+      and result.arrival is some(arrival) {
+    arrival.area == @receiver.area
+      and arrival.bytes.start == max(value.bytes.start, @sender.bytes.start) + distance
+      and arrival.bytes.end
+        == min(min(value.bytes.end, @sender.bytes.end) + distance, @receiver.bytes.end)
+      and (value.picture.usage is :text
+        or (arrival.picture == value.picture and arrival.origin == value.origin + distance))
+  }
+
   var losses = List<Loss>()
   sent = record(edit losses, :reading, value, @read(value))
     else return Outcome { losses, arrival: none }
 
   arrival = record(edit losses, :storing, sent, @store(sent))
   Outcome { losses, arrival }
+}
+
+// The words that the claims above use.
+
+spec fn is_as_large(arrival: Value, value: Value) -> Bool {
+  digit_count(arrival) == digit_count(value)
+    and arrival.shape.may_be_negative == value.shape.may_be_negative
+}
+
+// Whether the value lies in the field just as the field would store it.
+spec fn Field.holds(self, value: Value) -> Bool {
+  @picture == value.picture
+    and @bytes == value.bytes
+    and @bytes.start == value.origin
+    and @bytes.end == value.origin + value.picture.byte_count()
+    and value.shape.places.start >= -value.picture.scale
+    and value.shape.places.end <= value.picture.digits - value.picture.scale
+    and (value.picture.is_signed or not value.shape.may_be_negative)
+}
+
+spec fn has_kind(losses: [Loss], kind: Kind) -> Bool {
+  any loss in losses { loss.kind == kind }
+}
+
+spec fn is_harmed(fate: Fate, kind: Kind) -> Bool {
+  :cut(damage, _) = fate else return kind is :garbled
+  match kind {
+    :leading_digits => damage.leading > 0
+    :decimal_places => damage.decimals > 0
+    :trailing_digits => damage.trailing > 0
+    :sign => damage.sign
+    :garbled => false
+  }
+}
+
+spec fn digit_count(value: Value) -> Int { value.shape.places.end - value.shape.places.start }
+
+// Whether each of the value's digits, and its sign, is either left or counted as lost.
+spec fn accounts_for(fate: Fate, value: Value) -> Bool {
+  :cut(damage, left) = fate else return true
+  lost = damage.leading + damage.trailing + damage.decimals
+  damage.leading >= 0 and damage.trailing >= 0 and damage.decimals >= 0 and match left {
+    none => lost == digit_count(value)
+    some(rest) => lost + digit_count(rest) == digit_count(value)
+      and damage.sign == (value.shape.may_be_negative and not rest.shape.may_be_negative)
+      and (value.shape.may_be_negative or not rest.shape.may_be_negative)
+  }
+}
+
+spec fn Move.converts_to_number(self) -> Bool {
+  @sender.picture is not none and @receiver.picture is some(to) and to.usage is not :text
+}
+
+// The part of the value that has a place in the picture.
+spec fn is_fitted(arrival: Value, value: Value, to: Picture) -> Bool {
+  arrival.shape.places.start == max(value.shape.places.start, -to.scale)
+    and arrival.shape.places.end == min(value.shape.places.end, to.digits - to.scale)
+    and arrival.shape.may_be_negative == (value.shape.may_be_negative and to.is_signed)
 }

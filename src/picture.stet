@@ -20,6 +20,7 @@ pub data Mask { spelling: Text, byte_count: Int, digit_bytes: List<Span>, sign_b
 
 // `digits` counts the characters of a text. The last `scale` of them are decimal places.
 pub data Picture { usage: Usage, digits: Length, scale: Length = 0, is_signed: Bool = false }
+  where scale <= digits
 
 pub table BadPicture  | message: Str {
   malformed           | "isn't a picture that's understood, such as X(10), S9(7)V99 or ZZ,ZZ9.99-"

@@ -6,6 +6,15 @@ import ./span { Span }
 // The value lies in a record or a file, whose number is `area`. It was last stored by `picture`,
 // which begins at the byte `origin`. After a whole-record move, only `bytes` of that may be left.
 pub data Value { area: Size, picture: Picture, origin: Int, bytes: Span, shape: Shape }
+  where shape.places.start < shape.places.end,
+    picture.usage is not :text or is_whole_text(picture, origin, bytes, shape)
+
+// Text has no decimal point to keep track of, so a piece of one is just a shorter text.
+fn is_whole_text(picture: Picture, origin: Int, bytes: Span, shape: Shape) -> Bool {
+  picture == Picture { usage: :text, digits: picture.digits }
+    and shape == picture.widest()
+    and bytes == Span { start: origin, end: origin + picture.digits }
+}
 
 // What becomes of a value in one step. It's garbled if its bytes no longer spell its digits.
 pub type Fate = cut(damage: Damage, left: Value?) | garbled
@@ -16,7 +25,7 @@ pub fn Value.new(area: Size, origin: Int, picture: Picture, shape: Shape) -> Val
   Value { area, picture, origin, bytes, shape }
 }
 
-pub fn text_in(area: Size, bytes: Span) -> Value {
+fn text_in(area: Size, bytes: Span) -> Value {
   picture = Picture { usage: :text, digits: Length(bytes.size()) }
   Value(area, bytes.start, picture, picture.widest())
 }
@@ -54,8 +63,6 @@ pub fn Value.has_digits_in(self, window: Span) -> Bool {
 pub fn Value.clipped(self, window: Span) -> Fate {
   room = @room_in(window) else return :garbled
   bytes = @bytes.intersection(window)
-
-  // Text has no decimal point to keep track of, so a piece of one is just a shorter text.
   left = @shape.kept_in(room).map(shape => {
     if @picture.usage is :text { text_in(@area, bytes) } else { Value { ..self, bytes, shape } }
   })
@@ -110,8 +117,9 @@ pub fn Value.read_as(self, reader: Picture, field: Span) -> Fate {
     has_sign: reader.is_signed and field.end == @end(),
   }
 
+  number = if reader.usage is :text { Picture { ..reader, usage: :zoned } } else { reader }
   left = @shape.kept_in(room).map(kept => {
-    Value(@area, field.start, reader, Shape { ..kept, places: kept.places.shifted(shift) })
+    Value(@area, field.start, number, Shape { ..kept, places: kept.places.shifted(shift) })
   })
 
   :cut(@shape.damage_in(room), left)
@@ -119,6 +127,8 @@ pub fn Value.read_as(self, reader: Picture, field: Span) -> Fate {
 
 // Stores the value as a number, lined up on the decimal point, in the field at `origin` of `area`.
 pub fn Value.stored_as(self, area: Size, origin: Int, picture: Picture) -> Fate {
+  require picture.usage is not :text
+
   room = picture.room()
   left = @shape.kept_in(room).map(shape => Value(area, origin, picture, shape))
   :cut(@shape.damage_in(room), left)
