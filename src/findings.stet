@@ -2,6 +2,7 @@
 import ./batch { Batch }
 import ./flow { Reached }
 import ./move { Kind, Loss, Stage }
+import ./value { Value }
 
 // The step numbered `step` causes `loss` when it sends the reached value numbered `sent`.
 pub data Finding { step: Size, sent: Size, loss: Loss }
@@ -10,8 +11,8 @@ pub data Finding { step: Size, sent: Size, loss: Loss }
 // values begin at the same byte. So each field that a whole-record move harms has its own finding.
 data Narrowing { kind: Kind, step: Size, stage: Stage, start: Int }
 
-fn Finding.narrowing(self) -> Narrowing {
-  Narrowing { kind: @loss.kind, step: @step, stage: @loss.stage, start: @loss.value.bytes.start }
+fn narrowing(step: Size, loss: Loss) -> Narrowing {
+  Narrowing { kind: loss.kind, step, stage: loss.stage, start: loss.value.bytes.start }
 }
 
 // The worst loss of leading digits is that of the largest value, since that says how wide the field
@@ -24,17 +25,77 @@ fn is_worse(loss: Loss, other: Loss) -> Bool {
   loss.count > other.count
 }
 
-// The worst loss at each narrowing, in the order of the steps. Of equal losses, it keeps the one
-// with the shortest path.
+spec fn is_real(batch: Batch, reached: [Reached], finding: Finding) -> Bool {
+  finding.sent < reached.size
+    and flow.losses(batch, finding.step, reached[finding.sent].value) is some(losses)
+    and losses.has(finding.loss)
+}
+
+spec fn has_losses(worst: Map<Narrowing, Finding>, batch: Batch, step: Size, value: Value) -> Bool {
+  losses = flow.losses(batch, step, value) else return true
+  every loss in losses { worst.has(narrowing(step, loss)) }
+}
+
+spec fn are_real(worst: Map<Narrowing, Finding>, batch: Batch, reached: [Reached]) -> Bool {
+  every key, finding in worst {
+    key == narrowing(finding.step, finding.loss) and is_real(batch, reached, finding)
+  }
+}
+
+// Of equal losses, it keeps the earlier one, which has the shorter path.
+fn keep_worst(edit worst: Map<Narrowing, Finding>, step: Size, sent: Size, losses: [Loss]) {
+  claim every key, _ in old worst { worst.has(key) }
+  claim every loss in losses { worst.has(narrowing(step, loss)) }
+  claim every key, finding in worst {
+    (old worst).get(key) == finding
+      or (key == narrowing(finding.step, finding.loss)
+        and finding.step == step
+        and finding.sent == sent
+        and losses.has(finding.loss))
+  }
+
+  for loss in losses {
+    key = narrowing(step, loss)
+    if worst.get(key) is some(kept) and not is_worse(loss, kept.loss) { continue }
+    worst[key] = Finding { step, sent, loss }
+  }
+}
+
+// The worst loss at each narrowing, in the order of the steps.
 pub fn find(batch: Batch, reached: [Reached]) -> List<Finding> {
+  claim every finding in result { is_real(batch, reached, finding) }
+  claim every each in reached {
+    every step in 0..batch.steps.size {
+      if flow.losses(batch, step, each.value) is some(losses) {
+        every loss in losses {
+          any finding in result {
+            narrowing(finding.step, finding.loss) == narrowing(step, loss)
+          }
+        }
+      }
+    }
+  }
+
   steps = flow.steps_by_area(batch)
   var worst = Map<Narrowing, Finding>()
   for sent, each in reached {
-    for step in steps[each.value.area] {
-      for loss in flow.outcome(batch, step, each.value).losses {
-        finding = Finding { step, sent, loss }
-        edit kept = worst.get_or_insert(finding.narrowing(), finding)
-        if is_worse(loss, kept.loss) { kept = finding }
+    invariant are_real(worst, batch, reached)
+    invariant every done in 0..sent {
+      every step in 0..batch.steps.size { has_losses(worst, batch, step, reached[done].value) }
+    }
+
+    for at, step in steps[each.value.area] {
+      invariant are_real(worst, batch, reached)
+      invariant every done in 0..sent {
+        every other in 0..batch.steps.size { has_losses(worst, batch, other, reached[done].value) }
+      }
+
+      invariant every done in steps[each.value.area][..at] {
+        has_losses(worst, batch, done, each.value)
+      }
+
+      if flow.losses(batch, step, each.value) is some(losses) {
+        keep_worst(edit worst, step, sent, losses)
       }
     }
   }

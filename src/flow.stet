@@ -1,7 +1,7 @@
 // Finds every value that the moves can put anywhere, if they run in any order and any number of
 // times.
 import ./batch { Batch }
-import ./move { Move, Outcome }
+import ./move { Loss, Move, Outcome }
 import ./value { Value }
 
 // A value that can turn up, and how: the step numbered `step` makes it from the value numbered
@@ -22,28 +22,103 @@ pub fn sends(batch: Batch, move: Move, value: Value) -> Bool {
 }
 
 // What the step numbered `step` does to the value, which is nothing if it doesn't send it.
-pub fn outcome(batch: Batch, step: Size, value: Value) -> Outcome {
+fn outcome(batch: Batch, step: Size, value: Value) -> Outcome {
   move = batch.steps[step].move
   if sends(batch, move, value) { move.carry(value) } else { Outcome { losses: [], arrival: none } }
 }
 
+// What the step leaves of the value in its receiver.
+pub fn arrival(batch: Batch, step: Size, value: Value) -> Value? {
+  claim if result is not none {
+    step < batch.steps.size and batch.steps[step].move.sender.area == value.area
+  }
+
+  outcome(batch, step, value).arrival
+}
+
+// The same step's losses, if it has any.
+pub fn losses(batch: Batch, step: Size, value: Value) -> List<Loss>? {
+  claim if result is not none {
+    step < batch.steps.size and batch.steps[step].move.sender.area == value.area
+  }
+
+  found = outcome(batch, step, value).losses
+  if found.is_empty() { none } else { found }
+}
+
 // For each area, the numbers of the steps that send from it.
 pub fn steps_by_area(batch: Batch) -> List<List<Size>> {
+  claim result.size == batch.areas.size
+  claim every step in 0..batch.steps.size {
+    batch.steps[step].move.sender.area < result.size
+      and result[batch.steps[step].move.sender.area].has(step)
+  }
+
   var steps = List.filled(batch.areas.size, List<Size>())
   for index, step in batch.steps { steps[step.move.sender.area].push(index) }
   steps
 }
 
+// Whether each value is a source's, or is what a step makes of an earlier one.
+pub spec fn is_linked(batch: Batch, reached: [Reached]) -> Bool {
+  every index in 0..reached.size {
+    match reached[index].link {
+      none => index < batch.sources.size and reached[index].value == batch.sources[index]
+      some(link) => link.from < index
+        and arrival(batch, link.step, reached[link.from].value) == reached[index].value
+    }
+  }
+}
+
+spec fn includes(reached: [Reached], value: Value) -> Bool {
+  any each in reached { each.value == value }
+}
+
 // Searches breadth first, so each value's links make a shortest path from a source.
 pub fn reach(batch: Batch) -> List<Reached> {
+  claim is_linked(batch, result)
+
+  // No order of the moves can make a value that's missing.
+  claim every source in batch.sources { includes(result, source) }
+  claim every each in result {
+    every step in 0..batch.steps.size {
+      if arrival(batch, step, each.value) is some(value) { includes(result, value) }
+    }
+  }
+
   steps = steps_by_area(batch)
   var reached = batch.sources.map(value => Reached { value, link: none })
   var seen = Set<Value>(), next = 0
   while next < reached.size {
+    invariant is_linked(batch, reached)
+    invariant reached.size >= batch.sources.size
+      and every index in 0..batch.sources.size { reached[index].value == batch.sources[index] }
+    invariant every known in seen { includes(reached, known) }
+    invariant every index in 0..next {
+      every step in 0..batch.steps.size {
+        if arrival(batch, step, reached[index].value) is some(made) { seen.has(made) }
+      }
+    }
+
     value = reached[next].value
-    for step in steps[value.area] {
-      if outcome(batch, step, value).arrival is some(arrival) and seen.add(arrival) {
-        reached.push(Reached { value: arrival, link: Link { from: next, step } })
+    for at, step in steps[value.area] {
+      invariant next < reached.size and reached[next].value == value
+      invariant is_linked(batch, reached)
+      invariant reached.size >= batch.sources.size
+        and every index in 0..batch.sources.size { reached[index].value == batch.sources[index] }
+      invariant every known in seen { includes(reached, known) }
+      invariant every index in 0..next {
+        every other in 0..batch.steps.size {
+          if arrival(batch, other, reached[index].value) is some(made) { seen.has(made) }
+        }
+      }
+
+      invariant every done in steps[value.area][..at] {
+        if arrival(batch, done, value) is some(made) { seen.has(made) }
+      }
+
+      if arrival(batch, step, value) is some(made) and seen.add(made) {
+        reached.push(Reached { value: made, link: Link { from: next, step } })
       }
     }
 
@@ -53,14 +128,37 @@ pub fn reach(batch: Batch) -> List<Reached> {
   reached
 }
 
-// A step of a path, and the value that it leaves in its receiver.
-pub data Hop { step: Size, value: Value }
+// A step of a path, with the value that it sends and the one that it leaves in its receiver.
+pub data Hop { step: Size, sent: Value, value: Value }
 
 // The steps from a source to the value numbered `last`.
 pub fn path_to(reached: [Reached], last: Size) -> List<Hop> {
+  spec start = if result.is_empty() { reached[last].value } else { result[0].sent }
+  claim result.is_empty() or result[result.size - 1].value == reached[last].value
+  claim every index in 1..result.size { result[index].sent == result[index - 1].value }
+  claim every batch: Batch {
+    if is_linked(batch, reached) {
+      batch.sources.has(start)
+        and every hop in result { arrival(batch, hop.step, hop.sent) == hop.value }
+    }
+  }
+
   var hops = List<Hop>(), at = last
   while reached[at].link is some(link) {
-    hops.push(Hop { step: link.step, value: reached[at].value })
+    invariant if hops.is_empty() {
+      at == last
+    } else {
+      hops[0].value == reached[last].value and hops[hops.size - 1].sent == reached[at].value
+    }
+
+    invariant every index in 1..hops.size { hops[index].value == hops[index - 1].sent }
+    invariant every batch: Batch {
+      if is_linked(batch, reached) {
+        every hop in hops { arrival(batch, hop.step, hop.sent) == hop.value }
+      }
+    }
+
+    hops.push(Hop { step: link.step, sent: reached[link.from].value, value: reached[at].value })
     at = link.from
   }
 
