@@ -162,3 +162,9 @@ test "a printed amount is garbled by a picture with its digits elsewhere" {
   expect moved(full("ZZ9.99"), field(each("999.99", "*(3).**")), field("9(3)V99"))
     == "9(3)V99 at 0..5"
 }
+
+test "a packed number whose sign is gone can be read by a longer field" {
+  copy_front = Move { sender: group(0, 2), receiver: group(0, 2) }
+  front = copy_front.carry(full("9(5) COMP-3")).arrival else panic("four digits are left")
+  expect moved(front, field("9(7) COMP-3"), field("9(7)")) == "9(4)0(3) at 0..7"
+}
