@@ -18,3 +18,25 @@
 5. Lost leading digits and lost decimal places are never mixed in one finding.
 6. The order in which the moves are listed doesn't change which losses are found.
 7. A line that the checker doesn't understand stops the run. It's never skipped.
+
+## Other rules
+- Each narrowing is reported once, for its worst value, by a shortest path. Each field that a
+  whole-record move cuts is a narrowing of its own.
+- What's left of a chopped value is traced further. A garbled value isn't.
+- Sources add up. A narrow `SOURCE` for a field doesn't cancel a wide one for its record.
+- A field that lies wholly past the end of a shorter record loses its leading digits.
+- A value that lands across the fields of another layout is only flagged where a move reads part of
+  it. Passing the record on whole loses nothing.
+- Reading only a number's padding zeros is harmless if the layout has a field for the whole number.
+  If it hasn't, the layout is out of step with the data, and the number counts as lost.
+- An overlay that reads all of a number's digits with another scale loses nothing. The digits are
+  traced in their new places.
+- Record types that share a file, or overlay one another, are all assumed to reach every reader.
+- A number goes into a text field from the left, with its leading zeros and without its sign or its
+  point. A text goes into a number as an unsigned whole number as long as the text's field.
+- A binary field has 2, 4 or 8 bytes, and holds no more digits than its picture.
+- An overlay that's longer than what it redefines pushes the later fields along.
+- Lines before a file's first `PROGRAM` belong to one unnamed program, which all the files share.
+- The run stops at the first mistake. Input with no `SOURCE` is one, and so is a `FILE` line for a
+  file that no program uses.
+- Moves that weren't checked don't change the exit code.
