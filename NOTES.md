@@ -27,8 +27,10 @@
 - A field that lies wholly past the end of a shorter record loses its leading digits.
 - A value that lands across the fields of another layout is only flagged where a move reads part of
   it. Passing the record on whole loses nothing.
-- Reading only a number's padding zeros is harmless if the layout has a field for the whole number.
-  If it hasn't, the layout is out of step with the data, and the number counts as lost.
+- Reading only a number's padding zeros is harmless if the layout has a numeric field that takes just
+  that number's bytes and reads all of its digits. If it hasn't, the layout is out of step with the
+  data, and the number counts as lost. A text buffer isn't such a field.
+- An overlay is ignored, apart from its length, unless a statement names it or something in it.
 - An overlay that reads all of a number's digits with another scale loses nothing. The digits are
   traced in their new places.
 - Record types that share a file, or overlay one another, are all assumed to reach every reader.

@@ -37,15 +37,16 @@ data Context { program: Text, location: Location }
 pub fn resolve(extract: Extract) -> Batch {
   var builder = Builder { batch: Batch {}, file_areas: Map() }
   for name, program in extract.programs {
-    records = Layout(program.declarations, edit builder.batch.areas)
-    for listed in program.statements { builder.add_statement(records, name, listed) }
+    var records = Layout(program.declarations, edit builder.batch.areas)
+    for listed in program.statements { builder.add_statement(edit records, name, listed) }
+    records.list_elements(edit builder.batch.areas)
   }
 
   builder.size_files(extract)
   take builder.batch
 }
 
-fn Builder.add_statement(edit self, records: Layout, program: Str, listed: Listed) {
+fn Builder.add_statement(edit self, edit records: Layout, program: Str, listed: Listed) {
   context = Context { program, location: listed.location }
   match listed.statement {
     :source(reference, declared) => {
@@ -67,26 +68,26 @@ fn Builder.add_statement(edit self, records: Layout, program: Str, listed: Liste
       }
     }
     :move(sender, receivers) => {
-      from = operand(records, sender, context)
+      from = operand(edit records, sender, context)
       for receiver in receivers {
-        to = operand(records, receiver, context)
+        to = operand(edit records, receiver, context)
         @add_step(context, "MOVE {from.name} TO {to.name}", from, to)
       }
     }
     :write(record, file) => {
-      from = operand(records, record, context)
+      from = operand(edit records, record, context)
       to = @file(file)
       @add_step(context, "WRITE {from.name} TO {file}", from, to)
     }
     :read(file, record) => {
       from = @file(file)
-      to = operand(records, record, context)
+      to = operand(edit records, record, context)
       @add_step(context, "READ {file} INTO {to.name}", from, to)
     }
   }
 }
 
-fn operand(records: Layout, reference: Reference, context: Context) -> Operand {
+fn operand(edit records: Layout, reference: Reference, context: Context) -> Operand {
   Operand { field: records.find(reference, context.location).field, name: reference.notation() }
 }
 

@@ -79,6 +79,35 @@ test "an overlay on a number's padding doesn't send the number" {
   expect found([record, "SOURCE N PIC 9(8); MOVE HIGH TO W; MOVE LOW TO W"]) == []
 }
 
+// A small number in a widened field, of which the old field REF gets only the padding.
+const widened = "PROGRAM NEW; 01 REF PIC 9(12); SOURCE REF PIC 99; WRITE REF TO F;"
+  + "PROGRAM OLD; 01 W PIC 9(12); 01 LOG PIC X(12); READ F INTO R; MOVE REF TO W;"
+
+const old_fields = "05 REF PIC 9(10); 05 FILLER PIC XX"
+
+test "a buffer or an unused overlay doesn't hide that an old field gets only padding" {
+  layout = each(
+    "01 R; {old_fields}; 01 BUF REDEFINES R PIC X(12)",
+    "01 R; {old_fields}; 01 BUF REDEFINES R PIC X(12); MOVE BUF TO LOG",
+    "01 R; {old_fields}; 01 BUF REDEFINES R PIC 9(12)",
+    "01 R; {old_fields}; 01 BUF REDEFINES R; 05 N PIC 9(12)",
+    "01 BUF PIC X(12); 01 R REDEFINES BUF; {old_fields}",
+    "01 BUF PIC 9(23) COMP-3; 01 R REDEFINES BUF; {old_fields}",
+  )
+  expect found([widened + layout])
+    == ["leading_digits 2: SOURCE REF PIC 99, WRITE REF TO F, READ F INTO R, MOVE REF TO W"]
+}
+
+test "padding is harmless where the program has a field for the whole number" {
+  layout = each(
+    "01 N PIC 9(12); 01 R REDEFINES N; {old_fields}",
+    "01 N PIC S9(10)V99; 01 R REDEFINES N; {old_fields}",
+    "01 R; {old_fields}; 01 N REDEFINES R PIC 9(12); MOVE N TO W",
+    "01 R PIC X(12); 01 S REDEFINES R; 03 N PIC 9(12); 03 PARTS REDEFINES N; {old_fields}",
+  )
+  expect found([widened + layout]) == []
+}
+
 test "a number that's made of two fields reports its top one" {
   record = "01 R; 05 HIGH PIC 9(4); 05 LOW PIC 9(8); 01 N REDEFINES R PIC 9(12); 01 W PIC 999"
   expect found([record, "SOURCE LOW; SOURCE HIGH; MOVE N TO W"])

@@ -11,14 +11,18 @@ pub data Link { from: Size, step: Size }
 // A source's own value has no link.
 pub data Reached { value: Value, link: Link? }
 
+// Whether the layout has a numeric field, outside any unused overlay, for all of the number.
+fn has_own_field(batch: Batch, value: Value) -> Bool {
+  batch.areas[value.area].elements.any(element => value.belongs_in(element.picture, element.bytes))
+}
+
 // Whether the move sends any of the value. A field that holds only a number's padding zeros is a
-// harmless overlay if the layout has a field for the whole number. If it hasn't, the layout is out
-// of step with the data, and the move sends those zeros in place of the number.
+// harmless overlay if the number has its own field. If it hasn't, the layout is out of step with
+// the data, and the move sends those zeros in place of the number.
 pub fn sends(batch: Batch, move: Move, value: Value) -> Bool {
   move.sender.area == value.area
     and move.sender.bytes.overlaps(value.bytes)
-    and (value.has_digits_in(move.sender.bytes)
-      or not batch.areas[value.area].fields.has(value.bytes))
+    and (value.has_digits_in(move.sender.bytes) or not has_own_field(batch, value))
 }
 
 // What the step numbered `step` does to the value, which is nothing if it doesn't send it.

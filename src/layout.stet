@@ -1,11 +1,14 @@
 // Gives each field of a program's records its bytes, and finds fields by name.
 import ./move { Field }
+import ./picture { Picture }
 import ./span { Span }
 import ./syntax { Entry, Location, Mistake, Reference }
 
-// A record, with any others that redefine it, or a file. `fields` has the name of the first
-// elementary field that takes each run of bytes.
-pub data Area { name: Text, fields: Map<Span, Text> = Map() }
+// A record, with any others that redefine it, or a file. `elements` leaves out unused overlays.
+pub data Area { name: Text, elements: List<Element> = [] }
+
+// A named elementary field of an area.
+pub data Element { name: Text, bytes: Span, picture: Picture }
 
 pub data Declaration { entry: Entry, location: Location }
 
@@ -23,7 +26,11 @@ pub data Item {
 }
 
 // The records of one program.
-pub type Layout { items: List<Item>, by_name: Map<Text, List<Size>> }
+pub type Layout {
+  items: List<Item>,
+  by_name: Map<Text, List<Size>>,
+  used_overlays: Set<Size> = Set(),
+}
 
 // Adds an area to `areas` for each record that doesn't redefine another.
 pub fn Layout.new(declarations: [Declaration], edit areas: List<Area>) -> Layout {
@@ -110,10 +117,7 @@ fn Layout.add_item(
     parent,
   })
 
-  if name != syntax.filler {
-    @by_name.get_or_insert(name, []).push(index)
-    if picture is not none { _ = areas[area].fields.get_or_insert(bytes, name) }
-  }
+  if name != syntax.filler { @by_name.get_or_insert(name, []).push(index) }
 
   children = @add_siblings(members, index, edit areas)
   @items[index].children = children
@@ -130,10 +134,10 @@ fn Layout.is_within(self, item: Item, groups: [Text]) -> Bool {
   rest.is_empty()
 }
 
-pub fn Layout.find(self, reference: Reference, location: Location) -> read Item {
+fn Layout.index_of(self, reference: Reference, location: Location) -> Size {
   namesakes = if @by_name.get(reference.name) is some(found) { found[..] } else { [] }
   matches = namesakes.filter(index => @is_within(@items[index], reference.groups))
-  if matches is [index] { return @items[index] }
+  if matches is [index] { return index }
 
   problem = if matches.is_empty() {
     "isn't a field of this program"
@@ -142,6 +146,18 @@ pub fn Layout.find(self, reference: Reference, location: Location) -> read Item 
   }
 
   fail Mistake { location, message: "{reference.notation()} {problem}" }
+}
+
+// The item that a statement names. Any overlay that it's in is then in use.
+pub fn Layout.find(edit self, reference: Reference, location: Location) -> Item {
+  found = @index_of(reference, location)
+  var next: Size? = found
+  while next is some(index) {
+    if @items[index].is_overlay { @used_overlays.add(index) }
+    next = @items[index].parent
+  }
+
+  @items[found]
 }
 
 // The named elementary fields that make up an item, leaving out any overlays inside it.
@@ -155,4 +171,17 @@ pub fn Layout.elements(self, item: Item) -> List<Item> {
   } else {
     @elements(@items[child])
   })
+}
+
+// Lists each area's elements, once all of the program's statements have found their fields.
+pub fn Layout.list_elements(self, edit areas: List<Area>) {
+  for index, item in @items {
+    is_a_view = if item.is_overlay { @used_overlays.has(index) } else { item.parent is none }
+    if not is_a_view { continue }
+
+    areas[item.field.area].elements.append(@elements(item).map(element => {
+      picture = element.field.picture else panic("an elementary field has a picture")
+      Element { name: element.name, bytes: element.field.bytes, picture }
+    }))
+  }
 }

@@ -14,7 +14,8 @@ fn layout_of(text: Str) -> Layout {
 // The area and the bytes of the field `name`, or else what's wrong.
 fn position(text: Str, name: Str, groups: List<Text> = []) -> Text {
   {
-    field = layout_of(text).find(Reference { name, groups }, here).field
+    var layout = layout_of(text)
+    field = layout.find(Reference { name, groups }, here).field
     "{field.area}:{field.bytes.start}..{field.bytes.end}"
   } catch mistake {
     mistake.message
@@ -56,7 +57,7 @@ test "a layout that makes no sense is refused" {
 }
 
 test "a group's elements leave out fillers and overlays" {
-  layout = layout_of(payment)
+  var layout = layout_of(payment)
   (name, expected) = each(("R", "A B E"), ("H", "C D"), ("D", "D"))
   item = layout.find(Reference { name }, here)
   expect layout.elements(item).map(element => element.name).join(" ") == expected

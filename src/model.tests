@@ -4,6 +4,7 @@ import random
 import ./findings
 import ./flow
 import ./helpers { batch_of }
+import ./value { Value }
 
 type Format = text | zoned | packed
 data Pic { format: Format, whole: Int, scale: Int, is_signed: Bool }
@@ -141,15 +142,26 @@ fn convert(
   cut(edit harms, put(edit harms, sent, unsigned, (a, b) => a.place == b.place, false), to)
 }
 
+// Only the last record is an overlay.
+fn Slot.is_in_overlay(self) -> Bool { @name == "R3" or @name.starts_with("F3-") }
+
+// Whether a numeric field that's in use takes just the number's bytes, and has each of its digits.
+fn World.has_own_field(self, held: Held) -> Bool {
+  is_overlay_used = @transfers.any(each => each.from.is_in_overlay() or each.to.is_in_overlay())
+  @slots.any(slot => {
+    pic = slot.pic else return false
+    view = filled(slot.area, slot.start, pic)
+    pic.format is not :text
+      and (is_overlay_used or not slot.is_in_overlay())
+      and (view.area, view.is_packed, view.bytes) == (held.area, held.is_packed, held.bytes)
+      and held.digits.all(digit => view.digits.any(other => other.half_byte == digit.half_byte))
+  })
+}
+
 // What the transfer leaves in its receiver, which has no digits if nothing gets there.
 fn World.run(self, edit harms: List<Harm>, transfer: Transfer, held: Held) -> Held {
   Transfer { from, to, .. } = transfer
-  has_own_field = @slots.any(slot => {
-    slot.pic is not none
-      and slot.area == held.area
-      and List.filled_by(slot.size, i => slot.start + i) == held.bytes
-  })
-
+  has_own_field = @has_own_field(held)
   bytes = if has_own_field { held.digits.map(digit => digit.half_byte / 2) } else { held.bytes }
   if from.area != held.area or not bytes.any(byte => from.has(byte)) {
     return Held { ..held, digits: [] }
@@ -281,6 +293,30 @@ test "the findings and their paths are the model's, in any order of the moves" (
     check(world)
     world.transfers.reverse()
     check(world)
+  }
+}
+
+// Each overlay fits some value exactly, since no other would be taken for that value's field.
+test "overlays that no statement uses change nothing" (seed: u64) {
+  for offset in 0..10 {
+    world = random_world(seed +% u64(offset))
+    lines = world.transfers.map(transfer => transfer.line).join(";")
+    plain = batch_of([lines, world.layout.join(";")])
+    reached = flow.reach(plain)
+
+    var layout = copy world.layout
+    for each in reached {
+      Value { area, bytes, picture, .. } = each.value
+      if area > 2 { continue }
+
+      filler = if bytes.start == 0 { "" } else { "05 PIC X({bytes.start})" }
+      for spelled in [picture.notation(), "X({bytes.size()})"] {
+        layout.push("01 UNUSED REDEFINES R{area}; {filler}; 05 WHOLE PIC {spelled}")
+      }
+    }
+
+    overlaid = batch_of([lines, layout.join(";")])
+    expect findings.find(overlaid, flow.reach(overlaid)) == findings.find(plain, reached)
   }
 }
 

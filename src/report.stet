@@ -27,8 +27,8 @@ fn value_text(value: Value) -> Text { value.picture.notation_of(value.shape) }
 fn whereabouts(batch: Batch, value: Value) -> Text {
   area = batch.areas[value.area]
   position = "{bytes_text(value.bytes)} of {area.name}"
-  name = area.fields.get(value.bytes) else return position
-  if name == area.name { name } else { "{name}, {position}" }
+  element = area.elements.first_where(each => each.bytes == value.bytes) else return position
+  if element.name == area.name { element.name } else { "{element.name}, {position}" }
 }
 
 fn step_cells(step: Step) -> List<Text> {

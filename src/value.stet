@@ -125,6 +125,13 @@ pub fn Value.read_as(self, reader: Picture, field: Span) -> Fate {
   :cut(@shape.damage_in(room), left)
 }
 
+// Whether this is a numeric field that takes just the value's bytes, and reads all of its digits.
+pub fn Value.belongs_in(self, picture: Picture, field: Span) -> Bool {
+  field == @bytes
+    and picture.usage is not :text
+    and @read_as(picture, field) is :cut(Damage { leading: 0, trailing: 0, decimals: 0, .. }, _)
+}
+
 // Stores the value as a number, lined up on the decimal point, in the field at `origin` of `area`.
 pub fn Value.stored_as(self, area: Size, origin: Int, picture: Picture) -> Fate {
   require picture.usage is not :text
