@@ -4,7 +4,9 @@
 - **What do the extracts look like?** The spec gives no format. We take the programs to be COBOL on
   an IBM mainframe, and read a one-line-per-item form of its layouts and moves (see README.md).
 - **What is a source?** We trace only what an analyst names in a `SOURCE` line. So that a forgotten
-  source can't pass for a clean result, a narrowing that no source reaches is listed as not checked.
+  source can't pass for a clean result, each field that no source reaches is tried as if it had one,
+  and the moves that would harm it are listed as not checked. But once any of a field's bytes gets
+  some source's value, we take it to get nothing else, so a second source for it can be forgotten.
 - **Is reading part of a value through an overlay a loss?** We say that it is, since that's how an
   old layout chops a widened field. So a deliberate split, such as a date's year, is reported too.
 
@@ -18,6 +20,8 @@
 5. Lost leading digits and lost decimal places are never mixed in one finding.
 6. The order in which the moves are listed doesn't change which losses are found.
 7. A line that the checker doesn't understand stops the run. It's never skipped.
+8. A forgotten source can't pass for a clean result: if no source reaches a field, and some order of
+   the moves would harm a value that fills it, the first move to do so is counted as not checked.
 
 ## Other rules
 - Each narrowing is reported once, for its worst value, by a shortest path. Each field that a
@@ -41,4 +45,5 @@
 - Lines before a file's first `PROGRAM` belong to one unnamed program, which all the files share.
 - The run stops at the first mistake. Input with no `SOURCE` is one, and so is a `FILE` line for a
   file that no program uses.
+- A field that has no source is only followed as far as its first loss. Adding the source may show more.
 - Moves that weren't checked don't change the exit code.

@@ -109,7 +109,7 @@ fn Builder.add_step(edit self, context: Context, statement: Str, from: Operand, 
 
 fn Builder.add_source(edit self, context: Context, statement: Str, item: Item, picture: Picture) {
   name = "the source"
-  source = Value(@add_area(name), 0, picture, picture.widest())
+  source = Value.widest(@add_area(name), 0, picture)
   from = Operand { field: Field { area: source.area, bytes: source.bytes, picture }, name }
   @add_step(context, statement, from, Operand { field: item.field, name: item.name })
   @batch.sources.push(source)

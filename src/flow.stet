@@ -26,7 +26,7 @@ pub fn sends(batch: Batch, move: Move, value: Value) -> Bool {
 }
 
 // What the step numbered `step` does to the value, which is nothing if it doesn't send it.
-fn outcome(batch: Batch, step: Size, value: Value) -> Outcome {
+pub fn outcome(batch: Batch, step: Size, value: Value) -> Outcome {
   move = batch.steps[step].move
   if sends(batch, move, value) { move.carry(value) } else { Outcome { losses: [], arrival: none } }
 }

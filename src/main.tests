@@ -71,6 +71,22 @@ test "moves that no source reaches are counted, and listed on request" with scen
   })
 }
 
+test "a forgotten source is named, though another source reaches the move" with scenarios {
+  input = "01 A PIC 99\n01 W PIC 99\n01 B PIC 9\nSOURCE W PIC 9\nMOVE A TO W\nMOVE W TO B\n"
+  report = """
+    NOT CHECKED (1)
+
+    -:6  MOVE W TO B  could lose part of A, which no source reaches
+
+    0 losses found. 1 move not checked, for lack of a source (see --unchecked).
+    """
+  with_tool(() => {
+    expect run_command("--unchecked -", input: input) == CommandResult { stdout: "{report}\n" }
+    expect run_command("--unchecked -", input: input + "SOURCE A PIC 9\n")
+      == CommandResult { stdout: "0 losses found.\n" }
+  })
+}
+
 test "input that can't be checked exits with 2, and gives no report" with scenarios {
   with_tool(() => {
     expect run_command("intake.txt x") == refusal("x: no such file or folder")

@@ -4,6 +4,8 @@ import random
 import ./findings
 import ./flow
 import ./helpers { batch_of }
+import ./span { Span }
+import ./unchecked
 import ./value { Value }
 
 type Format = text | zoned | packed
@@ -145,14 +147,17 @@ fn convert(
 // Only the last record is an overlay.
 fn Slot.is_in_overlay(self) -> Bool { @name == "R3" or @name.starts_with("F3-") }
 
+fn World.is_overlay_used(self) -> Bool {
+  @transfers.any(each => each.from.is_in_overlay() or each.to.is_in_overlay())
+}
+
 // Whether a numeric field that's in use takes just the number's bytes, and has each of its digits.
 fn World.has_own_field(self, held: Held) -> Bool {
-  is_overlay_used = @transfers.any(each => each.from.is_in_overlay() or each.to.is_in_overlay())
   @slots.any(slot => {
     pic = slot.pic else return false
     view = filled(slot.area, slot.start, pic)
     pic.format is not :text
-      and (is_overlay_used or not slot.is_in_overlay())
+      and (@is_overlay_used() or not slot.is_in_overlay())
       and (view.area, view.is_packed, view.bytes) == (held.area, held.is_packed, held.bytes)
       and held.digits.all(digit => view.digits.any(other => other.half_byte == digit.half_byte))
   })
@@ -318,6 +323,56 @@ test "overlays that no statement uses change nothing" (seed: u64) {
     overlaid = batch_of([lines, layout.join(";")])
     expect findings.find(overlaid, flow.reach(overlaid)) == findings.find(plain, reached)
   }
+}
+
+// Fills each field that no value reaches, in turn, and returns how often that leads to a loss.
+fn check_forgotten_sources(world: World) -> Int {
+  lines = world.transfers.map(transfer => transfer.line)
+  batch = batch_of([lines.join(";"), world.layout.join(";")])
+  reached = flow.reach(batch)
+  listed = Set.of(unchecked.find(batch, reached).map(each => each.step))
+
+  var loss_count = 0
+  for slot in world.slots {
+    bytes = Span { start: slot.start, end: slot.start + slot.size }
+    is_filled =
+      reached.any(each => each.value.area == slot.area and each.value.bytes.overlaps(bytes))
+    pic = slot.pic else continue
+    if is_filled or (slot.is_in_overlay() and not world.is_overlay_used()) { continue }
+
+    // The model follows the value until each order of the moves has harmed it.
+    var unharmed = Set.of([filled(slot.area, slot.start, pic)]), known = 0
+    while unharmed.size > known {
+      known = unharmed.size
+      for held in unharmed.keys() {
+        for step, transfer in world.transfers {
+          var harms = List<Harm>()
+          left = world.run(edit harms, transfer, held)
+          if not harms.is_empty() {
+            expect listed.has(step)
+            loss_count += 1
+          } else if not left.digits.is_empty() {
+            unharmed.add(left)
+          }
+        }
+      }
+    }
+  }
+
+  loss_count
+}
+
+test "a move that would harm a forgotten source is listed as not checked" (seed: u64) {
+  for offset in 0..5 {
+    _ = check_forgotten_sources(random_world(seed +% u64(offset)))
+  }
+}
+
+test "enough of the random systems have a forgotten source that would be harmed" {
+  expect List
+      .filled_by(40, seed => check_forgotten_sources(random_world(u64(seed))))
+      .count(losses => losses > 0)
+    > 20
 }
 
 test "the random systems have every kind of loss" {

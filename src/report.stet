@@ -82,9 +82,12 @@ fn finding_text(batch: Batch, reached: [Reached], finding: Finding) -> Text {
     + indented_table(path + [step_cells(step) + ["<- lost here"]])
 }
 
-table reason_text(reason: Reason) -> Str {
-  :no_source => "narrows, but no source reaches it"
-  :no_writer => "nothing writes the file, and the record has no source"
+fn reason_text(reason: Reason) -> Text {
+  match reason {
+    :no_source => "narrows, but no source reaches it"
+    :no_writer => "nothing writes the file, and the record has no source"
+    :unsourced(name) => "could lose part of {name}, which no source reaches"
+  }
 }
 
 pub fn write_findings(
@@ -105,7 +108,7 @@ pub fn write_findings(
 pub fn unchecked_section(batch: Batch, moves: [Unchecked]) -> Text {
   if moves.is_empty() { return "" }
 
-  rows = moves.map(each => step_cells(batch.steps[each.step]) + [Text(reason_text(each.reason))])
+  rows = moves.map(each => step_cells(batch.steps[each.step]) + [reason_text(each.reason)])
   "NOT CHECKED ({moves.size})\n\n{unicode.format_table(rows, [])}\n"
 }
 

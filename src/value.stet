@@ -25,9 +25,13 @@ pub fn Value.new(area: Size, origin: Int, picture: Picture, shape: Shape) -> Val
   Value { area, picture, origin, bytes, shape }
 }
 
+// A value that fills the field.
+pub fn Value.widest(area: Size, origin: Int, picture: Picture) -> Value {
+  Value(area, origin, picture, picture.widest())
+}
+
 fn text_in(area: Size, bytes: Span) -> Value {
-  picture = Picture { usage: :text, digits: Length(bytes.size()) }
-  Value(area, bytes.start, picture, picture.widest())
+  Value.widest(area, bytes.start, Picture { usage: :text, digits: Length(bytes.size()) })
 }
 
 // Where the picture ends, even if its last bytes are gone.

@@ -28,6 +28,12 @@ awk 'BEGIN {
 }' > in
 expect_summary '2,000 programs with 200,000 moves' '200 losses found.'
 
+# With a source for only one field in 100, all of the others are tried as forgotten sources.
+sed 's/SOURCE IN-REC/SOURCE I0 PIC S9(12)V99/' in > sparse
+mv sparse in
+expect_summary 'the same with few sources' \
+  '200 losses found. 200 moves not checked, for lack of a source (see --unchecked).'
+
 awk 'BEGIN {
   print "01 REC"
   for (f = 0; f <= 10000; f++) print "05 F" f " PIC 9(" (f < 10000 ? 12 : 10) ")"
@@ -46,3 +52,18 @@ MOVE A TO B
 MOVE B TO C
 END
 expect_summary 'the longest fields' '1 loss found.'
+
+# No source reaches the buffer, and trying its fields mustn't cost the square of its length.
+cat > in <<'END'
+01 BUFFER
+05 HEAD PIC X
+05 TAIL PIC X(29999)
+01 SHIFTED REDEFINES BUFFER
+05 FRONT PIC X(29999)
+01 SMALL PIC 9
+SOURCE SMALL PIC 99
+MOVE TAIL TO FRONT
+MOVE FRONT TO TAIL
+END
+expect_summary 'a long buffer that has no source, shifted both ways' \
+  '1 loss found. 2 moves not checked, for lack of a source (see --unchecked).'
