@@ -24,8 +24,9 @@
    the moves would harm a value that fills it, the first move to do so is counted as not checked.
 
 ## Other rules
-- Each narrowing is reported once, for its worst value, by a shortest path. Each field that a
-  whole-record move cuts is a narrowing of its own.
+- Each narrowing is reported once, for its worst value, by a shortest path. That's the largest value
+  for leading digits, and the finest for decimal places. Each field that a whole-record move cuts is
+  a narrowing of its own.
 - What's left of a chopped value is traced further. A garbled value isn't.
 - Sources add up. A narrow `SOURCE` for a field doesn't cancel a wide one for its record.
 - A field that lies wholly past the end of a shorter record loses its leading digits.

@@ -15,12 +15,15 @@ fn narrowing(step: Size, loss: Loss) -> Narrowing {
   Narrowing { kind: loss.kind, step, stage: loss.stage, start: loss.value.bytes.start }
 }
 
-// The worst loss of leading digits is that of the largest value, since that says how wide the field
-// has to be.
+// The worst loss of leading digits is that of the largest value, and of decimal places that of the
+// finest, since those say how wide the field has to be.
 fn is_worse(loss: Loss, other: Loss) -> Bool {
-  top = loss.value.shape.places.end
-  other_top = other.value.shape.places.end
-  if loss.kind is :leading_digits and top != other_top { return top > other_top }
+  ours = loss.value.shape.places
+  theirs = other.value.shape.places
+  if loss.kind is :leading_digits and ours.end != theirs.end { return ours.end > theirs.end }
+  if loss.kind is :decimal_places and ours.start != theirs.start {
+    return ours.start < theirs.start
+  }
 
   loss.count > other.count
 }

@@ -113,3 +113,9 @@ test "a number that's made of two fields reports its top one" {
   expect found([record, "SOURCE LOW; SOURCE HIGH; MOVE N TO W"])
     == ["leading_digits 4: SOURCE HIGH, MOVE N TO W"]
 }
+
+test "a fraction that's made of two fields reports its last one" {
+  record = "01 R; 05 HIGH PIC 999; 05 LOW PIC 9; 01 N REDEFINES R PIC V9(4); 01 W PIC 9"
+  expect found([record, each("SOURCE LOW; SOURCE HIGH", "SOURCE HIGH; SOURCE LOW"), "MOVE N TO W"])
+    == ["decimal_places 1: SOURCE LOW, MOVE N TO W"]
+}

@@ -55,6 +55,19 @@ test "each kind of loss says what's lost, and why" with scenarios {
   })
 }
 
+test "a field's shortfall is given if it's more than the digits that are lost" with scenarios {
+  record = "01 R; 05 HIGH PIC 9(4); 05 LOW PIC 9(8); SOURCE R; MOVE N TO W; 01 N REDEFINES R PIC"
+  with_tool(() => {
+    expect explanations("{record} 9(12); 01 W PIC 999")
+      == ["Loses 4 leading digits of 9(4)0(8), because W is 9(3). It needs 9 more whole digits."]
+    expect explanations("{record} V9(12); 01 W PIC V9")
+      == ["Loses 8 decimal places of V0(4)9(8), because W is V9. It needs 11 more decimal places."]
+    expect explanations("{record} 9(12); 01 W PIC 9(11)")
+      == ["Loses 1 leading digit of 9(4)0(8), because W is 9(11)."]
+    expect explanations("{record} {each("9(12); 01 W PIC 9(12)", "V9(12); 01 W PIC V9(12)")}") == []
+  })
+}
+
 test "moves that no source reaches are counted, and listed on request" with scenarios {
   input = "01 A PIC 99\n01 B PIC 9\nSOURCE B\nMOVE A TO B\nREAD F INTO A\n"
   summary = "0 losses found. 2 moves not checked, for lack of a source (see --unchecked).\n"

@@ -126,6 +126,20 @@ pub fn Move.carry(self, value: Value) -> Outcome {
   Outcome { losses, arrival }
 }
 
+// How many more places a numeric receiver needs to avoid this loss of digits. That's more than the
+// loss's count if the value has zeros between its digits and the receiver's, as 9(4)0(8) may.
+pub fn Move.shortfall(self, loss: Loss) -> Int? {
+  (_, to) = try @conversion()
+  if loss.stage is :reading or to.usage is :text { return none }
+
+  needed = loss.value.shape.places
+  match loss.kind {
+    :leading_digits => needed.end - to.room().places.end
+    :decimal_places => to.room().places.start - needed.start
+    :trailing_digits | :sign | :garbled => none
+  }
+}
+
 // The words that the claims above use.
 
 spec fn is_as_large(arrival: Value, value: Value) -> Bool {

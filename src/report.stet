@@ -66,6 +66,15 @@ fn cause_text(step: Step, loss: Loss) -> Text {
   }
 }
 
+// An analyst sizes the new field by the count of lost digits, so say when that wouldn't be enough.
+fn shortfall_text(step: Step, loss: Loss) -> Text {
+  places = step.move.shortfall(loss) else return ""
+  if places == loss.count { return "" }
+
+  unit = if loss.kind is :leading_digits { "whole digits" } else { "decimal places" }
+  " It needs {places} more {unit}."
+}
+
 fn indented_table(rows: [List<Text>]) -> Text {
   unicode.format_table(rows, []).lines().map(line => "    {line}\n").join("")
 }
@@ -78,7 +87,8 @@ fn finding_text(batch: Batch, reached: [Reached], finding: Finding) -> Text {
   })
 
   unicode.format_table([step_cells(step)], [])
-    + "  {harm_text(finding.loss)}, because {cause_text(step, finding.loss)}.\n"
+    + "  {harm_text(finding.loss)}, because {cause_text(step, finding.loss)}."
+    + "{shortfall_text(step, finding.loss)}\n"
     + indented_table(path + [step_cells(step) + ["<- lost here"]])
 }
 

@@ -20,8 +20,7 @@ fn narrows(move: Move) -> Bool {
 }
 
 // What would happen if the fields that no source reaches had sources after all. `seen` has the
-// values that would turn up unharmed, and `harmful` has a field's name for each step that harms
-// one.
+// values that would turn up unharmed. `harmful` has each step that harms one, and names its field.
 data Trial { seen: Set<Value> = Set(), harmful: Map<Size, Text> = Map() }
 
 // Follows a field's value only as far as its first loss, which is enough to rule out a clean
