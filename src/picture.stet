@@ -20,7 +20,20 @@ pub data Mask { spelling: Text, byte_count: Int, digit_bytes: List<Span>, sign_b
 
 // `digits` counts the characters of a text. The last `scale` of them are decimal places.
 pub data Picture { usage: Usage, digits: Length, scale: Length = 0, is_signed: Bool = false }
-  where scale <= digits
+  where scale <= digits,
+    usage is not :binary or digits <= max_binary_digits,
+    if usage is :edited(mask) { mask.is_for(digits) } else { true }
+
+// Whether the mask has this many digits, and they and its sign are within its bytes.
+fn Mask.is_for(self, digits: Length) -> Bool {
+  claim if result {
+    @digits_before(0) == 0 and @digits_before(@byte_count) == digits and @byte_count > 0
+  }
+
+  @digit_bytes.all(span => 0 <= span.start < span.end <= @byte_count)
+    and @digit_bytes.sum(span => span.end - span.start) == digits
+    and 0 <= (@sign_byte else 0) < @byte_count
+}
 
 pub table BadPicture  | message: Str {
   malformed           | "isn't a picture that's understood, such as X(10), S9(7)V99 or ZZ,ZZ9.99-"
@@ -161,6 +174,7 @@ pub fn Picture.widest(self) -> Shape {
 // in any one byte.
 fn Picture.digits_before(self, offset: Int) -> Int {
   require @usage is not :binary
+  claim if @usage is :edited(mask) { result == mask.digits_before(offset) } else { true }
 
   if @usage is :edited(mask) {
     return mask.digit_bytes.sum(span => span.intersection(Span { start: 0, end: offset }).size())
@@ -177,6 +191,27 @@ pub spec fn Picture.byte_of(self, place: Int) -> Int {
   if @usage is :packed { @digits / 2 - (from_right + 1) / 2 } else { @digits - 1 - from_right }
 }
 
+spec fn Mask.digits_before(self, offset: Int) -> Int {
+  @digit_bytes.sum(span => max(min(span.end, offset) - max(span.start, 0), 0))
+}
+
+// Whether the place's digit is stored in the first `offset` bytes of the field.
+pub spec fn Picture.is_before(self, place: Int, offset: Int) -> Bool {
+  :edited(mask) = @usage else return @byte_of(place) < offset
+  @digits - @scale - place <= mask.digits_before(offset)
+}
+
+pub proof fn Picture.bytes_are_in_order(self, offset: Int, later: Int) {
+  require offset <= later
+  claim every place: Int {
+    if @is_before(place, offset) { @is_before(place, later) }
+  }
+}
+
+pub spec fn Picture.sign_byte(self) -> Int {
+  if @usage is :edited(Mask { sign_byte: some(byte), .. }) { byte } else { @byte_count() - 1 }
+}
+
 // The places, and the sign, that are stored in these bytes of the field, counted from 0.
 pub fn Picture.room_in(self, bytes: Span) -> Room {
   require @usage is not :binary
@@ -186,6 +221,13 @@ pub fn Picture.room_in(self, bytes: Span) -> Room {
         == (-@scale <= place < @digits - @scale and bytes.start <= @byte_of(place) < bytes.end)
     }
   }
+
+  claim every place in -@scale..@digits - @scale {
+    (place < result.places.end) == not @is_before(place, bytes.start)
+      and (place >= result.places.start) == @is_before(place, bytes.end)
+  }
+
+  claim result.has_sign == (@is_signed and bytes.has(@sign_byte()))
 
   top = @digits - @scale
   places = Span { start: top - @digits_before(bytes.end), end: top - @digits_before(bytes.start) }

@@ -5,9 +5,19 @@ import ./span { Span }
 
 // The value lies in a record or a file, whose number is `area`. It was last stored by `picture`,
 // which begins at the byte `origin`. After a whole-record move, only `bytes` of that may be left.
-pub data Value { area: Size, picture: Picture, origin: Int, bytes: Span, shape: Shape }
+pub type Value {
+  pub readonly area: Size,
+  pub readonly picture: Picture,
+  pub readonly origin: Int,
+  pub readonly bytes: Span,
+  pub readonly shape: Shape,
+}
   where shape.places.start < shape.places.end,
     picture.usage is not :text or is_whole_text(picture, origin, bytes, shape)
+  // A value never has digits or a sign that its bytes couldn't hold.
+  claim @origin <= @bytes.start < @bytes.end <= @origin + @picture.byte_count()
+  claim fits(@shape, @picture)
+  claim @lies_within(@bytes.start, @bytes.end)
 
 // Text has no decimal point to keep track of, so a piece of one is just a shorter text.
 fn is_whole_text(picture: Picture, origin: Int, bytes: Span, shape: Shape) -> Bool {
@@ -21,6 +31,8 @@ pub type Fate = cut(damage: Damage, left: Value?) | garbled
 
 // A value of this shape in the field that begins at the byte `origin`.
 pub fn Value.new(area: Size, origin: Int, picture: Picture, shape: Shape) -> Value {
+  proved require fits(shape, picture)
+
   bytes = Span { start: origin, end: origin + picture.byte_count() }
   Value { area, picture, origin, bytes, shape }
 }
@@ -149,5 +161,34 @@ pub fn Value.stored_as(self, area: Size, origin: Int, picture: Picture) -> Fate 
 // sign has no place.
 pub fn Value.spelled_in(self, area: Size, field: Span) -> Fate {
   digits = Picture { usage: :zoned, digits: @picture.digits, scale: @picture.scale }
-  Value(area, field.start, digits, @shape).clipped(field)
+  unsigned = Value(area, field.start, digits, Shape { ..@shape, may_be_negative: false })
+  :cut(damage, left) =
+    unsigned.clipped(field) else panic("only a binary number is garbled by a cut")
+  :cut(Damage { ..damage, sign: @shape.may_be_negative }, left)
+}
+
+// The words that claims about values use.
+
+pub spec fn fits(shape: Shape, picture: Picture) -> Bool {
+  -picture.scale <= shape.places.start
+    and shape.places.end <= picture.digits - picture.scale
+    and (picture.is_signed or not shape.may_be_negative)
+}
+
+// Whether the place's digit is stored before this byte of the area.
+pub spec fn Value.is_before(self, place: Int, byte: Int) -> Bool {
+  @picture.is_before(place, byte - @origin)
+}
+
+// Whether the bytes from `start` up to `end` hold all of the digits, and the sign if it's needed.
+pub spec fn Value.lies_within(self, start: Int, end: Int) -> Bool {
+  if @picture.usage is :binary {
+    last = @origin + @picture.byte_count()
+    bits = 8 * (last - max(start, @bytes.start)) - 1
+    return start < last <= end and 10 * (@shape.places.end + @picture.scale) <= 3 * bits
+  }
+
+  not @is_before(@shape.places.end - 1, start)
+    and @is_before(@shape.places.start, end)
+    and (not @shape.may_be_negative or start <= @origin + @picture.sign_byte() < end)
 }
