@@ -2,7 +2,7 @@
 import ./picture { Picture }
 import ./shape { Damage }
 import ./span { Span }
-import ./value { Fate, Value }
+import ./value { Fate, Value, is_harmless, remainder }
 
 // Some bytes of a record or a file, whose number is `area`. A group or a file has no picture.
 pub data Field { area: Size, bytes: Span, picture: Picture? }
@@ -23,11 +23,7 @@ pub data Outcome { losses: List<Loss>, arrival: Value? }
 
 // Adds a loss for each kind of harm in `fate`, and returns what's left of the value.
 fn record(edit losses: List<Loss>, stage: Stage, value: Value, fate: Fate) -> Value? {
-  claim result == match fate {
-    :cut(_, left) => left
-    :garbled => none
-  }
-
+  claim result == remainder(fate)
   claim every kind: Kind {
     has_kind(losses, kind) == (has_kind(old losses, kind) or is_harmed(fate, kind))
   }
@@ -67,6 +63,15 @@ fn Move.read(self, value: Value) -> Fate {
       and sent.shape == value.shape
   }
 
+  claim if @copies_bytes() {
+    is_harmless(result) == value.lies_within(@sender.bytes.start, @sender.bytes.end)
+      and value.is_remainder(remainder(result), @sender.bytes.start, @sender.bytes.end)
+  }
+
+  claim if @copies_bytes() and remainder(result) is some(sent) {
+    value.is_copied_to(sent, @sender.bytes.start, @sender.bytes.end, 0)
+  }
+
   (from, _) = @conversion() else return value.clipped(@sender.bytes)
   value.read_as(from, @sender.bytes)
 }
@@ -80,6 +85,18 @@ fn Move.store(self, value: Value) -> Fate {
       and (damage.decimals > 0) == (value.shape.places.start < -to.scale)
       and damage.sign == (value.shape.may_be_negative and not to.is_signed)
       and if left is some(arrival) { is_fitted(arrival, value, to) } else { true }
+  }
+
+  spec start = @sender.bytes.start
+  spec end = @receiver.bytes.end - (@receiver.bytes.start - start)
+  claim if @copies_bytes() {
+    is_harmless(result) == value.lies_within(start, end)
+      and value.is_remainder(remainder(result), start, end)
+  }
+
+  claim if @copies_bytes() and remainder(result) is some(arrival) {
+    arrival.area == @receiver.area
+      and value.is_copied_to(arrival, start, end, @receiver.bytes.start - start)
   }
 
   Field { area, bytes, .. } = @receiver
@@ -108,14 +125,27 @@ pub fn Move.carry(self, value: Value) -> Outcome {
 
   // A whole-record move keeps the bytes that both records have, each at its own position.
   spec distance = @receiver.bytes.start - @sender.bytes.start
-  claim if (@sender.picture is none or @receiver.picture is none)
-      and result.arrival is some(arrival) {
+  spec shared_end = min(@sender.bytes.end, @receiver.bytes.end - distance)
+  claim if @copies_bytes() and result.arrival is some(arrival) {
     arrival.area == @receiver.area
-      and arrival.bytes.start == max(value.bytes.start, @sender.bytes.start) + distance
-      and arrival.bytes.end
-        == min(min(value.bytes.end, @sender.bytes.end) + distance, @receiver.bytes.end)
-      and (value.picture.usage is :text
-        or (arrival.picture == value.picture and arrival.origin == value.origin + distance))
+      and value.is_copied_to(arrival, @sender.bytes.start, shared_end, distance)
+  }
+
+  // It reports a loss just when a digit or the sign is outside the bytes that both records have.
+  claim if @copies_bytes() {
+    result.losses.is_empty() == value.lies_within(@sender.bytes.start, shared_end)
+  }
+
+  // So a value whose bytes all fit raises no alarm, and arrives as it was.
+  claim if @copies_bytes()
+      and @sender.bytes.start <= value.bytes.start
+      and value.bytes.end <= shared_end {
+    result.losses.is_empty() and result.arrival is some(arrival) and arrival.shape == value.shape
+  }
+
+  // It delivers each digit that's in those bytes, even if it loses others.
+  claim if @copies_bytes() {
+    value.is_remainder(result.arrival, @sender.bytes.start, shared_end)
   }
 
   var losses = List<Loss>()
@@ -185,6 +215,13 @@ spec fn accounts_for(fate: Fate, value: Value) -> Bool {
       and damage.sign == (value.shape.may_be_negative and not rest.shape.may_be_negative)
       and (value.shape.may_be_negative or not rest.shape.may_be_negative)
   }
+}
+
+// Whether it's a whole-record move, or one of a text or a printed number to a text.
+spec fn Move.copies_bytes(self) -> Bool {
+  from = @sender.picture else return true
+  to = @receiver.picture else return true
+  from.usage is :text | :edited(_) and to.usage is :text
 }
 
 spec fn Move.converts_to_number(self) -> Bool {

@@ -202,9 +202,8 @@ pub spec fn Picture.is_before(self, place: Int, offset: Int) -> Bool {
 }
 
 pub proof fn Picture.bytes_are_in_order(self, offset: Int, later: Int) {
-  require offset <= later
   claim every place: Int {
-    if @is_before(place, offset) { @is_before(place, later) }
+    if offset <= later and @is_before(place, offset) { @is_before(place, later) }
   }
 }
 

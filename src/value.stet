@@ -77,6 +77,17 @@ pub fn Value.has_digits_in(self, window: Span) -> Bool {
 
 // Keeps only the bytes that are in `window`.
 pub fn Value.clipped(self, window: Span) -> Fate {
+  claim is_harmless(result) == @lies_within(window.start, window.end)
+  claim @picture.usage is :binary or result is :cut(_, _)
+  claim @is_remainder(remainder(result), window.start, window.end)
+  claim if remainder(result) is some(rest) {
+    rest.area == @area and @is_copied_to(rest, window.start, window.end, 0)
+  }
+
+  proof @picture.bytes_are_in_order(window.start - @origin, @bytes.start - @origin)
+  proof @picture.bytes_are_in_order(@bytes.start - @origin, window.start - @origin)
+  proof @picture.bytes_are_in_order(window.end - @origin, @bytes.end - @origin)
+  proof @picture.bytes_are_in_order(@bytes.end - @origin, window.end - @origin)
   room = @room_in(window) else return :garbled
   bytes = @bytes.intersection(window)
   left = @shape.kept_in(room).map(shape => {
@@ -191,4 +202,48 @@ pub spec fn Value.lies_within(self, start: Int, end: Int) -> Bool {
   not @is_before(@shape.places.end - 1, start)
     and @is_before(@shape.places.start, end)
     and (not @shape.may_be_negative or start <= @origin + @picture.sign_byte() < end)
+}
+
+pub spec fn Value.has_digit_in(self, place: Int, start: Int, end: Int) -> Bool {
+  @shape.places.start <= place < @shape.places.end
+    and @is_before(place, end)
+    and not @is_before(place, start)
+}
+
+pub spec fn remainder(fate: Fate) -> Value? {
+  if fate is :cut(_, left) { left } else { none }
+}
+
+pub spec fn is_harmless(fate: Fate) -> Bool {
+  fate is :cut(Damage { leading: 0, trailing: 0, decimals: 0, sign: false }, some(_))
+}
+
+// Whether `left` has just the value's digits that are in these bytes. A binary number is all or
+// none.
+pub spec fn Value.is_remainder(self, left: Value?, start: Int, end: Int) -> Bool {
+  if @picture.usage is :binary {
+    return if left is some(rest) { rest.shape == @shape } else { not @lies_within(start, end) }
+  }
+
+  rest = left else return every place: Int { not @has_digit_in(place, start, end) }
+
+  // A text's places are numbered afresh.
+  if @picture.usage is :text {
+    return rest.shape.places.end == min(@bytes.end, end) - max(@bytes.start, start)
+  }
+
+  every place: Int {
+    rest.shape.places.has(place) == @has_digit_in(place, start, end)
+  }
+}
+
+// Whether `copied` is the value's bytes from `start` up to `end`, `distance` bytes further along.
+pub spec fn Value.is_copied_to(self, copied: Value, start: Int, end: Int, distance: Int) -> Bool {
+  copied.bytes.start == max(@bytes.start, start) + distance
+    and copied.bytes.end == min(@bytes.end, end) + distance
+    and if @picture.usage is :text {
+      copied.picture.usage is :text
+    } else {
+      copied.picture == @picture and copied.origin == @origin + distance
+    }
 }
