@@ -2,7 +2,7 @@
 import ./picture { Picture }
 import ./shape { Damage }
 import ./span { Span }
-import ./value { Fate, Value, is_harmless, remainder }
+import ./value { Fate, Sieve, Value, is_harmless, remainder }
 
 // Some bytes of a record or a file, whose number is `area`. A group or a file has no picture.
 pub data Field { area: Size, bytes: Span, picture: Picture? }
@@ -31,6 +31,21 @@ fn record(edit losses: List<Loss>, stage: Stage, value: Value, fate: Fate) -> Va
   claim losses.is_empty()
     == ((old losses).is_empty() and Kind.all.all(kind => not is_harmed(fate, kind)))
 
+  claim every loss in losses {
+    (old losses).has(loss)
+      or (loss.stage == stage
+        and loss.value == value
+        and 0 < loss.count == harm_count(fate, loss.kind))
+  }
+
+  claim lost_digits(losses)
+    == lost_digits(old losses)
+      + if fate is :cut(damage, _) {
+        max(damage.leading, 0) + max(damage.trailing, 0) + max(damage.decimals, 0)
+      } else {
+        0
+      }
+
   :cut(damage, left) = fate else {
     losses.push(Loss { kind: :garbled, count: 1, stage, value })
     return none
@@ -58,6 +73,7 @@ fn Move.conversion(self) -> (Picture, Picture)? {
 
 fn Move.read(self, value: Value) -> Fate {
   claim accounts_for(result, value)
+  claim value.is_tally(result, @sieve(:reading))
   claim if @sender.holds(value) and @converts_to_number() {
     result is :cut(Damage { leading: 0, trailing: 0, decimals: 0, sign: false }, some(sent))
       and sent.shape == value.shape
@@ -78,11 +94,12 @@ fn Move.read(self, value: Value) -> Fate {
 
 fn Move.store(self, value: Value) -> Fate {
   claim accounts_for(result, value)
+  claim value.is_tally(result, @sieve(:storing))
   claim if @converts_to_number() and @receiver.picture is some(to) {
     result is :cut(damage, left)
       and damage.trailing == 0
-      and (damage.leading > 0) == (value.shape.places.end > to.digits - to.scale)
-      and (damage.decimals > 0) == (value.shape.places.start < -to.scale)
+      and damage.leading == digits_above(value, to)
+      and damage.decimals == digits_below(value, to)
       and damage.sign == (value.shape.may_be_negative and not to.is_signed)
       and if left is some(arrival) { is_fitted(arrival, value, to) } else { true }
   }
@@ -100,8 +117,11 @@ fn Move.store(self, value: Value) -> Fate {
   }
 
   Field { area, bytes, .. } = @receiver
-  (_, to) =
-    @conversion() else return value.copied(area, bytes.start - @sender.bytes.start).clipped(bytes)
+  (_, to) = @conversion() else {
+    copied = value.copied(area, bytes.start - @sender.bytes.start)
+    proof value.same_losses(@sieve(:storing), copied, :bytes(bytes.start, bytes.end))
+    return copied.clipped(bytes)
+  }
 
   if to.usage is :text { return value.spelled_in(area, bytes) }
   value.stored_as(area, bytes.start, to)
@@ -121,6 +141,31 @@ pub fn Move.carry(self, value: Value) -> Outcome {
       and not has_kind(result.losses, :trailing_digits)
       and not has_kind(result.losses, :garbled)
       and if result.arrival is some(arrival) { is_fitted(arrival, value, to) } else { true }
+  }
+
+  // Each loss counts just the digits of its kind that its stage has no room for.
+  claim every loss in result.losses { 0 < loss.count == @true_count(loss) }
+
+  // So between numbers, it's how many of the value's digits are above or below the receiver's.
+  claim if @sender.holds(value) and @receiver.picture is some(to) and to.usage is not :text {
+    every loss in result.losses {
+      loss.stage is :storing and match loss.kind {
+        :leading_digits => loss.count == digits_above(value, to)
+        :decimal_places => loss.count == digits_below(value, to)
+        else => true
+      }
+    }
+  }
+
+  // Unless it's garbled, each of the value's digits either arrives or is in one loss's count.
+  claim has_kind(result.losses, :garbled)
+    or lost_digits(result.losses) + (result.arrival.map(digit_count) else 0) == digit_count(value)
+
+  // The value that a loss names is the one that was sent, or else what the sender read of it.
+  claim every loss in result.losses {
+    if loss.stage is :reading or (@sender.holds(value) and @converts_to_number()) {
+      loss.value.shape == value.shape
+    }
   }
 
   // A whole-record move keeps the bytes that both records have, each at its own position.
@@ -148,9 +193,14 @@ pub fn Move.carry(self, value: Value) -> Outcome {
     value.is_remainder(result.arrival, @sender.bytes.start, shared_end)
   }
 
+  proof value.lies_within_more(@sender.bytes.start, shared_end)
   var losses = List<Loss>()
   sent = record(edit losses, :reading, value, @read(value))
     else return Outcome { losses, arrival: none }
+
+  proof if @copies_bytes() {
+    value.cuts_add_up(sent, @sender.bytes.start, @sender.bytes.end, @receiver.bytes.end - distance)
+  }
 
   arrival = record(edit losses, :storing, sent, @store(sent))
   Outcome { losses, arrival }
@@ -159,6 +209,21 @@ pub fn Move.carry(self, value: Value) -> Outcome {
 // How many more places a numeric receiver needs to avoid this loss of digits. That's more than the
 // loss's count if the value has zeros between its digits and the receiver's, as 9(4)0(8) may.
 pub fn Move.shortfall(self, loss: Loss) -> Int? {
+  // A receiver that's widened by this much has a place for each digit, and no narrower one has.
+  claim if loss.stage is :storing and @converts_to_number() and @receiver.picture is some(to) {
+    every extra: Int {
+      match loss.kind {
+        :leading_digits => result is some(places)
+          and (extra >= places) == (loss.value.shape.places.end <= to.digits - to.scale + extra)
+        :decimal_places => result is some(places)
+          and (extra >= places) == (loss.value.shape.places.start >= -(to.scale + extra))
+        else => result is none
+      }
+    }
+  } else {
+    result is none
+  }
+
   (_, to) = try @conversion()
   if loss.stage is :reading or to.usage is :text { return none }
 
@@ -192,14 +257,42 @@ spec fn has_kind(losses: [Loss], kind: Kind) -> Bool {
   any loss in losses { loss.kind == kind }
 }
 
-spec fn is_harmed(fate: Fate, kind: Kind) -> Bool {
-  :cut(damage, _) = fate else return kind is :garbled
+spec fn is_harmed(fate: Fate, kind: Kind) -> Bool { harm_count(fate, kind) > 0 }
+
+spec fn harm_count(fate: Fate, kind: Kind) -> Int {
+  :cut(damage, _) = fate else return Int(kind is :garbled)
   match kind {
-    :leading_digits => damage.leading > 0
-    :decimal_places => damage.decimals > 0
-    :trailing_digits => damage.trailing > 0
-    :sign => damage.sign
-    :garbled => false
+    :leading_digits => damage.leading
+    :decimal_places => damage.decimals
+    :trailing_digits => damage.trailing
+    :sign => Int(damage.sign)
+    :garbled => 0
+  }
+}
+
+spec fn lost_digits(losses: [Loss]) -> Int {
+  losses.sum(loss => if loss.kind is :sign | :garbled { 0 } else { loss.count })
+}
+
+// Which digits this stage of the move has room for.
+spec fn Move.sieve(self, stage: Stage) -> Sieve {
+  start = @sender.bytes.start
+  length = @receiver.bytes.end - @receiver.bytes.start
+  if @sender.picture is some(from) and @receiver.picture is some(to) and not @copies_bytes() {
+    if stage is :reading { return :read_by(from, start) }
+    return if to.usage is :text { :first(length) } else { :places_of(to) }
+  }
+
+  :bytes(start, if stage is :reading { @sender.bytes.end } else { start + length })
+}
+
+spec fn Move.true_count(self, loss: Loss) -> Int {
+  sieve = @sieve(loss.stage)
+  match loss.kind {
+    :leading_digits => loss.value.lost_leading(sieve)
+    :trailing_digits => loss.value.lost_trailing(sieve)
+    :decimal_places => loss.value.lost_decimals(sieve)
+    :sign | :garbled => 1
   }
 }
 
@@ -233,4 +326,12 @@ spec fn is_fitted(arrival: Value, value: Value, to: Picture) -> Bool {
   arrival.shape.places.start == max(value.shape.places.start, -to.scale)
     and arrival.shape.places.end == min(value.shape.places.end, to.digits - to.scale)
     and arrival.shape.may_be_negative == (value.shape.may_be_negative and to.is_signed)
+}
+
+spec fn digits_above(value: Value, to: Picture) -> Int {
+  max(value.shape.places.end - max(value.shape.places.start, to.digits - to.scale), 0)
+}
+
+spec fn digits_below(value: Value, to: Picture) -> Int {
+  max(min(value.shape.places.end, -to.scale) - value.shape.places.start, 0)
 }

@@ -2,6 +2,8 @@
 //
 // A digit's place is its power of ten: 0 for the units, 2 for the hundreds, and -1 for the first
 // decimal place. Text counts as a whole number with a digit for each character.
+part proofs/shape
+
 import ./span { Span }
 
 // `places` are those whose digit may be other than zero.
@@ -40,6 +42,8 @@ pub fn Shape.damage_in(self, room: Room) -> Damage {
   claim (result.decimals > 0) == any place: Int { place < 0 and @drops(room, place) }
   claim result.sign == (@may_be_negative and not room.has_sign)
 
+  claim @is_tally(result, place => room.places.start <= place < room.places.end)
+
   // Each digit is kept, or else counted once.
   claim result.leading
       + result.trailing
@@ -57,6 +61,21 @@ pub fn Shape.damage_in(self, room: Room) -> Damage {
   prove decimal.size() == decimal.intersection(room.places).size()
     or @drops(room, decimal.start)
     or @drops(room, decimal.end - 1)
+  spec (start, end, low, high) = (@places.start, @places.end, room.places.start, room.places.end)
+  spec lost_from = if kept_whole.is_empty() { 0 } else { kept_whole.end }
+  proof count_outside_run(start, end, low, high, start, 0)
+  proof count_outside_run(start, end, low, high, 0, end)
+  prove every place in whole.start..end {
+    @keeps_any_from(place, each => low <= each < high) == (place < lost_from)
+  }
+
+  proof count_of_run(
+    start,
+    end,
+    lost_from,
+    end,
+    place => place >= 0 and not @keeps_any_from(place, each => low <= each < high),
+  )
 
   Damage {
     leading: whole.size() - kept_whole.size() - trailing,
@@ -77,4 +96,33 @@ pub fn Shape.notation(self) -> Text {
 
 fn repeated(symbol: Str, count: Int) -> Text {
   if count <= 0 { "" } else if count <= 2 { symbol.repeat(count) } else { "{symbol}({count})" }
+}
+
+// The words that claims about counts use. They go through the digits one by one.
+
+pub spec fn Shape.is_tally(self, damage: Damage, is_kept: fn(Int) -> Bool) -> Bool {
+  damage.leading == @lost_leading(is_kept)
+    and damage.trailing == @lost_trailing(is_kept)
+    and damage.decimals == @lost_decimals(is_kept)
+}
+
+pub spec fn Shape.lost_leading(self, is_kept: fn(Int) -> Bool) -> Int {
+  opaque
+  range_list(@places.start, @places.end)
+    .count(place => place >= 0 and not @keeps_any_from(place, is_kept))
+}
+
+pub spec fn Shape.lost_trailing(self, is_kept: fn(Int) -> Bool) -> Int {
+  opaque
+  range_list(@places.start, @places.end).count(place => place >= 0 and not is_kept(place))
+    - @lost_leading(is_kept)
+}
+
+pub spec fn Shape.lost_decimals(self, is_kept: fn(Int) -> Bool) -> Int {
+  opaque
+  range_list(@places.start, @places.end).count(place => place < 0 and not is_kept(place))
+}
+
+spec fn Shape.keeps_any_from(self, lowest: Int, is_kept: fn(Int) -> Bool) -> Bool {
+  any place in lowest..@places.end { is_kept(place) }
 }

@@ -1,4 +1,6 @@
 // A source's value, or what's left of it, as it lies in storage.
+part proofs/value
+
 import ./picture { Length, Picture }
 import ./shape { Damage, Room, Shape }
 import ./span { Span }
@@ -84,11 +86,14 @@ pub fn Value.clipped(self, window: Span) -> Fate {
     rest.area == @area and @is_copied_to(rest, window.start, window.end, 0)
   }
 
+  claim @is_tally(result, :bytes(window.start, window.end))
+
   proof @picture.bytes_are_in_order(window.start - @origin, @bytes.start - @origin)
   proof @picture.bytes_are_in_order(@bytes.start - @origin, window.start - @origin)
   proof @picture.bytes_are_in_order(window.end - @origin, @bytes.end - @origin)
   proof @picture.bytes_are_in_order(@bytes.end - @origin, window.end - @origin)
   room = @room_in(window) else return :garbled
+  proof @tally_in(room, :bytes(window.start, window.end))
   bytes = @bytes.intersection(window)
   left = @shape.kept_in(room).map(shape => {
     if @picture.usage is :text { text_in(@area, bytes) } else { Value { ..self, bytes, shape } }
@@ -136,6 +141,8 @@ fn Value.is_legible_to(self, reader: Picture, field: Span) -> Bool {
 // Reads the value as a number, through a field that overlaps it. If the field's decimal point is
 // somewhere else, the digits change their places.
 pub fn Value.read_as(self, reader: Picture, field: Span) -> Fate {
+  claim @is_tally(result, :read_by(reader, field.start))
+
   if not @is_legible_to(reader, field) { return :garbled }
 
   shift = point_position(reader, field.start) - point_position(@picture, @origin)
@@ -144,6 +151,7 @@ pub fn Value.read_as(self, reader: Picture, field: Span) -> Fate {
     has_sign: reader.is_signed and field.end == @end(),
   }
 
+  proof @tally_in(room, :read_by(reader, field.start))
   number = if reader.usage is :text { Picture { ..reader, usage: :zoned } } else { reader }
   left = @shape.kept_in(room).map(kept => {
     Value(@area, field.start, number, Shape { ..kept, places: kept.places.shifted(shift) })
@@ -162,8 +170,10 @@ pub fn Value.belongs_in(self, picture: Picture, field: Span) -> Bool {
 // Stores the value as a number, lined up on the decimal point, in the field at `origin` of `area`.
 pub fn Value.stored_as(self, area: Size, origin: Int, picture: Picture) -> Fate {
   require picture.usage is not :text
+  claim @is_tally(result, :places_of(picture))
 
   room = picture.room()
+  proof @tally_in(room, :places_of(picture))
   left = @shape.kept_in(room).map(shape => Value(area, origin, picture, shape))
   :cut(@shape.damage_in(room), left)
 }
@@ -171,10 +181,13 @@ pub fn Value.stored_as(self, area: Size, origin: Int, picture: Picture) -> Fate 
 // Stores a number in a text field. Its digits go in from the left, leading zeros and all, and its
 // sign has no place.
 pub fn Value.spelled_in(self, area: Size, field: Span) -> Fate {
+  claim @is_tally(result, :first(field.end - field.start))
+
   digits = Picture { usage: :zoned, digits: @picture.digits, scale: @picture.scale }
   unsigned = Value(area, field.start, digits, Shape { ..@shape, may_be_negative: false })
   :cut(damage, left) =
     unsigned.clipped(field) else panic("only a binary number is garbled by a cut")
+  proof @same_losses(:first(field.end - field.start), unsigned, :bytes(field.start, field.end))
   :cut(Damage { ..damage, sign: @shape.may_be_negative }, left)
 }
 
@@ -204,10 +217,68 @@ pub spec fn Value.lies_within(self, start: Int, end: Int) -> Bool {
     and (not @shape.may_be_negative or start <= @origin + @picture.sign_byte() < end)
 }
 
+// Whether the value has this place's digit in these bytes. A binary number has all or none there.
 pub spec fn Value.has_digit_in(self, place: Int, start: Int, end: Int) -> Bool {
   @shape.places.start <= place < @shape.places.end
-    and @is_before(place, end)
-    and not @is_before(place, start)
+    and if @picture.usage is :binary {
+      @lies_within(start, end)
+    } else {
+      @is_before(place, end) and not @is_before(place, start)
+    }
+}
+
+// Whether the place's digit is stored where a field that begins at the byte `start` has a digit.
+pub spec fn Value.is_read_by(self, place: Int, reader: Picture, start: Int) -> Bool {
+  match @picture.usage {
+    :text | :zoned => start <= @origin + @picture.byte_of(place) < start + reader.digits
+    :packed => {
+      half_byte = 2 * (@origin + @picture.byte_count()) - 2 - (place + @picture.scale)
+      sign_half_byte = 2 * (start + reader.byte_count()) - 1
+      sign_half_byte - reader.digits <= half_byte < sign_half_byte
+    }
+
+    // These are read whole, or else garbled.
+    :binary | :edited(_) => true
+  }
+}
+
+// What decides which of a value's digits are kept.
+pub spec type Sieve =
+  | bytes(start: Int, end: Int)   // those that are stored in these bytes
+  | read_by(Picture, start: Int)  // those that lie under the digits of this overlay
+  | places_of(Picture)            // those whose places this picture has
+  | first(Int)                    // this many from the left, counting any leading zeros
+
+pub spec fn Value.keeps(self, sieve: Sieve, place: Int) -> Bool {
+  match sieve {
+    :bytes(start, end) => @has_digit_in(place, start, end)
+    :read_by(reader, start) => @is_read_by(place, reader, start)
+    :places_of(picture) => -picture.scale <= place < picture.digits - picture.scale
+    :first(count) => @picture.digits - @picture.scale - place <= count
+  }
+}
+
+// Whether `fate` counts just the digits that the sieve doesn't keep.
+pub spec fn Value.is_tally(self, fate: Fate, sieve: Sieve) -> Bool {
+  :cut(damage, _) = fate else return true
+  damage.leading == @lost_leading(sieve)
+    and damage.trailing == @lost_trailing(sieve)
+    and damage.decimals == @lost_decimals(sieve)
+}
+
+pub spec fn Value.lost_leading(self, sieve: Sieve) -> Int {
+  opaque
+  @shape.lost_leading(place => @keeps(sieve, place))
+}
+
+pub spec fn Value.lost_trailing(self, sieve: Sieve) -> Int {
+  opaque
+  @shape.lost_trailing(place => @keeps(sieve, place))
+}
+
+pub spec fn Value.lost_decimals(self, sieve: Sieve) -> Int {
+  opaque
+  @shape.lost_decimals(place => @keeps(sieve, place))
 }
 
 pub spec fn remainder(fate: Fate) -> Value? {
@@ -218,13 +289,8 @@ pub spec fn is_harmless(fate: Fate) -> Bool {
   fate is :cut(Damage { leading: 0, trailing: 0, decimals: 0, sign: false }, some(_))
 }
 
-// Whether `left` has just the value's digits that are in these bytes. A binary number is all or
-// none.
+// Whether `left` has just those of the value's digits that are in these bytes.
 pub spec fn Value.is_remainder(self, left: Value?, start: Int, end: Int) -> Bool {
-  if @picture.usage is :binary {
-    return if left is some(rest) { rest.shape == @shape } else { not @lies_within(start, end) }
-  }
-
   rest = left else return every place: Int { not @has_digit_in(place, start, end) }
 
   // A text's places are numbered afresh.

@@ -1,0 +1,56 @@
+// Lemmas about cutting a value.
+part of value
+
+pub proof fn Value.lies_within_more(self, start: Int, end: Int) {
+  claim if start <= @bytes.start and @bytes.end <= end { @lies_within(start, end) }
+
+  @picture.bytes_are_in_order(start - @origin, @bytes.start - @origin)
+  @picture.bytes_are_in_order(@bytes.end - @origin, end - @origin)
+}
+
+// Cutting a value at `end`, and then at `next_end`, is the same as cutting it once at the nearer.
+pub proof fn Value.cuts_add_up(self, rest: Value, start: Int, end: Int, next_end: Int) {
+  require @is_copied_to(rest, start, end, 0), @is_remainder(rest, start, end)
+
+  spec nearer = min(end, next_end)
+  claim every left: Value? {
+    if rest.is_remainder(left, start, next_end) { @is_remainder(left, start, nearer) }
+  }
+
+  claim if @lies_within(start, nearer) { @lies_within(start, end) }
+  claim if @lies_within(start, end) and rest.shape.may_be_negative == @shape.may_be_negative {
+    rest.lies_within(start, next_end) == @lies_within(start, nearer)
+  }
+
+  @picture.bytes_are_in_order(end - @origin, next_end - @origin)
+  @picture.bytes_are_in_order(next_end - @origin, end - @origin)
+}
+
+proof fn Value.tally_in(self, room: Room, sieve: Sieve) {
+  require every place in @shape.places.start..@shape.places.end {
+    @keeps(sieve, place) == room.places.has(place)
+  }
+
+  claim @shape.damage_in(room).leading == @lost_leading(sieve)
+  claim @shape.damage_in(room).trailing == @lost_trailing(sieve)
+  claim @shape.damage_in(room).decimals == @lost_decimals(sieve)
+
+  @shape.is_tallied_by(room, place => @keeps(sieve, place))
+}
+
+pub proof fn Value.same_losses(self, sieve: Sieve, other: Value, other_sieve: Sieve) {
+  require @shape.places == other.shape.places
+  require every place in @shape.places.start..@shape.places.end {
+    @keeps(sieve, place) == other.keeps(other_sieve, place)
+  }
+
+  claim @lost_leading(sieve) == other.lost_leading(other_sieve)
+  claim @lost_trailing(sieve) == other.lost_trailing(other_sieve)
+  claim @lost_decimals(sieve) == other.lost_decimals(other_sieve)
+
+  @shape.same_tallies(
+    place => @keeps(sieve, place),
+    other.shape,
+    place => other.keeps(other_sieve, place),
+  )
+}
