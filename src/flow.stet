@@ -1,7 +1,7 @@
 // Finds every value that the moves can put anywhere, if they run in any order and any number of
 // times.
 import ./batch { Batch }
-import ./move { Loss, Move, Outcome }
+import ./move { Loss, Move, Outcome, is_as_large }
 import ./value { Value }
 
 // A value that can turn up, and how: the step numbered `step` makes it from the value numbered
@@ -20,14 +20,46 @@ fn has_own_field(batch: Batch, value: Value) -> Bool {
 // harmless overlay if the number has its own field. If it hasn't, the layout is out of step with
 // the data, and the move sends those zeros in place of the number.
 pub fn sends(batch: Batch, move: Move, value: Value) -> Bool {
+  claim result == is_followed(batch, move, value)
+
   move.sender.area == value.area
     and move.sender.bytes.overlaps(value.bytes)
     and (value.has_digits_in(move.sender.bytes) or not has_own_field(batch, value))
 }
 
+// Each move that takes any of a value's bytes is followed, with this one exception.
+spec fn is_followed(batch: Batch, move: Move, value: Value) -> Bool {
+  sent = move.sender.bytes
+  is_excused = value.is_padding(sent)
+    and value.area < batch.areas.size
+    and any element in batch.areas[value.area].elements {
+      value.is_own_field(element.picture, element.bytes)
+    }
+
+  move.sender.area == value.area
+    and max(sent.start, value.bytes.start) < min(sent.end, value.bytes.end)
+    and not is_excused
+}
+
 // What the step numbered `step` does to the value, which is nothing if it doesn't send it.
 pub fn outcome(batch: Batch, step: Size, value: Value) -> Outcome {
+  spec listed = batch.steps[step].move
+  claim if is_followed(batch, listed, value) {
+    result == listed.carry(value)
+  } else {
+    result.losses.is_empty() and result.arrival is none
+  }
+
+  // Whatever the layout, a move that takes even one digit delivers them all or reports a loss.
+  claim every place: Int {
+    if listed.sender.area == value.area
+        and value.has_digit_in(place, listed.sender.bytes.start, listed.sender.bytes.end) {
+      not result.losses.is_empty() or (result.arrival is some(made) and is_as_large(made, value))
+    }
+  }
+
   move = batch.steps[step].move
+  proof value.cuts_are_in_order(move.sender.bytes)
   if sends(batch, move, value) { move.carry(value) } else { Outcome { losses: [], arrival: none } }
 }
 
@@ -37,6 +69,9 @@ pub fn arrival(batch: Batch, step: Size, value: Value) -> Value? {
     step < batch.steps.size and batch.steps[step].move.sender.area == value.area
   }
 
+  spec move = batch.steps[step].move
+  claim result == if is_followed(batch, move, value) { move.carry(value).arrival } else { none }
+
   outcome(batch, step, value).arrival
 }
 
@@ -45,6 +80,10 @@ pub fn losses(batch: Batch, step: Size, value: Value) -> List<Loss>? {
   claim if result is not none {
     step < batch.steps.size and batch.steps[step].move.sender.area == value.area
   }
+
+  spec move = batch.steps[step].move
+  claim (result else [])
+    == if is_followed(batch, move, value) { move.carry(value).losses } else { [] }
 
   found = outcome(batch, step, value).losses
   if found.is_empty() { none } else { found }

@@ -237,7 +237,7 @@ pub fn Move.shortfall(self, loss: Loss) -> Int? {
 
 // The words that the claims above use.
 
-spec fn is_as_large(arrival: Value, value: Value) -> Bool {
+pub spec fn is_as_large(arrival: Value, value: Value) -> Bool {
   digit_count(arrival) == digit_count(value)
     and arrival.shape.may_be_negative == value.shape.may_be_negative
 }

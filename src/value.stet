@@ -73,7 +73,14 @@ fn Value.room_in(self, window: Span) -> Room? {
 
 // Whether `window` holds any of the value's digits, and not just the zeros around them.
 pub fn Value.has_digits_in(self, window: Span) -> Bool {
+  claim if window.overlaps(@bytes) { result == not @is_padding(window) }
+
+  proof @cuts_are_in_order(window)
   room = @room_in(window) else return true
+  prove if @shape.places.overlaps(room.places) and @picture.usage is not :binary {
+    @has_digit_in(max(@shape.places.start, room.places.start), window.start, window.end)
+  }
+
   @shape.places.overlaps(room.places)
 }
 
@@ -88,10 +95,7 @@ pub fn Value.clipped(self, window: Span) -> Fate {
 
   claim @is_tally(result, :bytes(window.start, window.end))
 
-  proof @picture.bytes_are_in_order(window.start - @origin, @bytes.start - @origin)
-  proof @picture.bytes_are_in_order(@bytes.start - @origin, window.start - @origin)
-  proof @picture.bytes_are_in_order(window.end - @origin, @bytes.end - @origin)
-  proof @picture.bytes_are_in_order(@bytes.end - @origin, window.end - @origin)
+  proof @cuts_are_in_order(window)
   room = @room_in(window) else return :garbled
   proof @tally_in(room, :bytes(window.start, window.end))
   bytes = @bytes.intersection(window)
@@ -162,6 +166,8 @@ pub fn Value.read_as(self, reader: Picture, field: Span) -> Fate {
 
 // Whether this is a numeric field that takes just the value's bytes, and reads all of its digits.
 pub fn Value.belongs_in(self, picture: Picture, field: Span) -> Bool {
+  claim if @picture.usage is not :binary { result == @is_own_field(picture, field) }
+
   field == @bytes
     and picture.usage is not :text
     and @read_as(picture, field) is :cut(Damage { leading: 0, trailing: 0, decimals: 0, .. }, _)
@@ -240,6 +246,28 @@ pub spec fn Value.is_read_by(self, place: Int, reader: Picture, start: Int) -> B
     // These are read whole, or else garbled.
     :binary | :edited(_) => true
   }
+}
+
+// Whether these bytes have none of the value's digits. Any byte of a binary number may matter.
+pub spec fn Value.is_padding(self, bytes: Span) -> Bool {
+  @picture.usage is not :binary
+    and every place: Int { not @has_digit_in(place, bytes.start, bytes.end) }
+}
+
+// Whether it's a numeric field in the value's format, with its bytes and a place for each digit.
+pub spec fn Value.is_own_field(self, picture: Picture, field: Span) -> Bool {
+  has_same_format = match @picture.usage {
+    :text | :zoned => picture.usage is :zoned
+    :packed | :binary => picture.usage == @picture.usage
+    :edited(mask) => picture.usage is :edited(other)
+      and (other.digit_bytes, other.sign_byte) == (mask.digit_bytes, mask.sign_byte)
+      and (field.start, field.end) == (@origin, @origin + mask.byte_count)
+  }
+
+  field == @bytes
+    and has_same_format
+    and @is_read_by(@shape.places.start, picture, field.start)
+    and @is_read_by(@shape.places.end - 1, picture, field.start)
 }
 
 // What decides which of a value's digits are kept.

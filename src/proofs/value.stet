@@ -1,6 +1,25 @@
 // Lemmas about cutting a value.
 part of value
 
+// A window has the same digits as the part of it that's in the value's bytes.
+pub proof fn Value.cuts_are_in_order(self, window: Span) {
+  claim every place in @shape.places.start..@shape.places.end {
+    if @picture.usage is not :binary {
+      @is_before(place, window.start) == @is_before(place, max(window.start, @bytes.start))
+        and @is_before(place, window.end) == @is_before(place, min(window.end, @bytes.end))
+        and (window.start < @bytes.end or @is_before(place, window.start))
+        and (window.end > @bytes.start or not @is_before(place, window.end))
+        and (window.start < window.end or not @has_digit_in(place, window.start, window.end))
+    }
+  }
+
+  @picture.bytes_are_in_order(window.start - @origin, @bytes.start - @origin)
+  @picture.bytes_are_in_order(@bytes.end - @origin, window.end - @origin)
+  @picture.bytes_are_in_order(@bytes.end - @origin, window.start - @origin)
+  @picture.bytes_are_in_order(window.end - @origin, @bytes.start - @origin)
+  @picture.bytes_are_in_order(window.end - @origin, window.start - @origin)
+}
+
 pub proof fn Value.lies_within_more(self, start: Int, end: Int) {
   claim if start <= @bytes.start and @bytes.end <= end { @lies_within(start, end) }
 
