@@ -28,6 +28,19 @@ fn is_worse(loss: Loss, other: Loss) -> Bool {
   loss.count > other.count
 }
 
+// How far out a loss's value reaches, or else how much of it is lost.
+spec fn extent(loss: Loss) -> Int {
+  match loss.kind {
+    :leading_digits => loss.value.shape.places.end
+    :decimal_places => -loss.value.shape.places.start
+    :trailing_digits | :sign | :garbled => loss.count
+  }
+}
+
+spec fn covers(worst: Map<Narrowing, Finding>, step: Size, loss: Loss) -> Bool {
+  worst.get(narrowing(step, loss)) is some(kept) and extent(kept.loss) >= extent(loss)
+}
+
 spec fn is_real(batch: Batch, reached: [Reached], finding: Finding) -> Bool {
   finding.sent < reached.size
     and flow.losses(batch, finding.step, reached[finding.sent].value) is some(losses)
@@ -36,7 +49,7 @@ spec fn is_real(batch: Batch, reached: [Reached], finding: Finding) -> Bool {
 
 spec fn has_losses(worst: Map<Narrowing, Finding>, batch: Batch, step: Size, value: Value) -> Bool {
   losses = flow.losses(batch, step, value) else return true
-  every loss in losses { worst.has(narrowing(step, loss)) }
+  every loss in losses { covers(worst, step, loss) }
 }
 
 spec fn are_real(worst: Map<Narrowing, Finding>, batch: Batch, reached: [Reached]) -> Bool {
@@ -47,8 +60,12 @@ spec fn are_real(worst: Map<Narrowing, Finding>, batch: Batch, reached: [Reached
 
 // Of equal losses, it keeps the earlier one, which has the shorter path.
 fn keep_worst(edit worst: Map<Narrowing, Finding>, step: Size, sent: Size, losses: [Loss]) {
-  claim every key, _ in old worst { worst.has(key) }
-  claim every loss in losses { worst.has(narrowing(step, loss)) }
+  proved require every key, finding in worst { key.kind == finding.loss.kind }
+  claim every key, finding in old worst {
+    worst.get(key) is some(kept) and extent(kept.loss) >= extent(finding.loss)
+  }
+
+  claim every loss in losses { covers(worst, step, loss) }
   claim every key, finding in worst {
     (old worst).get(key) == finding
       or (key == narrowing(finding.step, finding.loss)
@@ -57,7 +74,14 @@ fn keep_worst(edit worst: Map<Narrowing, Finding>, step: Size, sent: Size, losse
         and losses.has(finding.loss))
   }
 
-  for loss in losses {
+  for at, loss in losses {
+    invariant every key, finding in old worst {
+      worst.get(key) is some(kept) and extent(kept.loss) >= extent(finding.loss)
+    }
+
+    invariant every done in losses[..at] { covers(worst, step, done) }
+    invariant every key, finding in worst { key.kind == finding.loss.kind }
+
     key = narrowing(step, loss)
     if worst.get(key) is some(kept) and not is_worse(loss, kept.loss) { continue }
     worst[key] = Finding { step, sent, loss }
@@ -67,12 +91,15 @@ fn keep_worst(edit worst: Map<Narrowing, Finding>, step: Size, sent: Size, losse
 // The worst loss at each narrowing, in the order of the steps.
 pub fn find(batch: Batch, reached: [Reached]) -> List<Finding> {
   claim every finding in result { is_real(batch, reached, finding) }
+
+  // Each loss has a finding, and a field that's widened for that finding is wide enough for it.
   claim every each in reached {
     every step in 0..batch.steps.size {
       if flow.losses(batch, step, each.value) is some(losses) {
         every loss in losses {
           any finding in result {
             narrowing(finding.step, finding.loss) == narrowing(step, loss)
+              and extent(finding.loss) >= extent(loss)
           }
         }
       }

@@ -1,6 +1,9 @@
 // Finds the moves that a forgotten source, or a missing program, could hide a loss behind.
+part proofs/unchecked
+
 import ./batch { Batch }
 import ./flow { Reached }
+import ./layout { Element }
 import ./move { Move }
 import ./span { Span }
 import ./value { Value }
@@ -26,11 +29,21 @@ data Trial { seen: Set<Value> = Set(), harmful: Map<Size, Text> = Map() }
 // Follows a field's value only as far as its first loss, which is enough to rule out a clean
 // result. Following the pieces too could cost the square of a buffer's length.
 fn Trial.follow(edit self, batch: Batch, steps: [List<Size>], name: Str, start: Value) {
+  proved require is_index(batch, steps), @is_complete(batch, [])
+  claim @is_complete(batch, []) and @seen.has(start) and @seen.has_all(old @seen)
+
   if not @seen.add(start) { return }
 
   var pending: List<Value> = [start]
   while pending.pop() is some(value) {
-    for step in steps[value.area] {
+    invariant @is_complete(batch, pending) and @seen.has(start) and @seen.has_all(old @seen)
+
+    for at, step in steps[value.area] {
+      invariant @is_complete(batch, pending + [value])
+        and @seen.has(start)
+        and @seen.has_all(old @seen)
+      invariant every done in steps[value.area][..at] { @has_tried(batch, done, value) }
+
       outcome = flow.outcome(batch, step, value)
       if not outcome.losses.is_empty() {
         if not @harmful.has(step) { @harmful[step] = name }
@@ -43,16 +56,38 @@ fn Trial.follow(edit self, batch: Batch, steps: [List<Size>], name: Str, start: 
 
 // For each area, the bytes of the values that reach it.
 fn bytes_by_area(batch: Batch, reached: [Reached]) -> List<List<Span>> {
+  claim result.size == batch.areas.size
+  claim every area, spans in result {
+    every bytes in spans {
+      any each in reached { each.value.area == area and each.value.bytes == bytes }
+    }
+  }
+
   var filled = List.filled(batch.areas.size, List<Span>())
   for each in reached { filled[each.value.area].push(each.value.bytes) }
   filled
 }
 
 fn try_unsourced_fields(batch: Batch, reached: [Reached], steps: [List<Size>]) -> Trial {
+  proved require is_index(batch, steps)
+  claim result.is_complete(batch, [])
+  claim every start: Value {
+    if is_forgotten(batch, reached, start) { result.seen.has(start) }
+  }
+
   filled = bytes_by_area(batch, reached)
   var trial = Trial {}
   for area in 0..batch.areas.size {
-    for element in batch.areas[area].elements {
+    invariant trial.is_complete(batch, []) and trial.has_started(batch, reached, area)
+
+    for at, element in batch.areas[area].elements {
+      invariant trial.is_complete(batch, []) and trial.has_started(batch, reached, area)
+      invariant every done in batch.areas[area].elements[..at] {
+        every start: Value {
+          if start.area == area and is_forgotten_in(reached, done, start) { trial.seen.has(start) }
+        }
+      }
+
       if filled[area].any(bytes => bytes.overlaps(element.bytes)) { continue }
 
       start = Value.widest(area, element.bytes.start, element.picture)
@@ -64,6 +99,15 @@ fn try_unsourced_fields(batch: Batch, reached: [Reached], steps: [List<Size>]) -
 }
 
 pub fn find(batch: Batch, reached: [Reached]) -> List<Unchecked> {
+  // In any order of the moves, the first one to harm a forgotten source is listed.
+  claim every start: Value {
+    every order: List<Size> {
+      if is_forgotten(batch, reached, start) and first_harm(batch, start, order) is some(step) {
+        any each in result { each.step == step }
+      }
+    }
+  }
+
   steps = flow.steps_by_area(batch)
   var is_reached = List.filled(batch.steps.size, false)
   for each in reached {
@@ -78,6 +122,12 @@ pub fn find(batch: Batch, reached: [Reached]) -> List<Unchecked> {
 
   var unchecked = List<Unchecked>()
   for step, each in batch.steps {
+    invariant every done in 0..step {
+      if trial.harmful.has(done) {
+        any listed in unchecked { listed.step == done }
+      }
+    }
+
     Move { sender, receiver } = each.move
     if batch.unwritten_files.has(sender.area) and not areas_with_sources.has(receiver.area) {
       unchecked.push(Unchecked { step, reason: :no_writer })
@@ -88,5 +138,51 @@ pub fn find(batch: Batch, reached: [Reached]) -> List<Unchecked> {
     }
   }
 
+  prove every step in 0..batch.steps.size {
+    if trial.harmful.has(step) {
+      any listed in unchecked { listed.step == step }
+    }
+  }
+
+  prove every start: Value {
+    every order: List<Size> {
+      if is_forgotten(batch, reached, start) and first_harm(batch, start, order) is some(step) {
+        any each in unchecked { each.step == step }
+      }
+    }
+  } by {
+    trial.finds_first_harm(batch, start, order)
+  }
+
   unchecked
+}
+
+// Whether the value fills a field that no source reaches.
+spec fn is_forgotten(batch: Batch, reached: [Reached], value: Value) -> Bool {
+  value.area < batch.areas.size
+    and any element in batch.areas[value.area].elements { is_forgotten_in(reached, element, value) }
+}
+
+spec fn is_forgotten_in(reached: [Reached], element: Element, value: Value) -> Bool {
+  Element { bytes, picture, .. } = element
+  value.picture == picture
+    and value.origin == bytes.start
+    and (value.bytes.start, value.bytes.end) == (bytes.start, bytes.start + picture.byte_count())
+    and value.shape.places.start == -picture.scale
+    and value.shape.places.end == picture.digits - picture.scale
+    and value.shape.may_be_negative == picture.is_signed
+    and every each in reached {
+      each.value.area != value.area or not each.value.bytes.overlaps(bytes)
+    }
+}
+
+// The first of these steps that harms the value, as each one passes it to the next.
+spec fn first_harm(batch: Batch, value: Value, order: [Size]) -> Size? {
+  step = order.first() else return none
+  if step >= batch.steps.size { return none }
+
+  outcome = flow.outcome(batch, step, value)
+  if not outcome.losses.is_empty() { return step }
+  made = outcome.arrival else return none
+  first_harm(batch, made, order[1..])
 }
