@@ -1,4 +1,6 @@
 // Gives each field of a program's records its bytes, and finds fields by name.
+part proofs/layout
+
 import ./move { Field }
 import ./picture { Picture }
 import ./span { Span }
@@ -32,96 +34,190 @@ pub type Layout {
   used_overlays: Set<Size> = Set(),
 }
 
-// Adds an area to `areas` for each record that doesn't redefine another.
+// Makes an item of each declaration, and adds an area for each record that doesn't redefine
+// another.
 pub fn Layout.new(declarations: [Declaration], edit areas: List<Area>) -> Layout {
-  var layout = Layout { items: [], by_name: Map() }
-  _ = layout.add_siblings(declarations, none, edit areas)
-  layout
-}
-
-// Adds the records, or the members of the group `parent`, and returns their positions.
-fn Layout.add_siblings(
-  edit self,
-  declarations: [Declaration],
-  parent: Size?,
-  edit areas: List<Area>,
-) -> List<Size> {
-  var siblings = List<Size>(), rest = declarations
-  while rest.first() is some(first) {
-    rest = rest[1..]
-    member_count = rest.find_where(next => next.entry.level <= first.entry.level) else rest.size
-    (area, start) = @position_for(first, parent, siblings, edit areas)
-    index = @add_item(first, rest[..member_count], parent, area, start, edit areas)
-    siblings.push(index)
-    rest = rest[member_count..]
-
-    // An overlay only lengthens its group if it's longer than what it redefines.
-    if parent is some(group) {
-      @items[group].field.bytes.end =
-        max(@items[group].field.bytes.end, @items[index].field.bytes.end)
+  claim if succeeds {
+    result.items.size == declarations.size and every index in 0..declarations.size {
+      is_laid_out(declarations, result.items, index)
+        and (old areas).size <= result.items[index].field.area < areas.size
     }
   }
 
-  siblings
+  var items = List<Item>()
+  _ = add_siblings(edit items, declarations, declarations.size, none, edit areas)
+
+  var by_name = Map<Text, List<Size>>()
+  for index, item in items {
+    if item.name != syntax.filler { by_name.get_or_insert(item.name, []).push(index) }
+  }
+
+  Layout { items, by_name }
 }
 
-// The area and the first byte of an item that comes after `siblings`.
-fn Layout.position_for(
-  self,
+// The positions of a group's members, and the byte at which the last of them ends.
+data Members { siblings: List<Size>, end: Int }
+
+// Adds the records, or the members of the group `parent`, up to the declaration numbered `limit`.
+fn add_siblings(
+  edit items: List<Item>,
+  declarations: [Declaration],
+  limit: Size,
+  parent: Size?,
+  edit areas: List<Area>,
+) -> Members {
+  proved require items.size <= limit <= declarations.size
+  proved require are_in_areas(items, areas.size)
+  proved require match parent {
+    none => items.is_empty()
+    some(group) => group + 1 == items.size and are_deeper(declarations, group, limit)
+  }
+
+  claim if succeeds {
+    items.size == limit
+      and extends(items, old items)
+      and areas.size >= (old areas).size
+      and are_in_areas(items, areas.size)
+      and are_laid_out(declarations, items, (old items).size)
+      and are_under(items, (old items).size, parent, (old areas).size)
+      and if parent is some(group) { members_end_at(items, group, limit, result.end) } else { true }
+  }
+
+  spec first = items.size
+  var members = Members {
+    siblings: [],
+    end: if parent is some(group) { items[group].field.bytes.start } else { 0 },
+  }
+
+  while items.size < limit {
+    invariant items.size <= limit and extends(items, old items) and areas.size >= (old areas).size
+    invariant are_in_areas(items, areas.size)
+    invariant are_laid_out(declarations, items, first)
+    invariant are_under(items, first, parent, (old areas).size)
+    invariant if parent is some(group) {
+      members_end_at(items, group, items.size, members.end)
+    } else {
+      true
+    }
+
+    invariant lists_members(members.siblings, items, parent)
+    invariant items.size == limit or every index in first..items.size {
+      declarations[index].entry.level >= declarations[items.size].entry.level
+    }
+
+    index = items.size
+    (area, start) = position_for(items, declarations[index], parent, members, edit areas)
+    add_item(edit items, declarations, limit, parent, area, start, edit areas)
+    members.siblings.push(index)
+
+    // An overlay only lengthens its group if it's longer than what it redefines.
+    members.end = max(members.end, items[index].field.bytes.end)
+  }
+
+  members
+}
+
+// The area and the first byte of an item that comes after `members`.
+fn position_for(
+  items: [Item],
   declaration: Declaration,
   parent: Size?,
-  siblings: [Size],
+  members: Members,
   edit areas: List<Area>,
 ) -> (Size, Int) {
+  proved require lists_members(members.siblings, items, parent), are_in_areas(items, areas.size)
+  proved require if parent is some(group) {
+    group < items.size and members_end_at(items, group, items.size, members.end)
+  } else {
+    true
+  }
+
+  claim if succeeds {
+    areas.size >= (old areas).size
+      and result.0 < areas.size
+      and begins_at(items, items.size, declaration.entry.redefines, parent, result.0, result.1)
+      and (parent is not none
+        or declaration.entry.redefines is not none
+        or result.0 == (old areas).size)
+  }
+
   if declaration.entry.redefines is some(name) {
-    original = siblings.last_where(sibling => @items[sibling].name == name)
+    original = members.siblings.last_where(sibling => items[sibling].name == name)
       else fail declaration.mistake(
         "redefines {name}, which isn't an earlier item at the same level"
       )
 
-    return (@items[original].field.area, @items[original].field.bytes.start)
+    return (items[original].field.area, items[original].field.bytes.start)
   }
 
-  if parent is some(group) {
-    return (@items[group].field.area, @items[group].field.bytes.end)
-  }
+  if parent is some(group) { return (items[group].field.area, members.end) }
 
   areas.push(Area { name: declaration.entry.name })
   (areas.size - 1, 0)
 }
 
-fn Layout.add_item(
-  edit self,
-  declaration: Declaration,
-  members: [Declaration],
+// Adds the next declaration, and then its members, which are those after it with higher levels.
+fn add_item(
+  edit items: List<Item>,
+  declarations: [Declaration],
+  limit: Size,
   parent: Size?,
   area: Size,
   start: Int,
   edit areas: List<Area>,
-) -> Size {
-  Entry { name, picture, redefines, .. } = declaration.entry
-  if picture is none and members.is_empty() {
+) {
+  spec at = old items.size
+  proved require items.size < limit <= declarations.size
+  proved require are_in_areas(items, areas.size), area < areas.size
+  proved require is_parent(declarations, parent, items.size)
+  proved require begins_at(
+    items,
+    items.size,
+    declarations[items.size].entry.redefines,
+    parent,
+    area,
+    start,
+  )
+  claim if succeeds {
+    at < items.size <= limit
+      and extends(items, old items)
+      and areas.size >= (old areas).size
+      and are_in_areas(items, areas.size)
+      and are_laid_out(declarations, items, at)
+      and items[at].parent == parent
+      and items[at].field.area == area
+      and are_under(items, at + 1, at, 0)
+      and are_deeper(declarations, at, items.size)
+      and (items.size == limit
+        or declarations[items.size].entry.level <= declarations[at].entry.level)
+  }
+
+  index = items.size
+  declaration = declarations[index]
+  Entry { level, name, picture, redefines } = declaration.entry
+  rest = declarations[index + 1..limit]
+  member_count = rest.find_where(next => next.entry.level <= level) else rest.size
+  if picture is none and member_count == 0 {
     fail declaration.mistake("has neither a picture nor any fields")
   }
 
-  if picture is not none and not members.is_empty() {
+  if picture is not none and member_count > 0 {
     fail declaration.mistake("has both a picture and fields")
   }
 
-  index = @items.size
   bytes = Span { start, end: start + (picture?.byte_count() else 0) }
-  @items.push(Item {
+  items.push(Item {
     name,
     field: Field { area, bytes, picture },
     is_overlay: redefines is not none,
     parent,
   })
 
-  if name != syntax.filler { @by_name.get_or_insert(name, []).push(index) }
+  if picture is not none { return }
 
-  children = @add_siblings(members, index, edit areas)
-  @items[index].children = children
-  index
+  members = add_siblings(edit items, declarations, index + 1 + member_count, index, edit areas)
+  items[index].field.bytes.end = members.end
+  items[index].children = members.siblings
 }
 
 fn Layout.is_within(self, item: Item, groups: [Text]) -> Bool {
@@ -184,4 +280,78 @@ pub fn Layout.list_elements(self, edit areas: List<Area>) {
       Element { name: element.name, bytes: element.field.bytes, picture }
     }))
   }
+}
+
+// The rules of a layout, for the claims above. Item number `index` is made from that declaration.
+
+spec fn is_laid_out(declarations: [Declaration], items: [Item], index: Int) -> Bool {
+  if not (0 <= index < items.size <= declarations.size) { return false }
+
+  entry = declarations[index].entry
+  Item { name, field, is_overlay, parent, .. } = items[index]
+  name == entry.name
+    and field.picture == entry.picture
+    and is_overlay == (entry.redefines is not none)
+    and is_parent(declarations, parent, index)
+    and begins_at(items, index, entry.redefines, parent, field.area, field.bytes.start)
+    and match entry.picture {
+      some(picture) => field.bytes.end == field.bytes.start + picture.byte_count()
+      none => members_end_at(items, index, items.size, field.bytes.end)
+    }
+}
+
+// An item's group is the nearest earlier one with a lower level.
+spec fn is_parent(declarations: [Declaration], parent: Int?, index: Int) -> Bool {
+  if not (0 <= index < declarations.size) { return false }
+
+  level = declarations[index].entry.level
+  group = parent else return every other in 0..index { declarations[other].entry.level >= level }
+  0 <= group < index
+    and declarations[group].entry.level < level
+    and every other in group + 1..index { declarations[other].entry.level >= level }
+}
+
+spec fn begins_at(
+  items: [Item],
+  index: Int,
+  redefines: Text?,
+  parent: Int?,
+  area: Int,
+  start: Int,
+) -> Bool {
+  if not (0 <= index <= items.size) { return false }
+
+  // An overlay begins with the latest item of that name in its group.
+  if redefines is some(name) {
+    return any original in 0..index {
+      is_named(items[original], parent, name)
+        and items[original].field.area == area
+        and items[original].field.bytes.start == start
+        and every later in original + 1..index { not is_named(items[later], parent, name) }
+    }
+  }
+
+  // A record has an area to itself, and any other item comes straight after its group's earlier
+  // ones.
+  group = parent
+    else return start == 0 and every other in 0..index { items[other].field.area != area }
+  0 <= group < index
+    and items[group].field.area == area
+    and members_end_at(items, group, index, start)
+}
+
+spec fn is_named(item: Item, parent: Int?, name: Text) -> Bool {
+  item.parent == parent and item.name == name
+}
+
+// Whether the group's members, among the first `count` items, reach just as far as the byte `end`.
+spec fn members_end_at(items: [Item], group: Int, count: Int, end: Int) -> Bool {
+  0 <= group < count <= items.size
+    and end >= items[group].field.bytes.start
+    and every member in 0..count {
+      items[member].parent != group or items[member].field.bytes.end <= end
+    }
+    and (end == items[group].field.bytes.start or any member in 0..count {
+      items[member].parent == group and items[member].field.bytes.end == end
+    })
 }

@@ -40,6 +40,12 @@ test "a longer overlay pushes the next field along" {
   expect position("01 R; 05 A PIC X; 05 B REDEFINES A PIC XXX; 05 C PIC X", "C") == "0:3..4"
 }
 
+test "a group's members needn't have the same level" {
+  uneven = "01 R; 10 A PIC X; 05 G; 20 B PIC XX; 07 C PIC X; 03 D PIC X"
+  expect "A G C D R".words().map(name => position(uneven, name))
+    == ["0:0..1", "0:1..4", "0:3..4", "0:4..5", "0:0..5"]
+}
+
 test "a name that's used twice needs its group" {
   twice = "01 R; 05 G; 10 A PIC X; 01 S; 05 G; 10 A PIC XX"
   expect position(twice, "A", ["S"]) == "1:0..2"
