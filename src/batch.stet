@@ -27,6 +27,10 @@ pub data Batch {
 }
 
 type Builder { batch: Batch, file_areas: Map<Text, Size> }
+  // No two files share an area.
+  claim every name, area in @file_areas {
+    area < @batch.areas.size and every other, its in @file_areas { its != area or other == name }
+  }
 
 // A field or a file, and what the extract calls it.
 data Operand { field: Field, name: Text }
@@ -117,25 +121,60 @@ fn Builder.add_source(edit self, context: Context, statement: Str, item: Item, p
 
 // A file's bytes stay empty until `size_files` has seen all of its writers.
 fn Builder.file(edit self, name: Str) -> Operand {
+  claim @file_areas.get(name) == result.field.area
+  claim result.field.bytes.start == 0 and result.field.picture is none
+  claim every known, area in old @file_areas { @file_areas.get(known) == area }
+
   area = @file_areas.get(name) else @add_area(name)
   @file_areas[name] = area
   Operand { field: Field { area, bytes: Span { start: 0, end: 0 }, picture: none }, name }
 }
 
-// A file's records have the length that was declared, or else that of the longest one written.
-fn Builder.size_files(edit self, extract: Extract) {
+// For each file's area, the length of the longest record that's written to it, or else 0.
+fn Builder.longest_records(self) -> Map<Size, Int> {
+  claim every area: Size { result.has(area) == @file_areas.values().has(area) }
+  claim every area, length in result { is_longest(@batch.steps, area, length) }
+
   var lengths = Map.of(@file_areas.values(), area => (area, 0))
-  for step in @batch.steps {
+  for at, step in @batch.steps {
+    invariant every area: Size { lengths.has(area) == @file_areas.values().has(area) }
+    invariant every area, length in lengths { is_longest(@batch.steps[..at], area, length) }
+
     if edit lengths.get(step.move.receiver.area) is some(length) {
       length = max(length, step.move.sender.bytes.size())
     }
   }
 
+  lengths
+}
+
+// A file's records have the length that was declared, or else that of the longest one written.
+fn Builder.size_files(edit self, extract: Extract) {
+  spec before = old self
+  claim if succeeds {
+    @batch.steps.size == before.batch.steps.size and every index in 0..@batch.steps.size {
+      unsized = before.batch.steps[index].move
+      before.is_sized(extract, unsized.sender, @batch.steps[index].move.sender)
+        and before.is_sized(extract, unsized.receiver, @batch.steps[index].move.receiver)
+    }
+  }
+
+  var lengths = @longest_records()
   for area, length in lengths {
     if length == 0 { @batch.unwritten_files.add(area) }
   }
 
   for name, declared in extract.file_lengths {
+    invariant every area: Size { lengths.has(area) == @file_areas.values().has(area) }
+    invariant every file, area in @file_areas {
+      lengths.get(area) is some(length)
+        and if extract.file_lengths.get(file) is some(given) and not _rest.has(file) {
+          length == given.length
+        } else {
+          is_longest(@batch.steps, area, length)
+        }
+    }
+
     area = @file_areas.get(name) else fail Mistake {
       location: declared.location,
       message: "no program reads or writes {name}",
@@ -150,4 +189,29 @@ fn Builder.size_files(edit self, extract: Extract) {
       step.move.receiver.bytes.end = length
     }
   }
+}
+
+spec fn is_longest(steps: [Step], file: Size, length: Int) -> Bool {
+  length >= 0
+    and every step in steps {
+      step.move.receiver.area != file or bytes_sent(step) <= length
+    }
+    and (length == 0 or any step in steps {
+      step.move.receiver.area == file and bytes_sent(step) == length
+    })
+}
+
+spec fn bytes_sent(step: Step) -> Int { step.move.sender.bytes.end - step.move.sender.bytes.start }
+
+// Whether a file has been given its length, and any other field has been left alone.
+spec fn Builder.is_sized(self, extract: Extract, before: Field, after: Field) -> Bool {
+  (after.area, after.picture, after.bytes.start)
+      == (before.area, before.picture, before.bytes.start)
+    and (@file_areas.values().has(before.area) or after.bytes.end == before.bytes.end)
+    and every name, area in @file_areas {
+      area != before.area or match extract.file_lengths.get(name) {
+        some(declared) => after.bytes.end == declared.length
+        none => is_longest(@batch.steps, area, after.bytes.end)
+      }
+    }
 }
