@@ -19,6 +19,15 @@ test "a program's layouts and moves may be in different inputs, in any order" {
   expect steps_of(["01 A PIC X; PROGRAM P; 01 A PIC XX", "MOVE A TO A"]) == ["2:1 MOVE A TO A 1>1"]
 }
 
+test "every receiver of a move, and every field of a source, gets a step" {
+  count = each(1, 2, 3, 50)
+  names = List.filled_by(count, index => "F{index}")
+  record = "01 A PIC X; 01 R;" + names.map(name => "05 {name} PIC X").join(";")
+  batch = batch_of([record, "SOURCE R; MOVE A TO {names.join(" ")}"])
+  expect batch.steps.map(step => step.receiver_name) == names + names
+  expect batch.sources.size == count
+}
+
 test "a program can't see another's fields" {
   expect complaint(["PROGRAM P; 01 A PIC X; PROGRAM Q; SOURCE A"])
     == "1:4: A isn't a field of this program"

@@ -61,8 +61,10 @@ spec fn are_real(worst: Map<Narrowing, Finding>, batch: Batch, reached: [Reached
 // Of equal losses, it keeps the earlier one, which has the shorter path.
 fn keep_worst(edit worst: Map<Narrowing, Finding>, step: Size, sent: Size, losses: [Loss]) {
   proved require every key, finding in worst { key.kind == finding.loss.kind }
-  claim every key, finding in old worst {
-    worst.get(key) is some(kept) and extent(kept.loss) >= extent(finding.loss)
+  claim every other: Size {
+    every loss: Loss {
+      if covers(old worst, other, loss) { covers(worst, other, loss) }
+    }
   }
 
   claim every loss in losses { covers(worst, step, loss) }
@@ -98,7 +100,10 @@ pub fn find(batch: Batch, reached: [Reached]) -> List<Finding> {
       if flow.losses(batch, step, each.value) is some(losses) {
         every loss in losses {
           any finding in result {
-            narrowing(finding.step, finding.loss) == narrowing(step, loss)
+            finding.step == step
+              and finding.loss.kind == loss.kind
+              and finding.loss.stage == loss.stage
+              and finding.loss.value.bytes.start == loss.value.bytes.start
               and extent(finding.loss) >= extent(loss)
           }
         }

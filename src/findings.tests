@@ -36,6 +36,31 @@ test "the largest value is reported, by its shortest path" {
     == ["leading_digits 2: SOURCE A, MOVE A TO B, MOVE B TO C"]
 }
 
+test "of two values that lose as much, the one with the shorter path is reported" {
+  moves = "01 FAR PIC S9(12); 01 W PIC S9(12); 01 OUT PIC S9(10);"
+    + "SOURCE FAR; MOVE FAR TO W; SOURCE W PIC 9(12); MOVE W TO OUT"
+  expect found([moves]) == ["leading_digits 2: SOURCE W PIC 9(12), MOVE W TO OUT"]
+}
+
+test "findings are in the order of their moves, however far from a source each one is" {
+  expect found([fields, "MOVE B TO C; MOVE A TO D; MOVE A TO B; SOURCE A"]) == [
+    "leading_digits 2: SOURCE A, MOVE A TO B, MOVE B TO C",
+    "leading_digits 2: SOURCE A, MOVE A TO D",
+  ]
+}
+
+test "what an overlay leaves out and what its receiver cuts are two findings" {
+  extract = "01 A PIC 9(3)V9(4); 01 B REDEFINES A PIC 9(3)V999; 01 C PIC 9(3)V9"
+  expect found([extract, "SOURCE A; MOVE B TO C"])
+    == ["decimal_places 1: SOURCE A, MOVE B TO C", "decimal_places 2: SOURCE A, MOVE B TO C"]
+}
+
+test "no part of a binary number is taken for padding" {
+  record = "01 N PIC S9(9) COMP; 01 HIGH REDEFINES N PIC S9(4) COMP; 01 W PIC S9(9)"
+  expect found([record, "SOURCE N PIC S9; MOVE HIGH TO W"])
+    == ["garbled 1: SOURCE N PIC S9, MOVE HIGH TO W"]
+}
+
 test "leading digits and decimal places each get the path of their own source" {
   extract = "01 BIG PIC 9(9); 01 FINE PIC 9V9(4); 01 WORK PIC 9(9)V9(4); 01 OUT PIC 9(7)V99;"
     + "SOURCE BIG; SOURCE FINE; MOVE BIG TO WORK; MOVE FINE TO WORK; MOVE WORK TO OUT"

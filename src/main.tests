@@ -55,6 +55,29 @@ test "each kind of loss says what's lost, and why" with scenarios {
   })
 }
 
+test "each kind of loss has its own section, and exits with 1 by itself" with scenarios {
+  (receiver, heading) = each(
+    ("B PIC S9V9; MOVE A TO B", "LEADING DIGITS"),
+    ("B PIC S99; MOVE A TO B", "DECIMAL PLACES"),
+    ("B PIC X; 01 T PIC XX; SOURCE T; MOVE T TO B", "TRAILING DIGITS"),
+    ("B PIC 99V9; MOVE A TO B", "SIGNS"),
+    ("B REDEFINES A PIC 9 COMP; MOVE B TO A", "GARBLED VALUES"),
+  )
+  with_tool(() => {
+    run = check("01 A PIC S99V9; SOURCE A; 01 {receiver}")
+    expect run.exit_code == 1
+    expect run.stdout.starts_with("{heading} (1)\n")
+    expect run.stdout.ends_with("\n1 loss found.\n")
+  })
+}
+
+test "a printed amount is described by its digits" with scenarios {
+  with_tool(() => {
+    expect explanations("01 A PIC ZZ9.9; 01 B PIC Z9.9; SOURCE A; MOVE A TO B")
+      == ["Loses 1 leading digit of 9(3)V9 edited, because B is Z9.9."]
+  })
+}
+
 test "a field's shortfall is given if it's more than the digits that are lost" with scenarios {
   record = "01 R; 05 HIGH PIC 9(4); 05 LOW PIC 9(8); SOURCE R; MOVE N TO W; 01 N REDEFINES R PIC"
   with_tool(() => {

@@ -53,4 +53,26 @@ test "a broken statement says what was expected" {
   expect complaint("ADD A TO B").ends_with("WRITE or READ, but found ADD")
 }
 
+test "no kind of line may have words left over" {
+  line = each(
+    "PROGRAM P",
+    "FILE F LENGTH 8",
+    "01 R",
+    "05 A PIC 9 COMP",
+    "SOURCE A",
+    "SOURCE A PIC 9",
+    "WRITE R TO F",
+    "READ F INTO R",
+  )
+  expect complaint(line) == "none"
+  expect complaint("{line} ROUNDED") == "expected the end of the line, but found ROUNDED"
+}
+
+test "only a star makes a line a comment" {
+  for code in 33..127 {
+    mark = Char(u8(code))
+    expect (complaint("{mark} MOVE A TO B") == "none") == (mark == '*')
+  }
+}
+
 test "no line makes the reader panic" (text: Text) { _ = complaint(text) }

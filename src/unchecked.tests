@@ -28,7 +28,8 @@ test "a file that nothing writes needs a source in the record that it's read int
   read = "READ F INTO R"
   expect unchecked_in([fields, read, each("", "FILE F LENGTH 8", "SOURCE C; WRITE G TO TYPO")])
     == ["READ F INTO R: no_writer"]
-  expect unchecked_in([fields, read, each("SOURCE A", "WRITE G TO F")]) == []
+  expect unchecked_in([fields, read, each("SOURCE A", "WRITE G TO F", "01 X PIC X; WRITE X TO F")])
+    == []
 }
 
 test "a small source doesn't vouch for a field that has none" {

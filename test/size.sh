@@ -2,13 +2,17 @@
 # Runs the built program, $PROGRAM, on inputs far larger than a hand-written one.
 set -eu
 
-# Runs the program on the file `in`, which has to give this summary.
+# Runs the program on the file `in`, which has to give this summary, and list each loss.
 expect_summary() {
   start=$(date +%s)
   code=0
   "$PROGRAM" in > out || code=$?
   if [ "$code" != 1 ] || [ "$(tail -n 1 out)" != "$2" ]; then
     echo "$1: expected '$2', but got exit code $code and '$(tail -n 1 out)'"
+    exit 1
+  fi
+  if [ "$(grep -c '<- lost here' out)" != "${2%% *}" ]; then
+    echo "$1: the report doesn't list as many losses as it counts"
     exit 1
   fi
   echo "$1 took $(( $(date +%s) - start )) s"
