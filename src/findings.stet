@@ -76,12 +76,7 @@ fn keep_worst(edit worst: Map<Narrowing, Finding>, step: Size, sent: Size, losse
         and losses.has(finding.loss))
   }
 
-  for at, loss in losses {
-    invariant every key, finding in old worst {
-      worst.get(key) is some(kept) and extent(kept.loss) >= extent(finding.loss)
-    }
-
-    invariant every done in losses[..at] { covers(worst, step, done) }
+  for loss in losses {
     invariant every key, finding in worst { key.kind == finding.loss.kind }
 
     key = narrowing(step, loss)

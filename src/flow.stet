@@ -59,7 +59,6 @@ pub fn outcome(batch: Batch, step: Size, value: Value) -> Outcome {
   }
 
   move = batch.steps[step].move
-  proof value.cuts_are_in_order(move.sender.bytes)
   if sends(batch, move, value) { move.carry(value) } else { Outcome { losses: [], arrival: none } }
 }
 

@@ -90,19 +90,13 @@ fn add_siblings(
   }
 
   while items.size < limit {
-    invariant items.size <= limit and extends(items, old items) and areas.size >= (old areas).size
-    invariant are_in_areas(items, areas.size)
     invariant are_laid_out(declarations, items, first)
-    invariant are_under(items, first, parent, (old areas).size)
+
+    // `members.end` is where the group's next member will begin.
     invariant if parent is some(group) {
       members_end_at(items, group, items.size, members.end)
     } else {
       true
-    }
-
-    invariant lists_members(members.siblings, items, parent)
-    invariant items.size == limit or every index in first..items.size {
-      declarations[index].entry.level >= declarations[items.size].entry.level
     }
 
     index = items.size
@@ -269,11 +263,12 @@ pub fn Layout.elements(self, item: Item) -> List<Item> {
   })
 }
 
-// Lists each area's elements, once all of the program's statements have found their fields.
+// Lists the elements of each record, and of each overlay that's in use. Call it once all of the
+// program's statements have found their fields.
 pub fn Layout.list_elements(self, edit areas: List<Area>) {
   for index, item in @items {
-    is_a_view = if item.is_overlay { @used_overlays.has(index) } else { item.parent is none }
-    if not is_a_view { continue }
+    is_in_use = if item.is_overlay { @used_overlays.has(index) } else { item.parent is none }
+    if not is_in_use { continue }
 
     areas[item.field.area].elements.append(@elements(item).map(element => {
       picture = element.field.picture else panic("an elementary field has a picture")

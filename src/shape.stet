@@ -61,14 +61,12 @@ pub fn Shape.damage_in(self, room: Room) -> Damage {
   prove decimal.size() == decimal.intersection(room.places).size()
     or @drops(room, decimal.start)
     or @drops(room, decimal.end - 1)
+
+  // The lost decimals, the lost whole digits and the leading ones are each counted as runs.
   spec (start, end, low, high) = (@places.start, @places.end, room.places.start, room.places.end)
   spec lost_from = if kept_whole.is_empty() { 0 } else { kept_whole.end }
   proof count_outside_run(start, end, low, high, start, 0)
   proof count_outside_run(start, end, low, high, 0, end)
-  prove every place in whole.start..end {
-    @keeps_any_from(place, each => low <= each < high) == (place < lost_from)
-  }
-
   proof count_of_run(
     start,
     end,

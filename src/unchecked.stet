@@ -78,8 +78,6 @@ fn try_unsourced_fields(batch: Batch, reached: [Reached], steps: [List<Size>]) -
   filled = bytes_by_area(batch, reached)
   var trial = Trial {}
   for area in 0..batch.areas.size {
-    invariant trial.is_complete(batch, []) and trial.has_started(batch, reached, area)
-
     for at, element in batch.areas[area].elements {
       invariant trial.is_complete(batch, []) and trial.has_started(batch, reached, area)
       invariant every done in batch.areas[area].elements[..at] {
@@ -122,12 +120,6 @@ pub fn find(batch: Batch, reached: [Reached]) -> List<Unchecked> {
 
   var unchecked = List<Unchecked>()
   for step, each in batch.steps {
-    invariant every done in 0..step {
-      if trial.harmful.has(done) {
-        any listed in unchecked { listed.step == done }
-      }
-    }
-
     Move { sender, receiver } = each.move
     if batch.unwritten_files.has(sender.area) and not areas_with_sources.has(receiver.area) {
       unchecked.push(Unchecked { step, reason: :no_writer })

@@ -75,7 +75,6 @@ fn Value.room_in(self, window: Span) -> Room? {
 pub fn Value.has_digits_in(self, window: Span) -> Bool {
   claim if window.overlaps(@bytes) { result == not @is_padding(window) }
 
-  proof @cuts_are_in_order(window)
   room = @room_in(window) else return true
   prove if @shape.places.overlaps(room.places) and @picture.usage is not :binary {
     @has_digit_in(max(@shape.places.start, room.places.start), window.start, window.end)

@@ -2,7 +2,7 @@
 part of value
 
 // A window has the same digits as the part of it that's in the value's bytes.
-pub proof fn Value.cuts_are_in_order(self, window: Span) {
+proof fn Value.cuts_are_in_order(self, window: Span) {
   claim every place in @shape.places.start..@shape.places.end {
     if @picture.usage is not :binary {
       @is_before(place, window.start) == @is_before(place, max(window.start, @bytes.start))
@@ -12,19 +12,10 @@ pub proof fn Value.cuts_are_in_order(self, window: Span) {
         and (window.start < window.end or not @has_digit_in(place, window.start, window.end))
     }
   }
-
-  @picture.bytes_are_in_order(window.start - @origin, @bytes.start - @origin)
-  @picture.bytes_are_in_order(@bytes.end - @origin, window.end - @origin)
-  @picture.bytes_are_in_order(@bytes.end - @origin, window.start - @origin)
-  @picture.bytes_are_in_order(window.end - @origin, @bytes.start - @origin)
-  @picture.bytes_are_in_order(window.end - @origin, window.start - @origin)
 }
 
 pub proof fn Value.lies_within_more(self, start: Int, end: Int) {
   claim if start <= @bytes.start and @bytes.end <= end { @lies_within(start, end) }
-
-  @picture.bytes_are_in_order(start - @origin, @bytes.start - @origin)
-  @picture.bytes_are_in_order(@bytes.end - @origin, end - @origin)
 }
 
 // Cutting a value at `end`, and then at `next_end`, is the same as cutting it once at the nearer.
@@ -42,7 +33,6 @@ pub proof fn Value.cuts_add_up(self, rest: Value, start: Int, end: Int, next_end
   }
 
   @picture.bytes_are_in_order(end - @origin, next_end - @origin)
-  @picture.bytes_are_in_order(next_end - @origin, end - @origin)
 }
 
 proof fn Value.tally_in(self, room: Room, sieve: Sieve) {
