@@ -9,6 +9,9 @@
   some source's value, we take it to get nothing else, so a second source for it can be forgotten.
 - **Is reading part of a value through an overlay a loss?** We say that it is, since that's how an
   old layout chops a widened field. So a deliberate split, such as a date's year, is reported too.
+- **Is reading only a number's padding a loss?** We say that it is, unless the layout has a numeric
+  field for the whole number. A stale layout that redefines such a field looks just like a deliberate
+  split, so it's only reported once a value is large enough to reach the stale field.
 
 ## Rules that must always hold
 1. No loss is missed: if some order of the moves can chop a source's digits, decimal places or sign,
@@ -46,5 +49,6 @@
 - Lines before a file's first `PROGRAM` belong to one unnamed program, which all the files share.
 - The run stops at the first mistake. Input with no `SOURCE` is one, and so is a `FILE` line for a
   file that no program uses.
-- A field that has no source is only followed as far as its first loss. Adding the source may show more.
+- A field that has no source is only followed as far as its first loss, so adding the source may show
+  more. Fillers aren't tried.
 - Moves that weren't checked don't change the exit code.
