@@ -144,3 +144,12 @@ test "a fraction that's made of two fields reports its last one" {
   expect found([record, each("SOURCE LOW; SOURCE HIGH", "SOURCE HIGH; SOURCE LOW"), "MOVE N TO W"])
     == ["decimal_places 1: SOURCE LOW, MOVE N TO W"]
 }
+
+test "an old binary field with the same bytes loses leading digits, and the rest is traced" {
+  writer = "PROGRAM NEW; 01 REF PIC S9(12) COMP; SOURCE REF; WRITE REF TO F"
+  reader = "PROGRAM OLD; 01 REF PIC S9(10) COMP; 01 W PIC S9(10); 01 V PIC S9(5);"
+    + "READ F INTO REF; MOVE REF TO W; MOVE W TO V"
+  path = "SOURCE REF, WRITE REF TO F, READ F INTO REF, MOVE REF TO W"
+  expect found([writer, reader])
+    == ["leading_digits 2: {path}", "leading_digits 5: {path}, MOVE W TO V"]
+}
