@@ -146,6 +146,15 @@ fn Value.is_legible_to(self, reader: Picture, field: Span) -> Bool {
 pub fn Value.read_as(self, reader: Picture, field: Span) -> Fate {
   claim @is_tally(result, :read_by(reader, field.start))
 
+  // A field with the value's format and bytes garbles nothing, however many digits it has. Only a
+  // negative binary number needs it to have a sign.
+  claim if (reader.usage, reader.byte_count()) == (@picture.usage, @picture.byte_count())
+      and field == @bytes
+      and field.end - field.start == reader.byte_count() {
+    (result is :garbled)
+      == (reader.usage is :binary and @shape.may_be_negative and not reader.is_signed)
+  }
+
   if not @is_legible_to(reader, field) { return :garbled }
 
   shift = point_position(reader, field.start) - point_position(@picture, @origin)
