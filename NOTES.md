@@ -44,7 +44,8 @@
 - Record types that share a file, or overlay one another, are all assumed to reach every reader.
 - A number goes into a text field from the left, with its leading zeros and without its sign or its
   point. A text goes into a number as an unsigned whole number as long as the text's field.
-- A binary field has 2, 4 or 8 bytes, and holds no more digits than its picture.
+- A binary field has 2, 4 or 8 bytes, and holds no more digits than its picture. Reading a wider
+  number through it loses leading digits if its bytes hold the number, and otherwise garbles it.
 - An overlay that's longer than what it redefines pushes the later fields along.
 - Lines before a file's first `PROGRAM` belong to one unnamed program, which all the files share.
 - The run stops at the first mistake. Input with no `SOURCE` is one, and so is a `FILE` line for a

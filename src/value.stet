@@ -131,7 +131,7 @@ fn Value.is_legible_to(self, reader: Picture, field: Span) -> Bool {
     // A negative number fills all of its bytes, and no others.
     :binary => reader.usage is :binary
       and field.end == @end()
-      and @stored_digits() <= reader.digits
+      and @stored_digits() <= binary_capacity(field.size())
       and (not @shape.may_be_negative or (reader.is_signed and field.start >= @bytes.start))
 
     :edited(mask) => reader.usage is :edited(other)
@@ -251,8 +251,10 @@ pub spec fn Value.is_read_by(self, place: Int, reader: Picture, start: Int) -> B
       sign_half_byte - reader.digits <= half_byte < sign_half_byte
     }
 
-    // These are read whole, or else garbled.
-    :binary | :edited(_) => true
+    :binary => place + @picture.scale < reader.digits
+
+    // This is read whole, or else garbled.
+    :edited(_) => true
   }
 }
 
