@@ -153,3 +153,18 @@ test "an old binary field with the same bytes loses leading digits, and the rest
   expect found([writer, reader])
     == ["leading_digits 2: {path}", "leading_digits 5: {path}, MOVE W TO V"]
 }
+
+test "one record type's field doesn't hide another's that begins at the same byte" {
+  (ref, path) = (each("9(12)", "X(12)"), "TO F, READ F INTO SHORT")
+  extract = "01 REF PIC {ref}; 01 TITLE PIC X(20); 01 SHORT PIC X(10); SOURCE REF; SOURCE TITLE;"
+    + "WRITE REF TO F; WRITE TITLE TO F; READ F INTO SHORT"
+  expect found([extract]) == [
+    "trailing_digits 2: SOURCE REF, WRITE REF {path}",
+    "trailing_digits 10: SOURCE TITLE, WRITE TITLE {path}",
+  ]
+}
+
+test "texts of several lengths in one field are one narrowing" {
+  expect found(["01 A PIC X(20); 01 B PIC X(10); SOURCE A PIC X(12); SOURCE A; MOVE A TO B"])
+    == ["trailing_digits 10: SOURCE A, MOVE A TO B"]
+}
