@@ -1,7 +1,7 @@
 // Picks the losses to report.
 import ./batch { Batch }
 import ./flow { Reached }
-import ./move { Kind, Loss, Stage }
+import ./move { Kind, Loss, Move, Stage }
 import ./value { Value }
 
 // The step numbered `step` causes `loss` when it sends the reached value numbered `sent`.
@@ -35,6 +35,14 @@ spec fn extent(loss: Loss) -> Int {
     :decimal_places => -loss.value.shape.places.start
     :trailing_digits | :sign | :garbled => loss.count
   }
+}
+
+// Whether an analyst who's told of one value would know that the other's field is harmed. Texts of
+// different lengths are only sure to be from one field if that field is the sender.
+spec fn can_stand_for(told: Value, other: Value, move: Move) -> Bool {
+  are_texts = told.picture.usage is :text and other.picture.usage is :text
+  told.bytes.start == other.bytes.start
+    and (told.picture == other.picture or (are_texts and move.sender.picture is not none))
 }
 
 spec fn covers(worst: Map<Narrowing, Finding>, step: Size, loss: Loss) -> Bool {
@@ -98,7 +106,7 @@ pub fn find(batch: Batch, reached: [Reached]) -> List<Finding> {
             finding.step == step
               and finding.loss.kind == loss.kind
               and finding.loss.stage == loss.stage
-              and finding.loss.value.bytes.start == loss.value.bytes.start
+              and can_stand_for(finding.loss.value, loss.value, batch.steps[step].move)
               and extent(finding.loss) >= extent(loss)
           }
         }
