@@ -2,17 +2,22 @@
 import ./batch { Batch }
 import ./flow { Reached }
 import ./move { Kind, Loss, Move, Stage }
+import ./picture { Picture }
 import ./value { Value }
 
 // The step numbered `step` causes `loss` when it sends the reached value numbered `sent`.
 pub data Finding { step: Size, sent: Size, loss: Loss }
 
 // Losses are the same narrowing if they're of one kind, in the same stage of one step, and the
-// values begin at the same byte. So each field that a whole-record move harms has its own finding.
-data Narrowing { kind: Kind, step: Size, stage: Stage, start: Int }
+// values begin at the same byte and have one picture. So each field that a whole-record move harms
+// has its own finding. The texts that one field sends are taken together, and have no `picture`.
+data Narrowing { kind: Kind, step: Size, stage: Stage, start: Int, picture: Picture? }
 
-fn narrowing(step: Size, loss: Loss) -> Narrowing {
-  Narrowing { kind: loss.kind, step, stage: loss.stage, start: loss.value.bytes.start }
+fn narrowing(batch: Batch, step: Size, loss: Loss) -> Narrowing {
+  Loss { kind, stage, value, .. } = loss
+  is_field_text = value.picture.usage is :text and batch.steps[step].move.sender.picture is not none
+  picture: Picture? = if is_field_text { none } else { value.picture }
+  Narrowing { kind, step, stage, start: value.bytes.start, picture }
 }
 
 // The worst loss of leading digits is that of the largest value, and of decimal places that of the
@@ -45,8 +50,20 @@ spec fn can_stand_for(told: Value, other: Value, move: Move) -> Bool {
     and (told.picture == other.picture or (are_texts and move.sender.picture is not none))
 }
 
-spec fn covers(worst: Map<Narrowing, Finding>, step: Size, loss: Loss) -> Bool {
-  worst.get(narrowing(step, loss)) is some(kept) and extent(kept.loss) >= extent(loss)
+spec fn is_reported(found: [Finding], batch: Batch, step: Size, loss: Loss) -> Bool {
+  step < batch.steps.size and any finding in found {
+    finding.step == step
+      and finding.loss.kind == loss.kind
+      and finding.loss.stage == loss.stage
+      and can_stand_for(finding.loss.value, loss.value, batch.steps[step].move)
+      and extent(finding.loss) >= extent(loss)
+  }
+}
+
+spec fn covers(worst: Map<Narrowing, Finding>, batch: Batch, step: Size, loss: Loss) -> Bool {
+  step < batch.steps.size
+    and worst.get(narrowing(batch, step, loss)) is some(kept)
+    and extent(kept.loss) >= extent(loss)
 }
 
 spec fn is_real(batch: Batch, reached: [Reached], finding: Finding) -> Bool {
@@ -57,28 +74,35 @@ spec fn is_real(batch: Batch, reached: [Reached], finding: Finding) -> Bool {
 
 spec fn has_losses(worst: Map<Narrowing, Finding>, batch: Batch, step: Size, value: Value) -> Bool {
   losses = flow.losses(batch, step, value) else return true
-  every loss in losses { covers(worst, step, loss) }
+  every loss in losses { covers(worst, batch, step, loss) }
 }
 
 spec fn are_real(worst: Map<Narrowing, Finding>, batch: Batch, reached: [Reached]) -> Bool {
   every key, finding in worst {
-    key == narrowing(finding.step, finding.loss) and is_real(batch, reached, finding)
+    is_real(batch, reached, finding) and key == narrowing(batch, finding.step, finding.loss)
   }
 }
 
 // Of equal losses, it keeps the earlier one, which has the shorter path.
-fn keep_worst(edit worst: Map<Narrowing, Finding>, step: Size, sent: Size, losses: [Loss]) {
+fn keep_worst(
+  edit worst: Map<Narrowing, Finding>,
+  batch: Batch,
+  step: Size,
+  sent: Size,
+  losses: [Loss],
+) {
+  proved require step < batch.steps.size
   proved require every key, finding in worst { key.kind == finding.loss.kind }
   claim every other: Size {
     every loss: Loss {
-      if covers(old worst, other, loss) { covers(worst, other, loss) }
+      if covers(old worst, batch, other, loss) { covers(worst, batch, other, loss) }
     }
   }
 
-  claim every loss in losses { covers(worst, step, loss) }
+  claim every loss in losses { covers(worst, batch, step, loss) }
   claim every key, finding in worst {
     (old worst).get(key) == finding
-      or (key == narrowing(finding.step, finding.loss)
+      or (key == narrowing(batch, finding.step, finding.loss)
         and finding.step == step
         and finding.sent == sent
         and losses.has(finding.loss))
@@ -87,7 +111,7 @@ fn keep_worst(edit worst: Map<Narrowing, Finding>, step: Size, sent: Size, losse
   for loss in losses {
     invariant every key, finding in worst { key.kind == finding.loss.kind }
 
-    key = narrowing(step, loss)
+    key = narrowing(batch, step, loss)
     if worst.get(key) is some(kept) and not is_worse(loss, kept.loss) { continue }
     worst[key] = Finding { step, sent, loss }
   }
@@ -101,15 +125,7 @@ pub fn find(batch: Batch, reached: [Reached]) -> List<Finding> {
   claim every each in reached {
     every step in 0..batch.steps.size {
       if flow.losses(batch, step, each.value) is some(losses) {
-        every loss in losses {
-          any finding in result {
-            finding.step == step
-              and finding.loss.kind == loss.kind
-              and finding.loss.stage == loss.stage
-              and can_stand_for(finding.loss.value, loss.value, batch.steps[step].move)
-              and extent(finding.loss) >= extent(loss)
-          }
-        }
+        every loss in losses { is_reported(result, batch, step, loss) }
       }
     }
   }
@@ -133,8 +149,23 @@ pub fn find(batch: Batch, reached: [Reached]) -> List<Finding> {
       }
 
       if flow.losses(batch, step, each.value) is some(losses) {
-        keep_worst(edit worst, step, sent, losses)
+        keep_worst(edit worst, batch, step, sent, losses)
       }
+    }
+  }
+
+  in_order(batch, worst)
+}
+
+fn in_order(batch: Batch, worst: Map<Narrowing, Finding>) -> List<Finding> {
+  proved require every key, finding in worst {
+    finding.step < batch.steps.size and key == narrowing(batch, finding.step, finding.loss)
+  }
+
+  claim every finding in result { worst.values().has(finding) }
+  claim every step: Size {
+    every loss: Loss {
+      if covers(worst, batch, step, loss) { is_reported(result, batch, step, loss) }
     }
   }
 
