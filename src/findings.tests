@@ -168,3 +168,25 @@ test "texts of several lengths in one field are one narrowing" {
   expect found(["01 A PIC X(20); 01 B PIC X(10); SOURCE A PIC X(12); SOURCE A; MOVE A TO B"])
     == ["trailing_digits 10: SOURCE A, MOVE A TO B"]
 }
+
+// An old program updates a record in place. Its STATE is where the wider REF now ends.
+const updated = "PROGRAM NEW; 01 REF PIC 9(12); SOURCE REF; WRITE REF TO F;"
+  + "PROGRAM OLD; 01 DONE PIC XX; READ F INTO R; MOVE DONE TO STATE; WRITE R TO G;"
+
+test "an old field that's stored over part of a widened one chops it" {
+  path = "SOURCE REF, WRITE REF TO F, READ F INTO R, MOVE DONE TO STATE"
+  expect found([updated + "01 R; 05 REF PIC 9(10); 05 STATE PIC XX"])
+    == ["trailing_digits 2: {path}"]
+  expect found([updated + "01 R; 05 STATE PIC XX; 05 REF PIC 9(10)"])
+    == ["leading_digits 2: {path}"]
+}
+
+test "a program may replace a value, or change part of one that it has a field for" {
+  layout = each(
+    "01 R; 05 STATE PIC 9(12)",
+    "01 R; 05 REF PIC 9(12); 05 STATE PIC XX",
+    "01 R PIC 9(12); 01 PARTS REDEFINES R; 05 REF PIC 9(10); 05 STATE PIC XX",
+    "01 R; 05 TITLE PIC X(30); 01 OTHER-TYPE REDEFINES R; 05 STATE PIC XX",
+  )
+  expect found([updated + layout]) == []
+}
