@@ -163,9 +163,34 @@ fn World.has_own_field(self, held: Held) -> Bool {
   })
 }
 
+// The bytes that have a digit, or a sign that matters.
+fn Held.needed_bytes(self) -> List<Int> {
+  var bytes = @digits.map(digit => digit.half_byte / 2)
+  if @is_negative and @sign_at is some(at) { bytes.push(at / 2) }
+  bytes
+}
+
+fn Slot.has_all(self, held: Held) -> Bool {
+  @area == held.area and held.needed_bytes().all(byte => @has(byte))
+}
+
+// Notes the harm of storing something in the slot, to a value that lies across the fields there.
+fn World.store_over(self, edit harms: List<Harm>, to: Slot, held: Held) {
+  if to.area != held.area or to.has_all(held) { return }
+  for slot in @slots {
+    is_in_use = @is_overlay_used() or not slot.is_in_overlay()
+    if slot.pic is not none and is_in_use and slot.has_all(held) { return }
+  }
+
+  keeps_sign = held.sign_at is some(at) and not to.has(at / 2)
+  note(edit harms, held, digit => not to.has(digit.half_byte / 2), keeps_sign)
+}
+
 // What the transfer leaves in its receiver, which has no digits if nothing gets there.
 fn World.run(self, edit harms: List<Harm>, transfer: Transfer, held: Held) -> Held {
   Transfer { from, to, .. } = transfer
+  @store_over(edit harms, to, held)
+
   has_own_field = @has_own_field(held)
   bytes = if has_own_field { held.digits.map(digit => digit.half_byte / 2) } else { held.bytes }
   if from.area != held.area or not bytes.any(byte => from.has(byte)) {
