@@ -41,8 +41,31 @@ spec fn is_followed(batch: Batch, move: Move, value: Value) -> Bool {
     and not is_excused
 }
 
-// What the step numbered `step` does to the value, which is nothing if it doesn't send it.
-pub fn outcome(batch: Batch, step: Size, value: Value) -> Outcome {
+// Whether the move stores over part of a value that lies across the layout's fields. A program
+// that has a field for the value, or replaces all of it, is taken to know what it's doing.
+fn overwrites(batch: Batch, move: Move, value: Value) -> Bool {
+  claim result == is_overwritten(batch, move, value)
+
+  move.receiver.area == value.area
+    and move.receiver.bytes.overlaps(value.bytes)
+    and not value.is_within(move.receiver.bytes)
+    and not batch.areas[value.area].elements.any(element => value.is_within(element.bytes))
+}
+
+spec fn is_overwritten(batch: Batch, move: Move, value: Value) -> Bool {
+  stored = move.receiver.bytes
+  has_field = value.area < batch.areas.size and any element in batch.areas[value.area].elements {
+    value.lies_within(element.bytes.start, element.bytes.end)
+  }
+
+  move.receiver.area == value.area
+    and max(stored.start, value.bytes.start) < min(stored.end, value.bytes.end)
+    and not value.lies_within(stored.start, stored.end)
+    and not has_field
+}
+
+// What the step numbered `step` does by sending the value, which is nothing if it doesn't send it.
+fn carried(batch: Batch, step: Size, value: Value) -> Outcome {
   spec listed = batch.steps[step].move
   claim if is_followed(batch, listed, value) {
     result == listed.carry(value)
@@ -62,6 +85,20 @@ pub fn outcome(batch: Batch, step: Size, value: Value) -> Outcome {
   if sends(batch, move, value) { move.carry(value) } else { Outcome { losses: [], arrival: none } }
 }
 
+// All that the step does to the value, by sending it or by storing over it.
+pub fn outcome(batch: Batch, step: Size, value: Value) -> Outcome {
+  spec listed = batch.steps[step].move
+  claim result.arrival == carried(batch, step, value).arrival
+  claim result.losses
+    == carried(batch, step, value).losses
+      + if is_overwritten(batch, listed, value) { listed.overwrite(value) } else { [] }
+
+  move = batch.steps[step].move
+  var all = carried(batch, step, value)
+  if overwrites(batch, move, value) { all.losses.append(move.overwrite(value)) }
+  all
+}
+
 // What the step leaves of the value in its receiver.
 pub fn arrival(batch: Batch, step: Size, value: Value) -> Value? {
   claim if result is not none {
@@ -71,33 +108,42 @@ pub fn arrival(batch: Batch, step: Size, value: Value) -> Value? {
   spec move = batch.steps[step].move
   claim result == if is_followed(batch, move, value) { move.carry(value).arrival } else { none }
 
-  outcome(batch, step, value).arrival
+  carried(batch, step, value).arrival
 }
 
 // The same step's losses, if it has any.
 pub fn losses(batch: Batch, step: Size, value: Value) -> List<Loss>? {
   claim if result is not none {
-    step < batch.steps.size and batch.steps[step].move.sender.area == value.area
+    step < batch.steps.size and touches(batch.steps[step].move, value.area)
   }
 
-  spec move = batch.steps[step].move
-  claim (result else [])
-    == if is_followed(batch, move, value) { move.carry(value).losses } else { [] }
+  claim (result else []) == outcome(batch, step, value).losses
 
   found = outcome(batch, step, value).losses
   if found.is_empty() { none } else { found }
 }
 
-// For each area, the numbers of the steps that send from it.
+pub spec fn touches(move: Move, area: Size) -> Bool {
+  move.sender.area == area or move.receiver.area == area
+}
+
+// For each area, the numbers of the steps that send from it or store in it.
 pub fn steps_by_area(batch: Batch) -> List<List<Size>> {
   claim result.size == batch.areas.size
   claim every step in 0..batch.steps.size {
     batch.steps[step].move.sender.area < result.size
       and result[batch.steps[step].move.sender.area].has(step)
+      and batch.steps[step].move.receiver.area < result.size
+      and result[batch.steps[step].move.receiver.area].has(step)
   }
 
   var steps = List.filled(batch.areas.size, List<Size>())
-  for index, step in batch.steps { steps[step.move.sender.area].push(index) }
+  for index, step in batch.steps {
+    Move { sender, receiver } = step.move
+    steps[sender.area].push(index)
+    if receiver.area != sender.area { steps[receiver.area].push(index) }
+  }
+
   steps
 }
 

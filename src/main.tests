@@ -71,6 +71,20 @@ test "each kind of loss has its own section, and exits with 1 by itself" with sc
   })
 }
 
+test "a field that's stored over a value says what it wipes" with scenarios {
+  old_layout = "01 R; 05 A PIC X(3); 05 B PIC X; 05 C PIC X(3); SOURCE N; MOVE N TO R"
+  with_tool(() => {
+    expect explanations("01 N PIC S9(5)V99; {old_layout}; SOURCE B; SOURCE C") == [
+      "Loses 2 decimal places of S9(5)V99, because C is stored over it, at bytes 5-7.",
+      "Loses 1 trailing digit of S9(5)V99, because B is stored over it, at byte 4.",
+      "Loses 1 trailing digit of S9(5)V99, because C is stored over it, at bytes 5-7.",
+      "Loses the sign of S9(5)V99, because C is stored over it, at bytes 5-7.",
+    ]
+    expect explanations("01 N PIC 9(9) COMP; {old_layout}; SOURCE B")
+      == ["Garbles 9(9) COMP, because B is stored over it, at byte 4."]
+  })
+}
+
 test "a printed amount is described by its digits" with scenarios {
   with_tool(() => {
     expect explanations("01 A PIC ZZ9.9; 01 B PIC Z9.9; SOURCE A; MOVE A TO B")

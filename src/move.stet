@@ -12,8 +12,8 @@ pub data Move { sender: Field, receiver: Field }
 pub type Kind = leading_digits | decimal_places | trailing_digits | sign | garbled
 
 // A move first reads the sending field, which may hold only part of the value, and then stores
-// what it read in the receiving field.
-pub type Stage = reading | storing
+// what it read in the receiving field, which overwrites what was there.
+pub type Stage = reading | storing | overwriting
 
 // `value` is as it was before this stage. `count` is how many digits are lost, or else 1.
 pub data Loss { kind: Kind, count: Int, stage: Stage, value: Value }
@@ -206,6 +206,29 @@ pub fn Move.carry(self, value: Value) -> Outcome {
   Outcome { losses, arrival }
 }
 
+// What the move destroys of a value that was already in some of its receiver's bytes.
+pub fn Move.overwrite(self, value: Value) -> List<Loss> {
+  spec sieve = @sieve(:overwriting)
+  proved require @receiver.bytes.overlaps(value.bytes)
+  claim every loss in result {
+    loss.stage is :overwriting and loss.value == value and 0 < loss.count == @true_count(loss)
+  }
+
+  claim has_kind(result, :garbled) == (value.picture.usage is :binary)
+  claim if value.picture.usage is not :binary {
+    has_kind(result, :leading_digits) == (value.lost_leading(sieve) > 0)
+      and has_kind(result, :trailing_digits) == (value.lost_trailing(sieve) > 0)
+      and has_kind(result, :decimal_places) == (value.lost_decimals(sieve) > 0)
+      and has_kind(result, :sign)
+        == (value.shape.may_be_negative
+          and @receiver.bytes.has(value.origin + value.picture.sign_byte()))
+  }
+
+  var losses = List<Loss>()
+  _ = record(edit losses, :overwriting, value, value.overwritten(@receiver.bytes))
+  losses
+}
+
 // How many more places a numeric receiver needs to avoid this loss of digits. That's more than the
 // loss's count if the value has zeros between its digits and the receiver's, as 9(4)0(8) may.
 pub fn Move.shortfall(self, loss: Loss) -> Int? {
@@ -225,7 +248,7 @@ pub fn Move.shortfall(self, loss: Loss) -> Int? {
   }
 
   (_, to) = try @conversion()
-  if loss.stage is :reading or to.usage is :text { return none }
+  if loss.stage is not :storing or to.usage is :text { return none }
 
   needed = loss.value.shape.places
   match loss.kind {
@@ -276,6 +299,8 @@ spec fn lost_digits(losses: [Loss]) -> Int {
 
 // Which digits this stage of the move has room for.
 spec fn Move.sieve(self, stage: Stage) -> Sieve {
+  if stage is :overwriting { return :outside(@receiver.bytes.start, @receiver.bytes.end) }
+
   start = @sender.bytes.start
   length = @receiver.bytes.end - @receiver.bytes.start
   if @sender.picture is some(from) and @receiver.picture is some(to) and not @copies_bytes() {

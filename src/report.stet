@@ -4,7 +4,7 @@ import unicode
 import ./batch { Batch, Step }
 import ./findings { Finding }
 import ./flow { Reached }
-import ./move { Field, Kind, Loss }
+import ./move { Field, Kind, Loss, Move }
 import ./span { Span }
 import ./unchecked { Reason, Unchecked }
 import ./value { Value }
@@ -59,10 +59,11 @@ fn field_text(field: Field) -> Text {
 }
 
 fn cause_text(step: Step, loss: Loss) -> Text {
-  sender = step.move.sender
+  Move { sender, receiver } = step.move
   match loss.stage {
     :reading => "{step.sender_name} is {field_text(sender)}, at {bytes_text(sender.bytes)}"
-    :storing => "{step.receiver_name} is {field_text(step.move.receiver)}"
+    :storing => "{step.receiver_name} is {field_text(receiver)}"
+    :overwriting => "{step.receiver_name} is stored over it, at {bytes_text(receiver.bytes)}"
   }
 }
 

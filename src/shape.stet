@@ -83,6 +83,24 @@ pub fn Shape.damage_in(self, room: Room) -> Damage {
   }
 }
 
+// The damage if just the places in `wiped`, and its sign, are lost.
+pub fn Shape.damage_under(self, wiped: Room) -> Damage {
+  claim @is_tally(result, place => not (wiped.places.start <= place < wiped.places.end))
+  claim result.sign == (@may_be_negative and wiped.has_sign)
+
+  lost = @places.intersection(wiped.places)
+  whole = Span { start: max(lost.start, 0), end: lost.end }.size()
+  leading = if lost.end == @places.end { whole } else { 0 }
+
+  proof @counts_under(wiped.places.start, wiped.places.end)
+  Damage {
+    leading,
+    trailing: whole - leading,
+    decimals: lost.size() - whole,
+    sign: @may_be_negative and wiped.has_sign,
+  }
+}
+
 // Writes the shape like a picture, as in S9(7)V99. A place that's always zero is a 0.
 pub fn Shape.notation(self) -> Text {
   Span { start, end } = @places

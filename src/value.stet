@@ -105,6 +105,32 @@ pub fn Value.clipped(self, window: Span) -> Fate {
   :cut(@shape.damage_in(room), left)
 }
 
+// Whether these bytes hold all of the digits, and the sign if it's needed.
+pub fn Value.is_within(self, window: Span) -> Bool {
+  claim result == @lies_within(window.start, window.end)
+
+  @clipped(window) is :cut(Damage { leading: 0, trailing: 0, decimals: 0, sign: false }, some(_))
+}
+
+// What's lost if something else is stored in `window`. The rest isn't given, since the whole value
+// is traced from here anyway.
+pub fn Value.overwritten(self, window: Span) -> Fate {
+  proved require window.overlaps(@bytes)
+  claim @is_tally(result, :outside(window.start, window.end))
+  claim match result {
+    :garbled => @picture.usage is :binary
+    :cut(damage, _) => @picture.usage is not :binary
+      and damage.sign == (@shape.may_be_negative and window.has(@origin + @picture.sign_byte()))
+  }
+
+  if @picture.usage is :binary { return :garbled }
+
+  wiped = @picture.room_in(@bytes.intersection(window).shifted(-@origin))
+  proof @cuts_are_in_order(window)
+  proof @tally_under(wiped, :outside(window.start, window.end))
+  :cut(@shape.damage_under(wiped), none)
+}
+
 // The same bytes, copied into `area`, `distance` bytes further along.
 pub fn Value.copied(self, area: Size, distance: Int) -> Value {
   Value { ..self, area, origin: @origin + distance, bytes: @bytes.shifted(distance) }
@@ -282,14 +308,16 @@ pub spec fn Value.is_own_field(self, picture: Picture, field: Span) -> Bool {
 
 // What decides which of a value's digits are kept.
 pub spec type Sieve =
-  | bytes(start: Int, end: Int)   // those that are stored in these bytes
-  | read_by(Picture, start: Int)  // those that lie under the digits of this overlay
-  | places_of(Picture)            // those whose places this picture has
-  | first(Int)                    // this many from the left, counting any leading zeros
+  | bytes(start: Int, end: Int)    // those that are stored in these bytes
+  | outside(start: Int, end: Int)  // those that aren't
+  | read_by(Picture, start: Int)   // those that lie under the digits of this overlay
+  | places_of(Picture)             // those whose places this picture has
+  | first(Int)                     // this many from the left, counting any leading zeros
 
 pub spec fn Value.keeps(self, sieve: Sieve, place: Int) -> Bool {
   match sieve {
     :bytes(start, end) => @has_digit_in(place, start, end)
+    :outside(start, end) => not @has_digit_in(place, start, end)
     :read_by(reader, start) => @is_read_by(place, reader, start)
     :places_of(picture) => -picture.scale <= place < picture.digits - picture.scale
     :first(count) => @picture.digits - @picture.scale - place <= count

@@ -41,3 +41,22 @@ proof fn count_outside_run(start: Int, end: Int, low: Int, high: Int, from: Int,
 
   if start < end { count_outside_run(start, end - 1, low, high, from, to) }
 }
+
+proof fn Shape.counts_under(self, low: Int, high: Int) {
+  spec (start, end) = (@places.start, @places.end)
+  spec whole = overlap(start, end, max(low, 0), high)
+  spec leading = if high >= end { whole } else { 0 }
+  claim @lost_leading(place => not (low <= place < high)) == leading
+  claim @lost_trailing(place => not (low <= place < high)) == whole - leading
+  claim @lost_decimals(place => not (low <= place < high)) == overlap(start, end, low, min(high, 0))
+
+  count_of_run(start, end, low, min(high, 0), place => place < 0 and low <= place < high)
+  count_of_run(start, end, max(low, 0), high, place => place >= 0 and low <= place < high)
+  count_of_run(
+    start,
+    end,
+    max(low, 0),
+    if high >= end { high } else { 0 },
+    place => place >= 0 and not @keeps_any_from(place, each => not (low <= each < high)),
+  )
+}

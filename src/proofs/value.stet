@@ -47,6 +47,22 @@ proof fn Value.tally_in(self, room: Room, sieve: Sieve) {
   @shape.is_tallied_by(room, place => @keeps(sieve, place))
 }
 
+proof fn Value.tally_under(self, wiped: Room, sieve: Sieve) {
+  require every place in @shape.places.start..@shape.places.end {
+    @keeps(sieve, place) != wiped.places.has(place)
+  }
+
+  claim @shape.damage_under(wiped).leading == @lost_leading(sieve)
+  claim @shape.damage_under(wiped).trailing == @lost_trailing(sieve)
+  claim @shape.damage_under(wiped).decimals == @lost_decimals(sieve)
+
+  @shape.same_tallies(
+    place => not (wiped.places.start <= place < wiped.places.end),
+    @shape,
+    place => @keeps(sieve, place),
+  )
+}
+
 pub proof fn Value.same_losses(self, sieve: Sieve, other: Value, other_sieve: Sieve) {
   require @shape.places == other.shape.places
   require every place in @shape.places.start..@shape.places.end {
