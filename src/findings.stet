@@ -3,6 +3,7 @@ import ./batch { Batch }
 import ./flow { Reached }
 import ./move { Kind, Loss, Move, Stage }
 import ./picture { Picture }
+import ./step_index { StepIndex }
 import ./value { Value }
 
 // The step numbered `step` causes `loss` when it sends the reached value numbered `sent`.
@@ -130,7 +131,7 @@ pub fn find(batch: Batch, reached: [Reached]) -> List<Finding> {
     }
   }
 
-  steps = flow.steps_by_area(batch)
+  steps = StepIndex(batch)
   var worst = Map<Narrowing, Finding>()
   for sent, each in reached {
     invariant are_real(worst, batch, reached)
@@ -138,15 +139,14 @@ pub fn find(batch: Batch, reached: [Reached]) -> List<Finding> {
       every step in 0..batch.steps.size { has_losses(worst, batch, step, reached[done].value) }
     }
 
-    for at, step in steps[each.value.area] {
+    near = steps.touching(each.value)
+    for at, step in near {
       invariant are_real(worst, batch, reached)
       invariant every done in 0..sent {
         every other in 0..batch.steps.size { has_losses(worst, batch, other, reached[done].value) }
       }
 
-      invariant every done in steps[each.value.area][..at] {
-        has_losses(worst, batch, done, each.value)
-      }
+      invariant every done in near[..at] { has_losses(worst, batch, done, each.value) }
 
       if flow.losses(batch, step, each.value) is some(losses) {
         keep_worst(edit worst, batch, step, sent, losses)

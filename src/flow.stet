@@ -2,6 +2,7 @@
 // times.
 import ./batch { Batch }
 import ./move { Loss, Move, Outcome, is_as_large }
+import ./step_index { StepIndex, touches }
 import ./value { Value }
 
 // A value that can turn up, and how: the step numbered `step` makes it from the value numbered
@@ -102,7 +103,7 @@ pub fn outcome(batch: Batch, step: Size, value: Value) -> Outcome {
 // What the step leaves of the value in its receiver.
 pub fn arrival(batch: Batch, step: Size, value: Value) -> Value? {
   claim if result is not none {
-    step < batch.steps.size and batch.steps[step].move.sender.area == value.area
+    step < batch.steps.size and touches(batch.steps[step].move, value)
   }
 
   spec move = batch.steps[step].move
@@ -114,37 +115,13 @@ pub fn arrival(batch: Batch, step: Size, value: Value) -> Value? {
 // The same step's losses, if it has any.
 pub fn losses(batch: Batch, step: Size, value: Value) -> List<Loss>? {
   claim if result is not none {
-    step < batch.steps.size and touches(batch.steps[step].move, value.area)
+    step < batch.steps.size and touches(batch.steps[step].move, value)
   }
 
   claim (result else []) == outcome(batch, step, value).losses
 
   found = outcome(batch, step, value).losses
   if found.is_empty() { none } else { found }
-}
-
-pub spec fn touches(move: Move, area: Size) -> Bool {
-  move.sender.area == area or move.receiver.area == area
-}
-
-// For each area, the numbers of the steps that send from it or store in it.
-pub fn steps_by_area(batch: Batch) -> List<List<Size>> {
-  claim result.size == batch.areas.size
-  claim every step in 0..batch.steps.size {
-    batch.steps[step].move.sender.area < result.size
-      and result[batch.steps[step].move.sender.area].has(step)
-      and batch.steps[step].move.receiver.area < result.size
-      and result[batch.steps[step].move.receiver.area].has(step)
-  }
-
-  var steps = List.filled(batch.areas.size, List<Size>())
-  for index, step in batch.steps {
-    Move { sender, receiver } = step.move
-    steps[sender.area].push(index)
-    if receiver.area != sender.area { steps[receiver.area].push(index) }
-  }
-
-  steps
 }
 
 // Whether each value is a source's, or is what a step makes of an earlier one.
@@ -174,7 +151,7 @@ pub fn reach(batch: Batch) -> List<Reached> {
     }
   }
 
-  steps = steps_by_area(batch)
+  steps = StepIndex(batch)
   var reached = batch.sources.map(value => Reached { value, link: none })
   var seen = Set<Value>(), next = 0
   while next < reached.size {
@@ -189,7 +166,8 @@ pub fn reach(batch: Batch) -> List<Reached> {
     }
 
     value = reached[next].value
-    for at, step in steps[value.area] {
+    near = steps.touching(value)
+    for at, step in near {
       invariant next < reached.size and reached[next].value == value
       invariant is_linked(batch, reached)
       invariant reached.size >= batch.sources.size
@@ -201,7 +179,7 @@ pub fn reach(batch: Batch) -> List<Reached> {
         }
       }
 
-      invariant every done in steps[value.area][..at] {
+      invariant every done in near[..at] {
         if arrival(batch, done, value) is some(made) { seen.has(made) }
       }
 

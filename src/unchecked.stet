@@ -6,6 +6,7 @@ import ./flow { Reached }
 import ./layout { Element }
 import ./move { Move }
 import ./span { Span }
+import ./step_index { StepIndex, touches }
 import ./value { Value }
 
 pub type Reason =
@@ -28,8 +29,8 @@ data Trial { seen: Set<Value> = Set(), harmful: Map<Size, Text> = Map() }
 
 // Follows a field's value only as far as its first loss, which is enough to rule out a clean
 // result. Following the pieces too could cost the square of a buffer's length.
-fn Trial.follow(edit self, batch: Batch, steps: [List<Size>], name: Str, start: Value) {
-  proved require is_index(batch, steps), @is_complete(batch, [])
+fn Trial.follow(edit self, batch: Batch, steps: StepIndex, name: Str, start: Value) {
+  proved require steps.is_for(batch), @is_complete(batch, [])
   claim @is_complete(batch, []) and @seen.has(start) and @seen.has_all(old @seen)
 
   if not @seen.add(start) { return }
@@ -38,11 +39,12 @@ fn Trial.follow(edit self, batch: Batch, steps: [List<Size>], name: Str, start: 
   while pending.pop() is some(value) {
     invariant @is_complete(batch, pending) and @seen.has(start) and @seen.has_all(old @seen)
 
-    for at, step in steps[value.area] {
+    near = steps.touching(value)
+    for at, step in near {
       invariant @is_complete(batch, pending + [value])
         and @seen.has(start)
         and @seen.has_all(old @seen)
-      invariant every done in steps[value.area][..at] { @has_tried(batch, done, value) }
+      invariant every done in near[..at] { @has_tried(batch, done, value) }
 
       outcome = flow.outcome(batch, step, value)
       if not outcome.losses.is_empty() {
@@ -68,8 +70,8 @@ fn bytes_by_area(batch: Batch, reached: [Reached]) -> List<List<Span>> {
   filled
 }
 
-fn try_unsourced_fields(batch: Batch, reached: [Reached], steps: [List<Size>]) -> Trial {
-  proved require is_index(batch, steps)
+fn try_unsourced_fields(batch: Batch, reached: [Reached], steps: StepIndex) -> Trial {
+  proved require steps.is_for(batch)
   claim result.is_complete(batch, [])
   claim every start: Value {
     if is_forgotten(batch, reached, start) { result.seen.has(start) }
@@ -106,15 +108,15 @@ pub fn find(batch: Batch, reached: [Reached]) -> List<Unchecked> {
     }
   }
 
-  steps = flow.steps_by_area(batch)
+  steps = StepIndex(batch)
   var is_reached = List.filled(batch.steps.size, false)
   for each in reached {
-    for step in steps[each.value.area] {
+    for step in steps.touching(each.value) {
       if flow.sends(batch, batch.steps[step].move, each.value) { is_reached[step] = true }
     }
   }
 
-  source_steps = batch.sources.flat_map(source => steps[source.area])
+  source_steps = batch.sources.flat_map(source => steps.touching(source))
   areas_with_sources = Set.of(source_steps.map(step => batch.steps[step].move.receiver.area))
   trial = try_unsourced_fields(batch, reached, steps)
 

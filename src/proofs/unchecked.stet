@@ -1,19 +1,8 @@
 // A trial that has tried every step on every value that it has seen has found each first harm.
 part of unchecked
 
-spec fn is_index(batch: Batch, steps: [List<Size>]) -> Bool {
-  every step in 0..batch.steps.size {
-    batch.steps[step].move.sender.area < steps.size
-      and steps[batch.steps[step].move.sender.area].has(step)
-      and batch.steps[step].move.receiver.area < steps.size
-      and steps[batch.steps[step].move.receiver.area].has(step)
-  }
-}
-
 spec fn Trial.has_tried(self, batch: Batch, step: Size, value: Value) -> Bool {
-  if step >= batch.steps.size or not flow.touches(batch.steps[step].move, value.area) {
-    return true
-  }
+  if step >= batch.steps.size or not touches(batch.steps[step].move, value) { return true }
 
   outcome = flow.outcome(batch, step, value)
   if not outcome.losses.is_empty() { return @harmful.has(step) }
