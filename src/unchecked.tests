@@ -51,3 +51,19 @@ test "an old layout for a field that has no source isn't checked, though no move
     + "READ F INTO R; MOVE OLD-REF TO W"
   expect unchecked_in([writer, reader]) == ["MOVE OLD-REF TO W: REF is unsourced"]
 }
+
+test "a small value doesn't vouch for a field that's also read from a file that nothing writes" {
+  update = "01 R; 05 KIND PIC 9; 05 REF PIC 9(12); 01 OUT PIC 9(10);"
+    + "SOURCE KIND; READ F INTO R; MOVE KIND TO REF; MOVE REF TO OUT"
+  expect unchecked_in([update]) == ["MOVE REF TO OUT: REF is unsourced"]
+  expect unchecked_in([update, each("SOURCE REF PIC 9", "WRITE KIND TO F")]) == []
+}
+
+test "a source doesn't vouch for a read into other bytes of its record" {
+  expect unchecked_in([fields, "SOURCE A; READ F INTO B"]) == ["READ F INTO B: no_writer"]
+}
+
+test "a buffer needs no source if the fields that overlay it have one" {
+  record = "01 BUF PIC X(8); 01 R REDEFINES BUF; 05 A PIC 99; 05 FILLER PIC X(6); 01 W PIC 99"
+  expect unchecked_in([record, "SOURCE R; READ F INTO BUF; MOVE A TO W"]) == []
+}
