@@ -84,7 +84,9 @@ fn try_unsourced_fields(batch: Batch, reached: [Reached], steps: StepIndex) -> T
       invariant trial.is_complete(batch, []) and trial.has_started(batch, reached, area)
       invariant every done in batch.areas[area].elements[..at] {
         every start: Value {
-          if start.area == area and is_forgotten_in(reached, done, start) { trial.seen.has(start) }
+          if start.area == area and is_forgotten_in(batch, reached, done, start) {
+            trial.seen.has(start)
+          }
         }
       }
 
@@ -105,6 +107,15 @@ pub fn find(batch: Batch, reached: [Reached]) -> List<Unchecked> {
       if is_forgotten(batch, reached, start) and first_harm(batch, start, order) is some(step) {
         any each in result { each.step == step }
       }
+    }
+  }
+
+  // So is each read of a file that nothing writes, unless a source is in the bytes that it fills.
+  claim every step in 0..batch.steps.size {
+    Move { sender, receiver } = batch.steps[step].move
+    if batch.unwritten_files.has(sender.area)
+        and not has_source(batch, receiver.area, receiver.bytes) {
+      any each in result { each.step == step }
     }
   }
 
@@ -151,13 +162,14 @@ pub fn find(batch: Batch, reached: [Reached]) -> List<Unchecked> {
   unchecked
 }
 
-// Whether the value fills a field that no source reaches.
+// Whether the value fills a field that no source reaches, or that's unknown input.
 spec fn is_forgotten(batch: Batch, reached: [Reached], value: Value) -> Bool {
-  value.area < batch.areas.size
-    and any element in batch.areas[value.area].elements { is_forgotten_in(reached, element, value) }
+  value.area < batch.areas.size and any element in batch.areas[value.area].elements {
+    is_forgotten_in(batch, reached, element, value)
+  }
 }
 
-spec fn is_forgotten_in(reached: [Reached], element: Element, value: Value) -> Bool {
+spec fn is_forgotten_in(batch: Batch, reached: [Reached], element: Element, value: Value) -> Bool {
   Element { bytes, picture, .. } = element
   value.picture == picture
     and value.origin == bytes.start
@@ -165,9 +177,29 @@ spec fn is_forgotten_in(reached: [Reached], element: Element, value: Value) -> B
     and value.shape.places.start == -picture.scale
     and value.shape.places.end == picture.digits - picture.scale
     and value.shape.may_be_negative == picture.is_signed
-    and every each in reached {
+    and (is_unknown_input(batch, value.area, bytes) or every each in reached {
       each.value.area != value.area or not each.value.bytes.overlaps(bytes)
-    }
+    })
+}
+
+// Whether a file that nothing writes is read into these bytes, and no source says what they hold.
+spec fn is_unknown_input(batch: Batch, area: Size, bytes: Span) -> Bool {
+  is_read = any step in batch.steps {
+    stores_in(step.move, area, bytes) and batch.unwritten_files.has(step.move.sender.area)
+  }
+
+  is_read and not has_source(batch, area, bytes)
+}
+
+spec fn has_source(batch: Batch, area: Size, bytes: Span) -> Bool {
+  any step in batch.steps {
+    stores_in(step.move, area, bytes)
+      and any source in batch.sources { source.area == step.move.sender.area }
+  }
+}
+
+spec fn stores_in(move: Move, area: Size, bytes: Span) -> Bool {
+  move.receiver.area == area and move.receiver.bytes.overlaps(bytes)
 }
 
 // The first of these steps that harms the value, as each one passes it to the next.
