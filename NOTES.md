@@ -5,8 +5,10 @@
   an IBM mainframe, and read a one-line-per-item form of its layouts and moves (see README.md).
 - **What is a source?** We trace only what an analyst names in a `SOURCE` line. So that a forgotten
   source can't pass for a clean result, each field that no source reaches is tried as if it had one,
-  and the moves that would harm it are listed as not checked. But once any of a field's bytes gets
-  some source's value, we take it to get nothing else, so a second source for it can be forgotten.
+  and the moves that would harm it are listed as not checked. So is one that's read from a file that
+  nothing writes, unless a `SOURCE` is in its bytes. Otherwise, once any of a field's bytes gets some
+  source's value, even a check digit, we take it to get nothing else. So a second source for it can
+  be forgotten. The alternative, to try every field, would list every move into a smaller one.
 - **Is reading part of a value through an overlay a loss?** We say that it is, since that's how an
   old layout chops a widened field. So a deliberate split, such as a date's year, is reported too.
 - **Is storing over part of a value a loss?** We say that it is if no named field holds all of the
@@ -26,8 +28,9 @@
 5. Lost leading digits and lost decimal places are never mixed in one finding.
 6. The order in which the moves are listed doesn't change which losses are found.
 7. A line that the checker doesn't understand stops the run. It's never skipped.
-8. A forgotten source can't pass for a clean result: if no source reaches a field, and some order of
-   the moves would harm a value that fills it, the first move to do so is counted as not checked.
+8. A forgotten source can't pass for a clean result: if no source reaches a field, or it has none
+   and is read from a file that nothing writes, the first move that would harm a value that fills it
+   is counted as not checked.
 
 ## Other rules
 - Each narrowing is reported once, for its worst value, by a shortest path. That's the largest value

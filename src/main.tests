@@ -126,7 +126,7 @@ test "a forgotten source is named, though another source reaches the move" with 
   report = """
     NOT CHECKED (1)
 
-    -:6  MOVE W TO B  could lose part of A, which no source reaches
+    -:6  MOVE W TO B  could lose part of A, which has no source
 
     0 losses found. 1 move not checked, for lack of a source (see --unchecked).
     """

@@ -12,7 +12,7 @@ import ./value { Value }
 pub type Reason =
   | no_source        // the move narrows, and no source reaches it
   | no_writer        // it reads a file that nothing writes, into a record that has no source
-  | unsourced(Text)  // it would harm the value of this field, which no source reaches
+  | unsourced(Text)  // it would harm the value of this field, which has no source
 
 pub data Unchecked { step: Size, reason: Reason }
 
@@ -70,6 +70,41 @@ fn bytes_by_area(batch: Batch, reached: [Reached]) -> List<List<Span>> {
   filled
 }
 
+// For each area, the bytes that the steps from the areas `senders` store in.
+fn bytes_stored_from(batch: Batch, senders: Set<Size>) -> List<List<Span>> {
+  claim result.size == batch.areas.size
+  claim every area, spans in result {
+    every bytes in spans {
+      any step in batch.steps {
+        senders.has(step.move.sender.area)
+          and step.move.receiver.area == area
+          and step.move.receiver.bytes == bytes
+      }
+    }
+  }
+
+  claim every step in batch.steps {
+    Move { sender, receiver } = step.move
+    if senders.has(sender.area) {
+      receiver.area < result.size and result[receiver.area].has(receiver.bytes)
+    }
+  }
+
+  var stored = List.filled(batch.areas.size, List<Span>())
+  for step in batch.steps {
+    Move { sender, receiver } = step.move
+    if senders.has(sender.area) { stored[receiver.area].push(receiver.bytes) }
+  }
+
+  stored
+}
+
+fn sourced_bytes(batch: Batch) -> List<List<Span>> {
+  bytes_stored_from(batch, Set.of(batch.sources.map(source => source.area)))
+}
+
+fn any_overlaps(spans: [Span], bytes: Span) -> Bool { spans.any(span => span.overlaps(bytes)) }
+
 fn try_unsourced_fields(batch: Batch, reached: [Reached], steps: StepIndex) -> Trial {
   proved require steps.is_for(batch)
   claim result.is_complete(batch, [])
@@ -78,6 +113,8 @@ fn try_unsourced_fields(batch: Batch, reached: [Reached], steps: StepIndex) -> T
   }
 
   filled = bytes_by_area(batch, reached)
+  unknown = bytes_stored_from(batch, batch.unwritten_files)
+  sourced = sourced_bytes(batch)
   var trial = Trial {}
   for area in 0..batch.areas.size {
     for at, element in batch.areas[area].elements {
@@ -90,7 +127,9 @@ fn try_unsourced_fields(batch: Batch, reached: [Reached], steps: StepIndex) -> T
         }
       }
 
-      if filled[area].any(bytes => bytes.overlaps(element.bytes)) { continue }
+      is_unknown = any_overlaps(unknown[area], element.bytes)
+        and not any_overlaps(sourced[area], element.bytes)
+      if any_overlaps(filled[area], element.bytes) and not is_unknown { continue }
 
       start = Value.widest(area, element.bytes.start, element.picture)
       trial.follow(batch, steps, element.name, start)
@@ -127,14 +166,14 @@ pub fn find(batch: Batch, reached: [Reached]) -> List<Unchecked> {
     }
   }
 
-  source_steps = batch.sources.flat_map(source => steps.touching(source))
-  areas_with_sources = Set.of(source_steps.map(step => batch.steps[step].move.receiver.area))
+  sourced = sourced_bytes(batch)
   trial = try_unsourced_fields(batch, reached, steps)
 
   var unchecked = List<Unchecked>()
   for step, each in batch.steps {
     Move { sender, receiver } = each.move
-    if batch.unwritten_files.has(sender.area) and not areas_with_sources.has(receiver.area) {
+    if batch.unwritten_files.has(sender.area)
+        and not any_overlaps(sourced[receiver.area], receiver.bytes) {
       unchecked.push(Unchecked { step, reason: :no_writer })
     } else if not is_reached[step] and narrows(each.move) {
       unchecked.push(Unchecked { step, reason: :no_source })
