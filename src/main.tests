@@ -155,6 +155,14 @@ test "a comment needn't be UTF-8, and lines may end with CR LF" with scenarios {
   })
 }
 
+test "a comment doesn't swallow an extract whose lines end with a mainframe's NEL" with scenarios {
+  with_tool(() => {
+    scenarios.write_file("old", posting.replace("\n", [0x85]))
+    expect run_command("intake.txt old")
+      == refusal("old:1: a line ends with CR or NEL (hex 85), so convert the line ends to LF")
+  })
+}
+
 test "damaged input gives a report or a refusal" (position: u16, new_byte: u8?) with scenarios {
   var input = concat([intake, posting])
   index = Int(position) % input.size
