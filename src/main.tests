@@ -163,6 +163,26 @@ test "a comment doesn't swallow an extract whose lines end with a mainframe's NE
   })
 }
 
+test "no line end lets a comment hide a move" with scenarios {
+  line_ends: List<(List<u8>, Int)> = [
+    ([0x0A], 1),
+    ([0x0D, 0x0A], 1),
+    ([0x0D, 0x0D, 0x0A], 1),
+    ([0x0D], 2),
+    ([0x85], 2),
+    ([0xC2, 0x85], 2),
+  ]
+  (line_end, exit_code) = line_ends[each(0..line_ends.size)]
+
+  // The last byte of Å is 0x85 too.
+  comment = each("*", "* Note", "* Åsa's note", "SOURCE B *> note")
+  with_tool(() => {
+    start = "01 A PIC 99\n01 B PIC 9\nSOURCE A\n{comment}"
+    scenarios.write_file("in", concat([start, line_end, "MOVE A TO B"]))
+    expect run_command("in").exit_code == exit_code
+  })
+}
+
 test "damaged input gives a report or a refusal" (position: u16, new_byte: u8?) with scenarios {
   var input = concat([intake, posting])
   index = Int(position) % input.size
