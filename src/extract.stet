@@ -26,10 +26,32 @@ pub fn Extract.start_input(edit self, name: Str) {
   @is_in_record = false
 }
 
-pub fn Extract.add_line(edit self, text: Str) {
+// NEL is a mainframe's newline. It's this byte in Latin-1, and in UTF-8 it comes after 0xC2. After
+// any other byte that isn't ASCII, this is taken for part of a character.
+const nel = 0x85
+
+// Whether more text follows a CR or a NEL, which a comment would swallow.
+fn has_hidden_line(text: [u8]) -> Bool {
+  var previous: u8 = ' ', has_ended = false
+  for byte in text.trim() {
+    if has_ended { return true }
+    has_ended = byte == '\r' or (byte == nel and previous is 0..=0x7F | 0xC2)
+    previous = byte
+  }
+
+  false
+}
+
+pub fn Extract.add_line(edit self, text: [u8]) {
   @location.line += 1
   location = @location
-  line = syntax.parse_line(text, location)
+  if has_hidden_line(text) {
+    message = "a line ends with CR or NEL (hex 85), so convert the line ends to LF"
+    fail Mistake { location, message }
+  }
+
+  // Comments may be in any encoding. Anywhere else, a byte that isn't ASCII is refused.
+  line = syntax.parse_line(text.utf8_lossy(), location)
 
   match line {
     :blank => return

@@ -37,9 +37,7 @@ fn read_batch(files: Files) -> Batch {
   var all = Extract.new()
   for file in files {
     all.start_input(file.text())
-
-    // Comments may be in any encoding. Anywhere else, a byte that isn't ASCII is refused.
-    io.reader_or_stdin(file.path()).each_line(line => all.add_line(line.utf8_lossy()))
+    io.reader_or_stdin(file.path()).each_line(line => all.add_line(line))
   }
 
   resolved = batch.resolve(all)
