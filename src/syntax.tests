@@ -44,6 +44,12 @@ test "what would change a layout, but isn't understood, is refused" {
   expect complaint("{each(0, 50, 66, 88)} A") == "a level must be from 01 to 49, or 77"
 }
 
+test "a separator isn't taken for a byte of the picture, nor a usage for a name" {
+  expect complaint("05 A PIC 9(5), USAGE DISPLAY.") == "9(5), ends with a separator, so remove that"
+  expect complaint("05 COMP-5 PIC 9(9).") == "expected the end of the line, but found COMP-5"
+  expect complaint("05 A PIC -9(5).99-").starts_with("-9(5).99- isn't a picture")
+}
+
 test "a broken statement says what was expected" {
   expect complaint("MOVE A B") == "expected TO, but found B"
   expect complaint("MOVE A TO") == "expected a name, but the line ends"
