@@ -60,3 +60,9 @@ test "an edited picture has one point, one sign and some digits" {
   expect parse(each("9.9.9", "9.9V9", "+9-", "-9CR", "$", "CR", "SZ9", "XBX")) fails :malformed
   expect parse("ZZ9").stored_as(:packed) fails :not_a_number
 }
+
+test "a sign or a currency symbol after a fixed digit is never a digit" {
+  start = each("", "+", "-", "$", "--", "$$", "-$") + each("9", "Z9", "**", "9.99", "9,999.")
+  with_symbol = parse(start + each("+", "-", "$", "++", "--", "$$")) catch _ { return }
+  expect with_symbol.digits == parse(start).digits
+}

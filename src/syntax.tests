@@ -50,6 +50,44 @@ test "a separator isn't taken for a byte of the picture, nor a usage for a name"
   expect complaint("05 A PIC -9(5).99-").starts_with("-9(5).99- isn't a picture")
 }
 
+test "a separator after any word is refused, or changes nothing" {
+  line = "05 A REDEFINES B PIC {each("9(5)", "S9V9", "ZZ9.99-", "XX")} {each("", "USAGE DISPLAY")}"
+  var words = line.words().map(word => Text(word))
+  words[each(0..words.size)].add(each(",", ";", "."))
+  separated = words.join(" ") + each("", " .")
+  if complaint(separated) == "none" { expect parsed(separated) == parsed(line) }
+}
+
+test "a picture may end with a point or a comma just before the final period" {
+  expect parsed("05 A PIC ZZ9{each(".", ",")}.") is :entry(entry)
+    and entry.picture?.byte_count() == 4
+}
+
+test "a clause that isn't understood is refused, wherever it stands" {
+  stem = each("COMP", "COMPUTATIONAL")
+  clause = each(
+    "{stem}-1",
+    "{stem}-2",
+    "{stem}-5",
+    "{stem}-6",
+    "{stem}-X",
+    "DISPLAY-1",
+    "NATIONAL",
+    "SYNC",
+    "SYNCHRONIZED",
+    "JUST",
+    "JUSTIFIED",
+    "LEADING",
+  )
+  line = each("05 #", "05 A #", "05 # PIC 9", "05 A # PIC 9", "05 PIC 9 #", "05 A PIC 9 #")
+  expect complaint(line.replace("#", "")) == "none"
+  expect complaint(line.replace("#", clause)) == "expected the end of the line, but found {clause}"
+}
+
+test "a name may look like a clause" {
+  expect complaint(each("05 COMP-CODE PIC 9", "PROGRAM SYNC", "WRITE R TO NATIONAL")) == "none"
+}
+
 test "a broken statement says what was expected" {
   expect complaint("MOVE A B") == "expected TO, but found B"
   expect complaint("MOVE A TO") == "expected a name, but the line ends"
