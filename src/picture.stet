@@ -91,7 +91,7 @@ fn parse_edited(spelling: Str) -> Picture {
   }
 
   var mask = Mask { spelling, byte_count: 0, digit_bytes: [], sign_byte: none }
-  var scale = 0, is_past_point = false, has_currency = false
+  var scale = 0, is_past_point = false, has_currency = false, has_fixed_digit = false
   for Run { symbol, count } in runs {
     if symbol is '.' | 'V' { is_past_point = true }
     if symbol == 'V' { continue }
@@ -107,6 +107,13 @@ fn parse_edited(spelling: Str) -> Picture {
     } else if symbol is '+' | '-' and mask.sign_byte is none {
       mask.sign_byte = digits.start
       digits.start += 1
+    }
+
+    // Those floating digits can only come before the fixed ones.
+    if symbol is '9' | 'Z' | '*' {
+      has_fixed_digit = true
+    } else if has_fixed_digit and not digits.is_empty() {
+      fail BadPicture.malformed
     }
 
     mask.add_digits(digits)

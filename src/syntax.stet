@@ -38,22 +38,32 @@ const keywords: List<Text> = [
   "IN", "INTO", "IS", "OF", "PIC", "PICTURE", "REDEFINES", "TO", "USAGE",
 ]
 
+// One-word clauses that change a field's bytes, and aren't understood. A field needn't have a name,
+// so they could be taken for one.
+const unknown_clauses: List<Text> = [
+  "COMP-1", "COMP-2", "COMP-5", "COMP-6", "COMP-X", "COMPUTATIONAL-1", "COMPUTATIONAL-2",
+  "COMPUTATIONAL-5", "COMPUTATIONAL-6", "COMPUTATIONAL-X", "DISPLAY-1", "JUST", "JUSTIFIED",
+  "LEADING", "NATIONAL", "SYNC", "SYNCHRONIZED",
+]
+
 table usage_named(word: Str) -> Usage? {
   "DISPLAY" => :zoned
   "COMP-3" or "COMPUTATIONAL-3" or "PACKED-DECIMAL" => :packed
-  "COMP" or "COMP-4" or "COMPUTATIONAL" or "BINARY" => :binary
+  "COMP" or "COMP-4" or "COMPUTATIONAL" or "COMPUTATIONAL-4" or "BINARY" => :binary
   else      => none
 }
 
 fn is_name(word: Str) -> Bool {
   word.bytes.all(byte => name_bytes.has(byte))
     and word.bytes.any(byte => byte.is_letter())
+    and not word.ends_with(".")
     and not keywords.any(keyword => keyword == word)
     and usage_named(word) is none
 }
 
-// The words of a line, of which the first `at` have been read.
-type Words { words: List<Text>, at: Size = 0, location: Location }
+// The words of a line, of which the first `at` have been read. If `has_period`, the line's final
+// period came straight after the last of them.
+type Words { words: List<Text>, at: Size = 0, has_period: Bool, location: Location }
 
 fn Words.is_at_end(self) -> Bool { @at == @words.size }
 
@@ -99,6 +109,12 @@ fn Words.picture(edit self) -> Picture? {
   if not (@eat("PIC") or @eat("PICTURE")) { return none }
   _ = @eat("IS")
   spelling = @next_if(_ => true) else fail @expected("a picture")
+
+  // In COBOL, a last comma or point is only part of a picture if the final period follows it.
+  if spelling.bytes.last() is some(',' | '.') and not (@is_at_end() and @has_period) {
+    fail @mistake("{spelling} ends with a separator, so remove that")
+  }
+
   usage = @usage() else :zoned
 
   {
@@ -112,7 +128,7 @@ fn Words.picture(edit self) -> Picture? {
 fn Words.entry(edit self, level: u64) -> Entry {
   if level is not (1..=49 | 77) { fail @mistake("a level must be from 01 to 49, or 77") }
 
-  name = @next_if(is_name) else filler
+  name = @next_if(word => is_name(word) and not unknown_clauses.has(word)) else filler
   redefines: Text? = if @eat("REDEFINES") { @name() } else { none }
   Entry { level: if level == 77 { 1 } else { Int(level) }, name, redefines, picture: @picture() }
 }
@@ -165,7 +181,8 @@ pub fn parse_line(text: Str, location: Location) -> Line {
   if code.starts_with("*") { return :blank }
 
   upper = code.trim_suffix(".").upper_ascii()
-  var words = Words { words: upper.words().map(word => Text(word)), location }
+  has_period = code.ends_with(".") and upper == upper.trim_end()
+  var words = Words { words: upper.words().map(word => Text(word)), has_period, location }
   line = words.line()
   if not words.is_at_end() { fail words.expected("the end of the line") }
 
