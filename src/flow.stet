@@ -155,7 +155,6 @@ pub fn reach(batch: Batch) -> List<Reached> {
   var reached = batch.sources.map(value => Reached { value, link: none })
   var seen = Set<Value>(), next = 0
   while next < reached.size {
-    invariant is_linked(batch, reached)
     invariant reached.size >= batch.sources.size
       and every index in 0..batch.sources.size { reached[index].value == batch.sources[index] }
     invariant every known in seen { includes(reached, known) }
@@ -170,8 +169,6 @@ pub fn reach(batch: Batch) -> List<Reached> {
     for at, step in near {
       invariant next < reached.size and reached[next].value == value
       invariant is_linked(batch, reached)
-      invariant reached.size >= batch.sources.size
-        and every index in 0..batch.sources.size { reached[index].value == batch.sources[index] }
       invariant every known in seen { includes(reached, known) }
       invariant every index in 0..next {
         every other in 0..batch.steps.size {

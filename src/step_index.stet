@@ -14,11 +14,6 @@ pub fn StepIndex.new(batch: Batch) -> StepIndex {
 
   var index = StepIndex { by_area: List.filled(batch.areas.size, List<Use>()) }
   for step, each in batch.steps {
-    invariant every done in 0..step {
-      index.lists(done, batch.steps[done].move.sender)
-        and index.lists(done, batch.steps[done].move.receiver)
-    }
-
     Move { sender, receiver } = each.move
     index.by_area[sender.area].push(Use { step, bytes: sender.bytes })
     index.by_area[receiver.area].push(Use { step, bytes: receiver.bytes })

@@ -126,7 +126,6 @@ pub fn Value.overwritten(self, window: Span) -> Fate {
   if @picture.usage is :binary { return :garbled }
 
   wiped = @picture.room_in(@bytes.intersection(window).shifted(-@origin))
-  proof @cuts_are_in_order(window)
   proof @tally_under(wiped, :outside(window.start, window.end))
   :cut(@shape.damage_under(wiped), none)
 }

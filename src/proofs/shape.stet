@@ -52,11 +52,4 @@ proof fn Shape.counts_under(self, low: Int, high: Int) {
 
   count_of_run(start, end, low, min(high, 0), place => place < 0 and low <= place < high)
   count_of_run(start, end, max(low, 0), high, place => place >= 0 and low <= place < high)
-  count_of_run(
-    start,
-    end,
-    max(low, 0),
-    if high >= end { high } else { 0 },
-    place => place >= 0 and not @keeps_any_from(place, each => not (low <= each < high)),
-  )
 }
