@@ -85,11 +85,12 @@ fn try_chain(edit rng: random.Rng) -> Bool {
   ]
 
   number = (987_654_321_987 % 10.pow(source.digits)) * if source.is_signed { -1 } else { 1 }
-  first = [0] + encode(truncated(number, source, stored), stored) + List.filled(record_size, 0)
+  kept = truncated(number, source, stored)
+  first = [0] + encode(kept, stored) + List.filled(record_size, 0)
   second = first[start..start + length] + List.filled(record_size, 0)
   read = moves[2].sender.bytes
   last = truncated(decode(second[read.start..read.end], reader), reader, target)
-  is_whole = significant(last) == number
+  is_whole = significant(kept) == number and significant(last) == number
 
   var value = Value(0, 0, source, source.widest())
   for each in moves {
@@ -112,6 +113,12 @@ fn try_chain(edit rng: random.Rng) -> Bool {
 
 test "a loss is reported just when a real number comes out harmed" (seed: u64) {
   var rng = random.new(seed)
+  for _ in 0..100 { _ = try_chain(edit rng) }
+}
+
+// One of these chains chops -8.7 to -0.7, and then garbles that into -87.
+test "a number that's chopped is harmed, even if luck brings its digits back" {
+  var rng = random.new(12_442_842_960_441_162)
   for _ in 0..100 { _ = try_chain(edit rng) }
 }
 
