@@ -17,12 +17,21 @@
 - **Is reading only a number's padding a loss?** We say that it is, unless the layout has a numeric
   field for the whole number. A stale layout that redefines such a field looks just like a deliberate
   split, so it's only reported once a value is large enough to reach the stale field.
+- **Is reading all of a number's digits with another scale a loss?** We say that it isn't, and trace
+  the digits in their new places. So an old `9(9)V99` that reads a `9(7)V9(4)` gets 100 times the
+  amount, with no finding. Reporting it would also flag each deliberate overlay of cents on an amount.
+- **Is a value that no move reads lost?** We say that it isn't. So there's no finding for a field that
+  has shifted wholly into an old layout's filler.
+- **Can a text source have a sign?** We say that it can't. So if `S9(5)V99` redefines an `X(7)`, a lost
+  sign is only found if the overlay is named as the source.
+- **Should moves that weren't checked change the exit code?** They don't, since an analyst may trace
+  only a few fields. So a script that only looks at the code can't tell that a source is missing.
 
 ## Rules that must always hold
 1. No loss is missed: if some order of the moves can chop a source's digits, decimal places or sign,
    the move that does it is reported.
 2. No false alarms: a move into a smaller field is flagged only if a value too large for it can
-   reach that move.
+   reach that move, from its sender or by lying across its receiver.
 3. Every path is real: it starts at a source, and each of its moves carries the value to the next.
 4. A whole-record move keeps each byte at its exact position, whatever the fields are called.
 5. Lost leading digits and lost decimal places are never mixed in one finding.
@@ -35,7 +44,7 @@
 ## Other rules
 - Each narrowing is reported once, for its worst value, by a shortest path. That's the largest value
   for leading digits, and the finest for decimal places. Each field that a whole-record move cuts is
-  a narrowing of its own.
+  a narrowing of its own, and so is each picture or length of text that it cuts at the same bytes.
 - What's left of a chopped value is traced further. A garbled value isn't.
 - Sources add up. A narrow `SOURCE` for a field doesn't cancel a wide one for its record.
 - A field that lies wholly past the end of a shorter record loses its leading digits.
@@ -46,8 +55,6 @@
   that number's bytes and reads all of its digits. If it hasn't, the layout is out of step with the
   data, and the number counts as lost. A text buffer isn't such a field.
 - An overlay is ignored, apart from its length, unless a statement names it or something in it.
-- An overlay that reads all of a number's digits with another scale loses nothing. The digits are
-  traced in their new places.
 - Record types that share a file, or overlay one another, are all assumed to reach every reader.
 - A number goes into a text field from the left, with its leading zeros and without its sign or its
   point. A text goes into a number as an unsigned whole number as long as the text's field.
@@ -59,4 +66,5 @@
   file that no program uses.
 - A field that has no source is only followed as far as its first loss, so adding the source may show
   more. Fillers aren't tried.
-- Moves that weren't checked don't change the exit code.
+- A name can't end with a period, and a field can't be named like a clause, such as `COMP-5` or `SYNC`.
+  A picture can only end with a comma or a point just before the line's final period.
