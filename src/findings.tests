@@ -190,3 +190,10 @@ test "a program may replace a value, or change part of one that it has a field f
   )
   expect found([updated + layout]) == []
 }
+
+test "each text that a move stores over has its own finding" {
+  extract = "01 A PIC X(11); 01 B PIC X(12); 01 R; 05 REF PIC X(10); 05 STATE PIC XX;"
+    + "SOURCE A; SOURCE B; MOVE A TO R; MOVE B TO R; SOURCE STATE"
+  expect found([extract]).map(finding => finding.cut(',').0)
+    == ["trailing_digits 1: SOURCE A", "trailing_digits 2: SOURCE B"]
+}
