@@ -45,10 +45,11 @@ spec fn extent(loss: Loss) -> Int {
 
 // Whether an analyst who's told of one value would know that the other's field is harmed. Texts of
 // different lengths are only sure to be from one field if that field is the sender.
-spec fn can_stand_for(told: Value, other: Value, move: Move) -> Bool {
+spec fn can_stand_for(told: Value, other: Value, move: Move, stage: Stage) -> Bool {
   are_texts = told.picture.usage is :text and other.picture.usage is :text
+  is_sent_by_field = move.sender.picture is not none and stage is not :overwriting
   told.bytes.start == other.bytes.start
-    and (told.picture == other.picture or (are_texts and move.sender.picture is not none))
+    and (told.picture == other.picture or (are_texts and is_sent_by_field))
 }
 
 spec fn is_reported(found: [Finding], batch: Batch, step: Size, loss: Loss) -> Bool {
@@ -56,7 +57,7 @@ spec fn is_reported(found: [Finding], batch: Batch, step: Size, loss: Loss) -> B
     finding.step == step
       and finding.loss.kind == loss.kind
       and finding.loss.stage == loss.stage
-      and can_stand_for(finding.loss.value, loss.value, batch.steps[step].move)
+      and can_stand_for(finding.loss.value, loss.value, batch.steps[step].move, loss.stage)
       and extent(finding.loss) >= extent(loss)
   }
 }
