@@ -6,7 +6,7 @@ import ./picture { Picture }
 import ./step_index { StepIndex }
 import ./value { Value }
 
-// The step numbered `step` causes `loss` when it sends the reached value numbered `sent`.
+// The step numbered `step` causes `loss` by sending or storing over the value numbered `sent`.
 pub data Finding { step: Size, sent: Size, loss: Loss }
 
 // Losses are the same narrowing if they're of one kind, in the same stage of one step, and the
@@ -16,7 +16,9 @@ data Narrowing { kind: Kind, step: Size, stage: Stage, start: Int, picture: Pict
 
 fn narrowing(batch: Batch, step: Size, loss: Loss) -> Narrowing {
   Loss { kind, stage, value, .. } = loss
-  is_field_text = value.picture.usage is :text and batch.steps[step].move.sender.picture is not none
+  is_field_text = value.picture.usage is :text
+    and stage is not :overwriting
+    and batch.steps[step].move.sender.picture is not none
   picture: Picture? = if is_field_text { none } else { value.picture }
   Narrowing { kind, step, stage, start: value.bytes.start, picture }
 }
