@@ -24,6 +24,14 @@ fn explanations(lines: Str) -> List<Text> {
     .map(line => Text(line.trim()))
 }
 
+// Runs the tool on the file a.txt, and checks all that it prints.
+fn expect_report(extract: Str, exit_code: u8, report: Str) {
+  with_tool(() => {
+    scenarios.write_file("a.txt", "{extract}\n")
+    expect run_command("a.txt") == CommandResult { exit_code, stdout: "{report}\n" }
+  })
+}
+
 fn refusal(message: Str) -> CommandResult {
   CommandResult { exit_code: 2, stderr: "truncations: {message}\n" }
 }
@@ -83,6 +91,95 @@ test "a field that's stored over a value says what it wipes" with scenarios {
     expect explanations("01 N PIC 9(9) COMP; {old_layout}; SOURCE B")
       == ["Garbles 9(9) COMP, because B is stored over it, at byte 4."]
   })
+}
+
+test "a number that's read with its point elsewhere is misread" with scenarios {
+  extract = """
+    PROGRAM NEW
+    01 OUT-REC
+    05 AMT PIC S9(7)V9(4) COMP-3
+    05 RATE PIC 9(3)V99
+    SOURCE OUT-REC
+    WRITE OUT-REC TO F
+    PROGRAM OLD
+    01 IN-REC
+    05 IN-AMT PIC S9(9)V99 COMP-3
+    05 IN-RATE PIC 9V9(4)
+    01 W PIC S9(11)V9(4)
+    READ F INTO IN-REC
+    MOVE IN-AMT TO W
+    MOVE IN-RATE TO W
+    """
+  report = """
+    MISREAD VALUES (2)
+
+    a.txt:13  OLD: MOVE IN-AMT TO W
+      Reads S9(7)V9(4) COMP-3 as 100 times too large, because IN-AMT is S9(9)V99 COMP-3, at bytes 1-6.
+        a.txt:5   NEW: SOURCE OUT-REC      S9(7)V9(4) COMP-3 in AMT, bytes 1-6 of OUT-REC
+        a.txt:6   NEW: WRITE OUT-REC TO F  S9(7)V9(4) COMP-3 in bytes 1-6 of F
+        a.txt:12  OLD: READ F INTO IN-REC  S9(7)V9(4) COMP-3 in IN-AMT, bytes 1-6 of IN-REC
+        a.txt:13  OLD: MOVE IN-AMT TO W    <- lost here
+
+    a.txt:14  OLD: MOVE IN-RATE TO W
+      Reads 9(3)V99 as 100 times too small, because IN-RATE is 9V9(4), at bytes 7-11.
+        a.txt:5   NEW: SOURCE OUT-REC      9(3)V99 in RATE, bytes 7-11 of OUT-REC
+        a.txt:6   NEW: WRITE OUT-REC TO F  9(3)V99 in bytes 7-11 of F
+        a.txt:12  OLD: READ F INTO IN-REC  9(3)V99 in IN-RATE, bytes 7-11 of IN-REC
+        a.txt:14  OLD: MOVE IN-RATE TO W   <- lost here
+
+    2 losses found.
+    """
+  expect_report(extract, 1, report)
+}
+
+test "a number that's read with its filler is misread, and traced in its new places"
+    with scenarios {
+  extract = """
+    01 OLD-REC
+    05 REF PIC 9(10)
+    05 FILLER PIC X(2)
+    01 NEW-REC
+    05 NEW-REF PIC 9(12)
+    01 W PIC 9(10)
+    SOURCE REF
+    MOVE OLD-REC TO NEW-REC
+    MOVE NEW-REF TO W
+    """
+  report = """
+    LEADING DIGITS (1)
+
+    a.txt:9  MOVE NEW-REF TO W
+      Loses 2 leading digits of 9(10)00, because W is 9(10).
+        a.txt:7  SOURCE REF               9(10) in REF, bytes 1-10 of OLD-REC
+        a.txt:8  MOVE OLD-REC TO NEW-REC  9(10) in bytes 1-10 of NEW-REC
+        a.txt:9  MOVE NEW-REF TO W        <- lost here
+
+    MISREAD VALUES (1)
+
+    a.txt:9  MOVE NEW-REF TO W
+      Reads 9(10) as 100 times too large, because NEW-REF is 9(12), at bytes 1-12.
+        a.txt:7  SOURCE REF               9(10) in REF, bytes 1-10 of OLD-REC
+        a.txt:8  MOVE OLD-REC TO NEW-REC  9(10) in bytes 1-10 of NEW-REC
+        a.txt:9  MOVE NEW-REF TO W        <- lost here
+
+    2 losses found.
+    """
+  expect_report(extract, 1, report)
+}
+
+test "cents may overlay an amount, and a text is never misread" with scenarios {
+  extract = """
+    01 REC
+    05 AMT PIC 9(7)V99
+    05 CENTS REDEFINES AMT PIC 9(9)
+    05 AMT-X PIC X(9)
+    05 AMT-N REDEFINES AMT-X PIC 9(7)V99
+    01 W PIC 9(9)V99
+    SOURCE REC
+    MOVE CENTS TO W
+    MOVE AMT-N TO W
+    """
+  expect_report(extract, 0, "0 losses found.")
 }
 
 test "a printed amount is described by its digits" with scenarios {
