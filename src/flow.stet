@@ -65,6 +65,12 @@ spec fn is_overwritten(batch: Batch, move: Move, value: Value) -> Bool {
     and not has_field
 }
 
+spec fn has_right_field(batch: Batch, value: Value) -> Bool {
+  value.area < batch.areas.size and any element in batch.areas[value.area].elements {
+    value.is_right_field(element.picture, element.bytes)
+  }
+}
+
 // What the step numbered `step` does by sending the value, which is nothing if it doesn't send it.
 fn carried(batch: Batch, step: Size, value: Value) -> Outcome {
   spec listed = batch.steps[step].move
@@ -93,6 +99,13 @@ pub fn outcome(batch: Batch, step: Size, value: Value) -> Outcome {
   claim result.losses
     == carried(batch, step, value).losses
       + if is_overwritten(batch, listed, value) { listed.overwrite(value) } else { [] }
+
+  // A number that's read as one keeps its size, or has a loss, unless a field reads it rightly.
+  claim if is_followed(batch, listed, value) and listed.reads_as_number(value) {
+    (result.arrival is some(made) and made.shape.places == value.shape.places)
+      or not result.losses.is_empty()
+      or has_right_field(batch, value)
+  }
 
   move = batch.steps[step].move
   var all = carried(batch, step, value)

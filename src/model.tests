@@ -21,7 +21,7 @@ data Digit { half_byte: Int, place: Int }
 // `sign_at` is the half byte that's meant for the sign, if it's still there.
 data Held {
   area: Int,
-  is_packed: Bool,
+  format: Format,
   bytes: List<Int>,
   digits: List<Digit>,
   sign_at: Int?,
@@ -32,6 +32,8 @@ data Held {
 data Harm { kind: Text, count: Int }
 
 fn Slot.has(self, byte: Int) -> Bool { @start <= byte < @start + @size }
+
+fn Held.is_packed(self) -> Bool { @format is :packed }
 
 // A negative number, if the picture allows one, with all of its digits.
 fn filled(area: Int, start: Int, pic: Pic) -> Held {
@@ -46,7 +48,7 @@ fn filled(area: Int, start: Int, pic: Pic) -> Held {
 
   bytes = List.filled_by(size, offset => start + offset)
   sign_at = if is_packed { last } else { last - 1 }
-  Held { area, is_packed, bytes, digits, sign_at, is_negative: pic.is_signed }
+  Held { area, format: pic.format, bytes, digits, sign_at, is_negative: pic.is_signed }
 }
 
 fn size_of(pic: Pic) -> Int {
@@ -116,7 +118,8 @@ fn copy_bytes(edit harms: List<Harm>, held: Held, from: Slot, to: Slot) -> Held 
   cut(edit harms, copied, to)
 }
 
-fn convert(
+fn World.convert(
+  self,
   edit harms: List<Harm>,
   held: Held,
   from: Slot,
@@ -125,12 +128,13 @@ fn convert(
   to_pic: Pic,
 ) -> Held {
   view = filled(from.area, from.start, from_pic)
-  is_sign_a_digit = held.is_packed and view.digits.any(digit => digit.half_byte == held.sign_at)
-  if view.is_packed != held.is_packed or is_sign_a_digit {
+  is_sign_a_digit = held.is_packed() and view.digits.any(digit => digit.half_byte == held.sign_at)
+  if view.is_packed() != held.is_packed() or is_sign_a_digit {
     harms.push(Harm { kind: "garbled", count: 1 })
     return Held { ..held, digits: [] }
   }
 
+  @misread(edit harms, held, view)
   sees_sign = from_pic.is_signed and view.sign_at == held.sign_at
   sent = put(edit harms, held, view, (a, b) => a.half_byte == b.half_byte, sees_sign)
   if sent.digits.is_empty() { return sent }
@@ -151,16 +155,32 @@ fn World.is_overlay_used(self) -> Bool {
   @transfers.any(each => each.from.is_in_overlay() or each.to.is_in_overlay())
 }
 
-// Whether a numeric field that's in use takes just the number's bytes, and has each of its digits.
-fn World.has_own_field(self, held: Held) -> Bool {
+// Whether a numeric field that's in use takes just the number's bytes, and has a match for each of
+// its digits.
+fn World.has_own_field(self, held: Held, matches: fn(Digit, Digit) -> Bool) -> Bool {
   @slots.any(slot => {
     pic = slot.pic else return false
     view = filled(slot.area, slot.start, pic)
     pic.format is not :text
       and (@is_overlay_used() or not slot.is_in_overlay())
-      and (view.area, view.is_packed, view.bytes) == (held.area, held.is_packed, held.bytes)
-      and held.digits.all(digit => view.digits.any(other => other.half_byte == digit.half_byte))
+      and (view.area, view.is_packed(), view.bytes) == (held.area, held.is_packed(), held.bytes)
+      and held.digits.all(digit => view.digits.any(other => matches(digit, other)))
   })
+}
+
+// Notes the harm of reading all of a number's digits through `view`, but in other places.
+fn World.misread(self, edit harms: List<Harm>, held: Held, view: Held) {
+  if held.format is :text or view.format is :text { return }
+  if @has_own_field(held, (a, b) => a == b) { return }
+
+  distances = held.digits.filter_map(digit => {
+    seen = try view.digits.first_where(other => other.half_byte == digit.half_byte)
+    (seen.place - digit.place).abs()
+  })
+
+  if distances.size == held.digits.size and distances[0] > 0 {
+    harms.push(Harm { kind: "misread", count: distances[0] })
+  }
 }
 
 // The bytes that have a digit, or a sign that matters.
@@ -191,7 +211,7 @@ fn World.run(self, edit harms: List<Harm>, transfer: Transfer, held: Held) -> He
   Transfer { from, to, .. } = transfer
   @store_over(edit harms, to, held)
 
-  has_own_field = @has_own_field(held)
+  has_own_field = @has_own_field(held, (a, b) => a.half_byte == b.half_byte)
   bytes = if has_own_field { held.digits.map(digit => digit.half_byte / 2) } else { held.bytes }
   if from.area != held.area or not bytes.any(byte => from.has(byte)) {
     return Held { ..held, digits: [] }
@@ -200,7 +220,7 @@ fn World.run(self, edit harms: List<Harm>, transfer: Transfer, held: Held) -> He
   if from.pic is some(from_pic)
       and to.pic is some(to_pic)
       and (from_pic.format, to_pic.format) != (:text, :text) {
-    return convert(edit harms, held, from, from_pic, to, to_pic)
+    return @convert(edit harms, held, from, from_pic, to, to_pic)
   }
 
   copy_bytes(edit harms, held, from, to)
@@ -402,5 +422,5 @@ test "enough of the random systems have a forgotten source that would be harmed"
 
 test "the random systems have every kind of loss" {
   losses = List.filled_by(40, seed => random_world(u64(seed)).losses().keys()).join([])
-  expect Set.of(losses.map(loss => loss.1)).size == 5
+  expect Set.of(losses.map(loss => loss.1)).size == 6
 }

@@ -199,7 +199,7 @@ pub fn Value.read_as(self, reader: Picture, field: Span) -> Fate {
 
 // Whether this is a numeric field that takes just the value's bytes, and reads all of its digits.
 pub fn Value.belongs_in(self, picture: Picture, field: Span) -> Bool {
-  claim if @picture.usage is not :binary { result == @is_own_field(picture, field) }
+  claim result == @is_own_field(picture, field)
 
   field == @bytes
     and picture.usage is not :text
@@ -283,6 +283,22 @@ pub spec fn Value.is_read_by(self, place: Int, reader: Picture, start: Int) -> B
   }
 }
 
+// The place that a field gives to this place's digit, if it reads that digit at all.
+pub spec fn Value.place_in(self, place: Int, reader: Picture, start: Int) -> Int {
+  from_right = match @picture.usage {
+    :text | :zoned => start + reader.digits - 1 - (@origin + @picture.byte_of(place))
+    :packed => {
+      bytes_past = start + reader.byte_count() - (@origin + @picture.byte_count())
+      place + @picture.scale + 2 * bytes_past
+    }
+
+    // These are only read by a field whose last digit is the same as theirs.
+    :binary | :edited(_) => place + @picture.scale
+  }
+
+  from_right - reader.scale
+}
+
 // Whether these bytes have none of the value's digits. Any byte of a binary number may matter.
 pub spec fn Value.is_padding(self, bytes: Span) -> Bool {
   @picture.usage is not :binary
@@ -293,7 +309,8 @@ pub spec fn Value.is_padding(self, bytes: Span) -> Bool {
 pub spec fn Value.is_own_field(self, picture: Picture, field: Span) -> Bool {
   has_same_format = match @picture.usage {
     :text | :zoned => picture.usage is :zoned
-    :packed | :binary => picture.usage == @picture.usage
+    :packed => picture.usage is :packed
+    :binary => picture.usage is :binary and (picture.is_signed or not @shape.may_be_negative)
     :edited(mask) => picture.usage is :edited(other)
       and (other.digit_bytes, other.sign_byte) == (mask.digit_bytes, mask.sign_byte)
       and (field.start, field.end) == (@origin, @origin + mask.byte_count)
@@ -303,6 +320,12 @@ pub spec fn Value.is_own_field(self, picture: Picture, field: Span) -> Bool {
     and has_same_format
     and @is_read_by(@shape.places.start, picture, field.start)
     and @is_read_by(@shape.places.end - 1, picture, field.start)
+}
+
+// Whether it's the value's own field, and leaves its digits in their places.
+pub spec fn Value.is_right_field(self, picture: Picture, field: Span) -> Bool {
+  top = @shape.places.end - 1
+  @is_own_field(picture, field) and @place_in(top, picture, field.start) == top
 }
 
 // What decides which of a value's digits are kept.
