@@ -17,9 +17,6 @@
 - **Is reading only a number's padding a loss?** We say that it is, unless the layout has a numeric
   field for the whole number. A stale layout that redefines such a field looks just like a deliberate
   split, so it's only reported once a value is large enough to reach the stale field.
-- **Is reading all of a number's digits with another scale a loss?** We say that it isn't, and trace
-  the digits in their new places. So an old `9(9)V99` that reads a `9(7)V9(4)` gets 100 times the
-  amount, with no finding. Reporting it would also flag each deliberate overlay of cents on an amount.
 - **Is a value that no move reads lost?** We say that it isn't. So there's no finding for a field that
   has shifted wholly into an old layout's filler.
 - **Can a text source have a sign?** We say that it can't. So if `S9(5)V99` redefines an `X(7)`, a lost
@@ -40,12 +37,20 @@
 8. A forgotten source can't pass for a clean result: if no source reaches a field, or it has none
    and is read from a file that nothing writes, the first move that would harm a value that fills it
    is counted as not checked.
+9. A number that's read as one, through a numeric field, keeps its size, or has a finding, unless the
+   layout has a field that reads it rightly.
 
 ## Other rules
 - Each narrowing is reported once, for its worst value, by a shortest path. That's the largest value
-  for leading digits, and the finest for decimal places. Each field that a whole-record move cuts is
-  a narrowing of its own, and so is each picture or length of text that it cuts at the same bytes.
-- What's left of a chopped value is traced further. A garbled value isn't.
+  for leading digits, the finest for decimal places, and the one that's furthest out for a misreading.
+  Each field that a whole-record move cuts is a narrowing of its own, and so is each picture or length
+  of text that it cuts at the same bytes.
+- What's left of a chopped value is traced further, and so are misread digits, in their new places. A
+  garbled value isn't.
+- A read that loses digits or garbles isn't also a misreading. One that loses only the sign can be both.
+- A text is never misread. A move from a text field, or one that only copies bytes, misreads nothing.
+  But a number that's been moved into a text field is still a number, and a numeric overlay can
+  misread it.
 - Sources add up. A narrow `SOURCE` for a field doesn't cancel a wide one for its record.
 - A field that lies wholly past the end of a shorter record loses its leading digits.
 - A value that lands across the fields of another layout is only flagged where a move reads part of

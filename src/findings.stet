@@ -41,7 +41,7 @@ spec fn extent(loss: Loss) -> Int {
   match loss.kind {
     :leading_digits => loss.value.shape.places.end
     :decimal_places => -loss.value.shape.places.start
-    :trailing_digits | :sign | :garbled => loss.count
+    :trailing_digits | :sign | :garbled | :misread => loss.count
   }
 }
 

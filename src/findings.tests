@@ -197,3 +197,47 @@ test "each text that a move stores over has its own finding" {
   expect found([extract]).map(finding => finding.cut(',').0)
     == ["trailing_digits 1: SOURCE A", "trailing_digits 2: SOURCE B"]
 }
+
+// The kind and count of each finding.
+fn harms(inputs: [Str]) -> List<Text> { found(inputs).map(finding => Text(finding.cut(':').0)) }
+
+// Copies the bytes of a source to the record R, which `rest` lays out and reads.
+fn harms_in_copy(source: Str, rest: Str) -> List<Text> {
+  harms(["01 SRC; 05 N PIC {source}; SOURCE N; MOVE SRC TO R; 01 W PIC S9(9)V9(9); {rest}"])
+}
+
+test "a number is misread in any usage, whether it goes to a number or a text" {
+  (source, reader) = each(
+    ("9(3)V99", "9(5)"),
+    ("9(3)V99 COMP-3", "9(5) COMP-3"),
+    ("9(3)V99 COMP", "9(5) COMP"),
+    ("ZZ9V99", "Z(4)9"),
+  )
+  expect harms_in_copy(source, "01 R; 05 A PIC {reader}; MOVE A TO W") == ["misread 2"]
+  expect harms_in_copy("9(3)V99", "01 R; 05 A PIC 9(5); 01 T PIC X(5); MOVE A TO T")
+    == ["misread 2"]
+}
+
+test "a read that loses digits or garbles isn't misread too, but one that loses the sign is" {
+  expect harms_in_copy("9(3)V99", "01 R; 05 A PIC 9(4); 05 PIC X; MOVE A TO W")
+    == ["decimal_places 1"]
+  expect harms_in_copy("9(3)V99", "01 R; 05 A PIC 9(9) COMP-3; MOVE A TO W") == ["garbled 1"]
+  expect harms_in_copy("S9(3)V99", "01 R; 05 A PIC 9(5); MOVE A TO W") == ["sign 1", "misread 2"]
+}
+
+test "a text, a text field and a copy of bytes misread nothing" {
+  expect harms_in_copy("X(5)", "01 R; 05 A PIC 9(3)V99; MOVE A TO W") == []
+  expect harms_in_copy("9(3)V99", "01 R; 05 A PIC X(5); MOVE A TO W") == []
+  expect harms_in_copy("9(3)V99", "01 R; 05 A PIC 9(5); 01 G; 05 PIC X(5); MOVE A TO G") == []
+  expect harms_in_copy("ZZ9V99", "01 R; 05 A PIC Z(4)9; 01 T PIC X(5); MOVE A TO T") == []
+}
+
+test "only a field that's in use, and reads a number rightly, excuses misreading it" {
+  stale = "01 R; 05 A PIC 9(5); 05 PIC X; MOVE A TO W; 01 OTHER REDEFINES R; 05 B PIC"
+  used = "01 G; 05 PIC X(9); MOVE OTHER TO G"
+  expect harms_in_copy("9(3)V99", "{stale} {each("9(3)V99", "S9(3)V99")}; {used}") == []
+  expect harms_in_copy("9(3)V99", "{stale} 9(3)V99") == ["misread 2"]
+
+  wrong = each("9(4)V9", "X(5)", "9(3)V999", "9(7)V99 COMP-3")
+  expect harms_in_copy("9(3)V99", "{stale} {wrong}; {used}") == ["misread 2"]
+}

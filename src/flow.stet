@@ -65,6 +65,28 @@ spec fn is_overwritten(batch: Batch, move: Move, value: Value) -> Bool {
     and not has_field
 }
 
+// The loss if the move reads a number with its point in the wrong place. A program that has a field
+// which reads it rightly is taken to mean that, as with cents that overlay an amount.
+fn misreading(batch: Batch, move: Move, value: Value) -> Loss? {
+  claim (result is not none)
+    == (is_followed(batch, move, value)
+      and move.misplacement(value) != 0
+      and not has_right_field(batch, value))
+  claim if result is some(loss) {
+    loss == Loss { kind: :misread, count: move.misplacement(value).abs(), stage: :reading, value }
+  }
+
+  if not sends(batch, move, value) { return none }
+
+  shift = move.misplacement(value)
+  elements = batch.areas[value.area].elements
+  if shift == 0 or elements.any(each => value.is_read_rightly_by(each.picture, each.bytes)) {
+    return none
+  }
+
+  Loss { kind: :misread, count: shift.abs(), stage: :reading, value }
+}
+
 spec fn has_right_field(batch: Batch, value: Value) -> Bool {
   value.area < batch.areas.size and any element in batch.areas[value.area].elements {
     value.is_right_field(element.picture, element.bytes)
@@ -98,6 +120,7 @@ pub fn outcome(batch: Batch, step: Size, value: Value) -> Outcome {
   claim result.arrival == carried(batch, step, value).arrival
   claim result.losses
     == carried(batch, step, value).losses
+      + (if misreading(batch, listed, value) is some(loss) { [loss] } else { [] })
       + if is_overwritten(batch, listed, value) { listed.overwrite(value) } else { [] }
 
   // A number that's read as one keeps its size, or has a loss, unless a field reads it rightly.
@@ -109,6 +132,7 @@ pub fn outcome(batch: Batch, step: Size, value: Value) -> Outcome {
 
   move = batch.steps[step].move
   var all = carried(batch, step, value)
+  if misreading(batch, move, value) is some(loss) { all.losses.push(loss) }
   if overwrites(batch, move, value) { all.losses.append(move.overwrite(value)) }
   all
 }

@@ -92,7 +92,7 @@ fn try_chain(edit rng: random.Rng) -> Bool {
   last = truncated(decode(second[read.start..read.end], reader), reader, target)
   is_whole = significant(kept) == number and significant(last) == number
 
-  var value = Value(0, 0, source, source.widest())
+  var value = Value(0, 0, source, source.widest()), shift = 0
   for each in moves {
     if not each.sender.bytes.overlaps(value.bytes) { return false }
 
@@ -103,11 +103,15 @@ fn try_chain(edit rng: random.Rng) -> Bool {
       return false
     }
 
+    shift += each.misplacement(value)
     value = outcome.arrival else panic("a value that loses nothing arrives")
   }
 
   expect is_whole
   expect last == number * 10.pow(value.shape.places.start + target.scale)
+
+  // The real number is too large or too small by just the factor that it's said to be misread by.
+  expect last == number * 10.pow(target.scale - source.scale + shift)
   true
 }
 

@@ -70,6 +70,7 @@ test "each kind of loss has its own section, and exits with 1 by itself" with sc
     ("B PIC X; 01 T PIC XX; SOURCE T; MOVE T TO B", "TRAILING DIGITS"),
     ("B PIC 99V9; MOVE A TO B", "SIGNS"),
     ("B REDEFINES A PIC 9 COMP; MOVE B TO A", "GARBLED VALUES"),
+    ("B PIC S999; 01 R; 05 E PIC S999; MOVE A TO R; MOVE E TO B", "MISREAD VALUES"),
   )
   with_tool(() => {
     run = check("01 A PIC S99V9; SOURCE A; 01 {receiver}")
@@ -180,6 +181,15 @@ test "cents may overlay an amount, and a text is never misread" with scenarios {
     MOVE AMT-N TO W
     """
   expect_report(extract, 0, "0 losses found.")
+}
+
+test "a factor is written out, however large it is" with scenarios {
+  with_tool(() => {
+    expect explanations("01 A PIC 9(25); 01 R; 05 B PIC V9(25); SOURCE A; MOVE A TO R; MOVE B TO B")
+      == [
+        "Reads 9(25) as 10000000000000000000000000 times too small, because B is V9(25), at bytes 1-25.",
+      ]
+  })
 }
 
 test "a printed amount is described by its digits" with scenarios {

@@ -9,13 +9,14 @@ pub data Field { area: Size, bytes: Span, picture: Picture? }
 
 pub data Move { sender: Field, receiver: Field }
 
-pub type Kind = leading_digits | decimal_places | trailing_digits | sign | garbled
+pub type Kind = leading_digits | decimal_places | trailing_digits | sign | garbled | misread
 
 // A move first reads the sending field, which may hold only part of the value, and then stores
 // what it read in the receiving field, which overwrites what was there.
 pub type Stage = reading | storing | overwriting
 
-// `value` is as it was before this stage. `count` is how many digits are lost, or else 1.
+// `value` is as it was before this stage. `count` is how many digits are lost, or by how many
+// places they're misread, or else 1.
 pub data Loss { kind: Kind, count: Int, stage: Stage, value: Value }
 
 // `arrival` is what the receiving field gets of the value.
@@ -133,6 +134,13 @@ pub fn Move.carry(self, value: Value) -> Outcome {
   claim result.losses.is_empty()
     == (result.arrival is some(arrival) and is_as_large(arrival, value))
 
+  // A number that loses nothing is out by just as many places as it's misread by.
+  claim if @reads_as_number(value) and result.losses.is_empty() {
+    result.arrival is some(arrival)
+      and arrival.shape.places.start == value.shape.places.start + @misplacement(value)
+      and arrival.shape.places.end == value.shape.places.end + @misplacement(value)
+  }
+
   // A move between numbers has each kind of loss just when the value is too large in that way.
   claim if @sender.holds(value) and @receiver.picture is some(to) and to.usage is not :text {
     has_kind(result.losses, :leading_digits) == (value.shape.places.end > to.digits - to.scale)
@@ -206,6 +214,23 @@ pub fn Move.carry(self, value: Value) -> Outcome {
   Outcome { losses, arrival }
 }
 
+// How many places too high the move puts the digits of a number that it reads all of. That's
+// negative if they're too low, and 0 if it misreads nothing.
+pub fn Move.misplacement(self, value: Value) -> Int {
+  // A read that loses a digit, or garbles, isn't also a misreading.
+  claim if @reads_as_number(value)
+      and @read(value) is :cut(Damage { leading: 0, trailing: 0, decimals: 0, .. }, some(sent)) {
+    sent.shape.places.start == value.shape.places.start + result
+      and sent.shape.places.end == value.shape.places.end + result
+  } else {
+    result == 0
+  }
+
+  (from, _) = @conversion() else return 0
+  if value.picture.usage is :text { return 0 }
+  value.shift_in(from, @sender.bytes) else 0
+}
+
 // What the move destroys of a value that was already in some of its receiver's bytes.
 pub fn Move.overwrite(self, value: Value) -> List<Loss> {
   spec sieve = @sieve(:overwriting)
@@ -254,7 +279,7 @@ pub fn Move.shortfall(self, loss: Loss) -> Int? {
   match loss.kind {
     :leading_digits => needed.end - to.room().places.end
     :decimal_places => to.room().places.start - needed.start
-    :trailing_digits | :sign | :garbled => none
+    :trailing_digits | :sign | :garbled | :misread => none
   }
 }
 
@@ -289,7 +314,7 @@ spec fn harm_count(fate: Fate, kind: Kind) -> Int {
     :decimal_places => damage.decimals
     :trailing_digits => damage.trailing
     :sign => Int(damage.sign)
-    :garbled => 0
+    :garbled | :misread => 0
   }
 }
 
@@ -318,6 +343,7 @@ spec fn Move.true_count(self, loss: Loss) -> Int {
     :trailing_digits => loss.value.lost_trailing(sieve)
     :decimal_places => loss.value.lost_decimals(sieve)
     :sign | :garbled => 1
+    :misread => 0  // `flow` finds these, since they depend on the layout.
   }
 }
 

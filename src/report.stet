@@ -15,6 +15,7 @@ table heading(kind: Kind) -> Str {
   :trailing_digits => "TRAILING DIGITS"
   :sign            => "SIGNS"
   :garbled         => "GARBLED VALUES"
+  :misread         => "MISREAD VALUES"
 }
 
 // Analysts count bytes from 1.
@@ -41,7 +42,7 @@ fn step_cells(step: Step) -> List<Text> {
   [step.location.notation(), statement]
 }
 
-fn harm_text(loss: Loss) -> Text {
+fn harm_text(step: Step, loss: Loss) -> Text {
   unit = if loss.value.picture.usage is :text { "character" } else { "digit" }
   counted = match loss.kind {
     :leading_digits => "leading {unit}"
@@ -49,6 +50,10 @@ fn harm_text(loss: Loss) -> Text {
     :decimal_places => "decimal place"
     :sign => return "Loses the sign of {value_text(loss.value)}"
     :garbled => return "Garbles {value_text(loss.value)}"
+    :misread => {
+      size = if step.move.misplacement(loss.value) > 0 { "large" } else { "small" }
+      return "Reads {value_text(loss.value)} as 1{"0".repeat(loss.count)} times too {size}"
+    }
   }
 
   "Loses {loss.count.with_noun(counted, "{counted}s")} of {value_text(loss.value)}"
@@ -88,7 +93,7 @@ fn finding_text(batch: Batch, reached: [Reached], finding: Finding) -> Text {
   })
 
   unicode.format_table([step_cells(step)], [])
-    + "  {harm_text(finding.loss)}, because {cause_text(step, finding.loss)}."
+    + "  {harm_text(step, finding.loss)}, because {cause_text(step, finding.loss)}."
     + "{shortfall_text(step, finding.loss)}\n"
     + indented_table(path + [step_cells(step) + ["<- lost here"]])
 }

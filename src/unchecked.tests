@@ -52,6 +52,12 @@ test "an old layout for a field that has no source isn't checked, though no move
   expect unchecked_in([writer, reader]) == ["MOVE OLD-REF TO W: REF is unsourced"]
 }
 
+test "a move that would misread a field that has no source isn't checked" {
+  extract =
+    "01 AMT PIC 9(3)V99; 01 R; 05 CENTS PIC 9(5); 01 W PIC 9(5); MOVE AMT TO R; MOVE CENTS TO W"
+  expect unchecked_in([extract]) == ["MOVE CENTS TO W: AMT is unsourced"]
+}
+
 test "a small value doesn't vouch for a field that's also read from a file that nothing writes" {
   update = "01 R; 05 KIND PIC 9; 05 REF PIC 9(12); 01 OUT PIC 9(10);"
     + "SOURCE KIND; READ F INTO R; MOVE KIND TO REF; MOVE REF TO OUT"

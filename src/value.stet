@@ -171,6 +171,14 @@ fn Value.is_legible_to(self, reader: Picture, field: Span) -> Bool {
 pub fn Value.read_as(self, reader: Picture, field: Span) -> Fate {
   claim @is_tally(result, :read_by(reader, field.start))
 
+  // What's left is each digit that the field reads, in the place that the field gives it.
+  claim if remainder(result) is some(number) {
+    every place: Int {
+      (number.shape.places.start <= @place_in(place, reader, field.start) < number.shape.places.end)
+        == (@shape.places.has(place) and @is_read_by(place, reader, field.start))
+    }
+  }
+
   // A field with the value's format and bytes garbles nothing, however many digits it has. Only a
   // negative binary number needs it to have a sign.
   claim if (reader.usage, reader.byte_count()) == (@picture.usage, @picture.byte_count())
@@ -197,13 +205,33 @@ pub fn Value.read_as(self, reader: Picture, field: Span) -> Fate {
   :cut(@shape.damage_in(room), left)
 }
 
+// How many places higher this field puts the value's digits, if it's numeric and reads them all.
+pub fn Value.shift_in(self, picture: Picture, field: Span) -> Int? {
+  claim if result is some(shift) {
+    every place in @shape.places.start..@shape.places.end {
+      @is_read_by(place, picture, field.start)
+        and @place_in(place, picture, field.start) == place + shift
+    }
+  }
+
+  if picture.usage is :text { return none }
+  :cut(Damage { leading: 0, trailing: 0, decimals: 0, .. }, some(number)) =
+    @read_as(picture, field) else return none
+  number.shape.places.start - @shape.places.start
+}
+
 // Whether this is a numeric field that takes just the value's bytes, and reads all of its digits.
 pub fn Value.belongs_in(self, picture: Picture, field: Span) -> Bool {
   claim result == @is_own_field(picture, field)
 
-  field == @bytes
-    and picture.usage is not :text
-    and @read_as(picture, field) is :cut(Damage { leading: 0, trailing: 0, decimals: 0, .. }, _)
+  field == @bytes and @shift_in(picture, field) is not none
+}
+
+// Whether the field also reads those digits in their right places.
+pub fn Value.is_read_rightly_by(self, picture: Picture, field: Span) -> Bool {
+  claim result == @is_right_field(picture, field)
+
+  field == @bytes and @shift_in(picture, field) == 0
 }
 
 // Stores the value as a number, lined up on the decimal point, in the field at `origin` of `area`.
