@@ -192,6 +192,57 @@ test "a factor is written out, however large it is" with scenarios {
   })
 }
 
+test "a buffer doesn't hide a number that's stored over" with scenarios {
+  extract = """
+    PROGRAM NEW
+    01 OUT-REC
+    05 REF PIC 9(12)
+    05 FILLER PIC X(8)
+    SOURCE REF
+    WRITE OUT-REC TO F
+    PROGRAM OLD
+    01 BUF PIC X(20)
+    01 IN-REC REDEFINES BUF
+    05 IN-REF PIC 9(10)
+    05 STAT PIC X(2)
+    05 FILLER PIC X(8)
+    01 W PIC X(2)
+    READ F INTO BUF
+    MOVE W TO STAT
+    WRITE BUF TO G
+    """
+  report = """
+    TRAILING DIGITS (1)
+
+    a.txt:15  OLD: MOVE W TO STAT
+      Loses 2 trailing digits of 9(12), because STAT is stored over it, at bytes 11-12.
+        a.txt:5   NEW: SOURCE REF          9(12) in REF, bytes 1-12 of OUT-REC
+        a.txt:6   NEW: WRITE OUT-REC TO F  9(12) in bytes 1-12 of F
+        a.txt:14  OLD: READ F INTO BUF     9(12) in bytes 1-12 of BUF
+        a.txt:15  OLD: MOVE W TO STAT      <- lost here
+
+    1 loss found.
+    """
+  expect_report(extract, 1, report)
+}
+
+test "part of a number may be changed in a text field of just its size" with scenarios {
+  extract = """
+    01 REC
+    05 DATE-X PIC X(8)
+    05 PARTS REDEFINES DATE-X
+    10 YEAR-MONTH PIC 9(6)
+    10 DD PIC 99
+    01 TODAY PIC 9(8)
+    01 FIRST-DAY PIC 99
+    SOURCE TODAY
+    SOURCE FIRST-DAY
+    MOVE TODAY TO DATE-X
+    MOVE FIRST-DAY TO DD
+    """
+  expect_report(extract, 0, "0 losses found.")
+}
+
 test "a printed amount is described by its digits" with scenarios {
   with_tool(() => {
     expect explanations("01 A PIC ZZ9.9; 01 B PIC Z9.9; SOURCE A; MOVE A TO B")
