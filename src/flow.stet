@@ -56,7 +56,11 @@ fn overwrites(batch: Batch, move: Move, value: Value) -> Bool {
 spec fn is_overwritten(batch: Batch, move: Move, value: Value) -> Bool {
   stored = move.receiver.bytes
   has_field = value.area < batch.areas.size and any element in batch.areas[value.area].elements {
-    value.lies_within(element.bytes.start, element.bytes.end)
+    if element.picture.usage is :text and value.picture.usage is not :text {
+      element.bytes == value.bytes
+    } else {
+      value.lies_within(element.bytes.start, element.bytes.end)
+    }
   }
 
   move.receiver.area == value.area

@@ -198,8 +198,12 @@ fn Slot.has_all(self, held: Held) -> Bool {
 fn World.store_over(self, edit harms: List<Harm>, to: Slot, held: Held) {
   if to.area != held.area or to.has_all(held) { return }
   for slot in @slots {
+    pic = slot.pic else continue
     is_in_use = @is_overlay_used() or not slot.is_in_overlay()
-    if slot.pic is not none and is_in_use and slot.has_all(held) { return }
+    is_buffer = pic.format is :text
+      and held.format is not :text
+      and filled(slot.area, slot.start, pic).bytes != held.bytes
+    if is_in_use and slot.has_all(held) and not is_buffer { return }
   }
 
   keeps_sign = held.sign_at is some(at) and not to.has(at / 2)
@@ -367,6 +371,26 @@ test "overlays that no statement uses change nothing" (seed: u64) {
 
     overlaid = batch_of([lines, layout.join(";")])
     expect findings.find(overlaid, flow.reach(overlaid)) == findings.find(plain, reached)
+  }
+}
+
+// Each buffer is copied to a log, since an unused one would be ignored.
+test "a buffer over a record hides no harm to a number" (seed: u64) {
+  for offset in 0..10 {
+    world = random_world(seed +% u64(offset))
+    lines = world.transfers.map(transfer => transfer.line).join(";")
+    buffers = List.filled_by(3, area => {
+      "01 BUF{area} REDEFINES R{area} PIC X(99); 01 LOG{area} PIC X(99); MOVE BUF{area} TO LOG{area}"
+    })
+
+    harms = [[], buffers].map(extra => {
+      batch = batch_of([lines, (world.layout + extra).join(";")])
+      findings.find(batch, flow.reach(batch))
+        .filter(finding => finding.loss.value.picture.usage is not :text)
+        .map(finding => (finding.step, finding.loss.kind, finding.loss.stage, finding.loss.count))
+    })
+
+    expect harms[1] == harms[0]
   }
 }
 
