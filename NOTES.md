@@ -11,9 +11,6 @@
   be forgotten. The alternative, to try every field, would list every move into a smaller one.
 - **Is reading part of a value through an overlay a loss?** We say that it is, since that's how an
   old layout chops a widened field. So a deliberate split, such as a date's year, is reported too.
-- **Is storing over part of a value a loss?** We say that it is if no named field holds all of the
-  value, since that's how an old program wipes the end of a widened field. Any such field excuses it,
-  even a text buffer, or else building two record types in one area would raise false alarms.
 - **Is reading only a number's padding a loss?** We say that it is, unless the layout has a numeric
   field for the whole number. A stale layout that redefines such a field looks just like a deliberate
   split, so it's only reported once a value is large enough to reach the stale field.
@@ -56,6 +53,8 @@
 - A value that lands across the fields of another layout is only flagged where a move reads part of
   it, or stores over part of it. Passing the record on whole loses nothing. A value that's stored
   over is still traced whole, since the other moves may come first.
+- Storing over part of a value is a loss, unless a named field holds all of the value. A text field
+  only counts for a number if it takes just that number's bytes.
 - Reading only a number's padding zeros is harmless if the layout has a numeric field that takes just
   that number's bytes and reads all of its digits. If it hasn't, the layout is out of step with the
   data, and the number counts as lost. A text buffer isn't such a field.

@@ -186,9 +186,16 @@ test "a program may replace a value, or change part of one that it has a field f
     "01 R; 05 STATE PIC 9(12)",
     "01 R; 05 REF PIC 9(12); 05 STATE PIC XX",
     "01 R PIC 9(12); 01 PARTS REDEFINES R; 05 REF PIC 9(10); 05 STATE PIC XX",
-    "01 R; 05 TITLE PIC X(30); 01 OTHER-TYPE REDEFINES R; 05 STATE PIC XX",
+    "01 R PIC X(12); 01 PARTS REDEFINES R; 05 REF PIC 9(10); 05 STATE PIC XX",
+    "01 R; 05 WIDE PIC {each("9(30)", "Z(30)")}; 01 OTHER-TYPE REDEFINES R; 05 STATE PIC XX",
   )
   expect found([updated + layout]) == []
+}
+
+test "a longer text field excuses storing over a text, but not over a number" {
+  layout = "01 R; 05 TITLE PIC X(30); 01 OTHER-TYPE REDEFINES R; 05 STATE PIC XX"
+  expect harms([updated + layout]) == ["leading_digits 2"]
+  expect harms([updated.replace("9(12)", "X(12)") + layout]) == []
 }
 
 test "each text that a move stores over has its own finding" {

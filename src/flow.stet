@@ -1,6 +1,7 @@
 // Finds every value that the moves can put anywhere, if they run in any order and any number of
 // times.
 import ./batch { Batch }
+import ./layout { Element }
 import ./move { Loss, Move, Outcome, is_as_large }
 import ./step_index { StepIndex, touches }
 import ./value { Value }
@@ -42,6 +43,13 @@ spec fn is_followed(batch: Batch, move: Move, value: Value) -> Bool {
     and not is_excused
 }
 
+// A text field that's longer than a number may be a buffer for a whole record, so it doesn't show
+// that the program knows where the number is.
+fn is_field_for(element: Element, value: Value) -> Bool {
+  is_number_in_text = element.picture.usage is :text and value.picture.usage is not :text
+  if is_number_in_text { element.bytes == value.bytes } else { value.is_within(element.bytes) }
+}
+
 // Whether the move stores over part of a value that lies across the layout's fields. A program
 // that has a field for the value, or replaces all of it, is taken to know what it's doing.
 fn overwrites(batch: Batch, move: Move, value: Value) -> Bool {
@@ -50,7 +58,7 @@ fn overwrites(batch: Batch, move: Move, value: Value) -> Bool {
   move.receiver.area == value.area
     and move.receiver.bytes.overlaps(value.bytes)
     and not value.is_within(move.receiver.bytes)
-    and not batch.areas[value.area].elements.any(element => value.is_within(element.bytes))
+    and not batch.areas[value.area].elements.any(element => is_field_for(element, value))
 }
 
 spec fn is_overwritten(batch: Batch, move: Move, value: Value) -> Bool {
