@@ -243,6 +243,28 @@ test "part of a number may be changed in a text field of just its size" with sce
   expect_report(extract, 0, "0 losses found.")
 }
 
+test "a signed overlay of a text source may be negative" with scenarios {
+  extract = """
+    01 REC
+    05 AMT-X PIC X(7)
+    05 AMT REDEFINES AMT-X PIC S9(5)V99
+    01 W PIC 9(5)V99
+    SOURCE REC
+    MOVE AMT TO W
+    """
+  report = """
+    SIGNS (1)
+
+    a.txt:6  MOVE AMT TO W
+      Loses the sign of S9(5)V99, because W is 9(5)V99.
+        a.txt:5  SOURCE REC     X(7) in AMT-X, bytes 1-7 of REC
+        a.txt:6  MOVE AMT TO W  <- lost here
+
+    1 loss found.
+    """
+  expect_report(extract, 1, report)
+}
+
 test "a printed amount is described by its digits" with scenarios {
   with_tool(() => {
     expect explanations("01 A PIC ZZ9.9; 01 B PIC Z9.9; SOURCE A; MOVE A TO B")
