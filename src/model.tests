@@ -136,8 +136,12 @@ fn World.convert(
 
   @misread(edit harms, held, view)
   sees_sign = from_pic.is_signed and view.sign_at == held.sign_at
-  sent = put(edit harms, held, view, (a, b) => a.half_byte == b.half_byte, sees_sign)
+  var sent = put(edit harms, held, view, (a, b) => a.half_byte == b.half_byte, sees_sign)
   if sent.digits.is_empty() { return sent }
+
+  if held.format is :text and held.bytes.has(from.start + from.size - 1) {
+    sent.is_negative = from_pic.is_signed
+  }
 
   if to_pic.format is not :text {
     target = filled(to.area, to.start, to_pic)

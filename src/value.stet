@@ -179,6 +179,13 @@ pub fn Value.read_as(self, reader: Picture, field: Span) -> Fate {
     }
   }
 
+  // The number may be negative just when the field may find a minus, and any other minus is lost.
+  claim if result is :cut(damage, left) {
+    has_minus = @may_show_minus(reader, field)
+    damage.sign == (@shape.may_be_negative and not has_minus)
+      and if left is some(number) { number.shape.may_be_negative == has_minus } else { true }
+  }
+
   // A field with the value's format and bytes garbles nothing, however many digits it has. Only a
   // negative binary number needs it to have a sign.
   claim if (reader.usage, reader.byte_count()) == (@picture.usage, @picture.byte_count())
@@ -325,6 +332,17 @@ pub spec fn Value.place_in(self, place: Int, reader: Picture, start: Int) -> Int
   }
 
   from_right - reader.scale
+}
+
+// Whether a field that can read the value may find a minus where it keeps its own sign. Any
+// character of a text may be a digit with a minus.
+pub spec fn Value.may_show_minus(self, reader: Picture, field: Span) -> Bool {
+  reader.is_signed
+    and if @picture.usage is :text {
+      @bytes.start < field.end <= @bytes.end
+    } else {
+      @shape.may_be_negative and field.end == @origin + @picture.byte_count()
+    }
 }
 
 // Whether these bytes have none of the value's digits. Any byte of a binary number may matter.
