@@ -16,8 +16,6 @@
   split, so it's only reported once a value is large enough to reach the stale field.
 - **Is a value that no move reads lost?** We say that it isn't. So there's no finding for a field that
   has shifted wholly into an old layout's filler.
-- **Can a text source have a sign?** We say that it can't. So if `S9(5)V99` redefines an `X(7)`, a lost
-  sign is only found if the overlay is named as the source.
 - **Should moves that weren't checked change the exit code?** They don't, since an analyst may trace
   only a few fields. So a script that only looks at the code can't tell that a source is missing.
 
@@ -62,6 +60,8 @@
 - Record types that share a file, or overlay one another, are all assumed to reach every reader.
 - A number goes into a text field from the left, with its leading zeros and without its sign or its
   point. A text goes into a number as an unsigned whole number as long as the text's field.
+- When a signed field reads a text, and its last byte is one of the text's, the number that it reads
+  may be negative.
 - A binary field has 2, 4 or 8 bytes, and holds no more digits than its picture. Reading a wider
   number through it loses leading digits if its bytes hold the number, and otherwise garbles it.
 - An overlay that's longer than what it redefines pushes the later fields along.

@@ -2,7 +2,7 @@
 // times.
 import ./batch { Batch }
 import ./layout { Element }
-import ./move { Loss, Move, Outcome, is_as_large }
+import ./move { Loss, Move, Outcome }
 import ./step_index { StepIndex, touches }
 import ./value { Value }
 
@@ -118,7 +118,8 @@ fn carried(batch: Batch, step: Size, value: Value) -> Outcome {
   claim every place: Int {
     if listed.sender.area == value.area
         and value.has_digit_in(place, listed.sender.bytes.start, listed.sender.bytes.end) {
-      not result.losses.is_empty() or (result.arrival is some(made) and is_as_large(made, value))
+      not result.losses.is_empty()
+        or (result.arrival is some(made) and listed.delivers_all(made, value))
     }
   }
 

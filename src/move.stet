@@ -73,7 +73,7 @@ fn Move.conversion(self) -> (Picture, Picture)? {
 }
 
 fn Move.read(self, value: Value) -> Fate {
-  claim accounts_for(result, value)
+  claim accounts_for(result, value, @finds_sign_in(value))
   claim value.is_tally(result, @sieve(:reading))
   claim if @sender.holds(value) and @converts_to_number() {
     result is :cut(Damage { leading: 0, trailing: 0, decimals: 0, sign: false }, some(sent))
@@ -94,7 +94,7 @@ fn Move.read(self, value: Value) -> Fate {
 }
 
 fn Move.store(self, value: Value) -> Fate {
-  claim accounts_for(result, value)
+  claim accounts_for(result, value, false)
   claim value.is_tally(result, @sieve(:storing))
   claim if @converts_to_number() and @receiver.picture is some(to) {
     result is :cut(damage, left)
@@ -132,7 +132,7 @@ fn Move.store(self, value: Value) -> Fate {
 pub fn Move.carry(self, value: Value) -> Outcome {
   // Nothing is reported just when all of the digits arrive, and the sign too.
   claim result.losses.is_empty()
-    == (result.arrival is some(arrival) and is_as_large(arrival, value))
+    == (result.arrival is some(arrival) and @delivers_all(arrival, value))
 
   // A number that loses nothing is out by just as many places as it's misread by.
   claim if @reads_as_number(value) and result.losses.is_empty() {
@@ -285,9 +285,17 @@ pub fn Move.shortfall(self, loss: Loss) -> Int? {
 
 // The words that the claims above use.
 
-pub spec fn is_as_large(arrival: Value, value: Value) -> Bool {
+pub spec fn Move.delivers_all(self, arrival: Value, value: Value) -> Bool {
   digit_count(arrival) == digit_count(value)
-    and arrival.shape.may_be_negative == value.shape.may_be_negative
+    and arrival.shape.may_be_negative == (value.shape.may_be_negative or @finds_sign_in(value))
+}
+
+// Whether the value is a text, which the move reads as a number that may be negative.
+spec fn Move.finds_sign_in(self, value: Value) -> Bool {
+  value.picture.usage is :text
+    and not @copies_bytes()
+    and @sender.picture is some(from)
+    and value.may_show_minus(from, @sender.bytes)
 }
 
 // Whether the value lies in the field just as the field would store it.
@@ -350,14 +358,14 @@ spec fn Move.true_count(self, loss: Loss) -> Int {
 spec fn digit_count(value: Value) -> Int { value.shape.places.end - value.shape.places.start }
 
 // Whether each of the value's digits, and its sign, is either left or counted as lost.
-spec fn accounts_for(fate: Fate, value: Value) -> Bool {
+spec fn accounts_for(fate: Fate, value: Value, gains_sign: Bool) -> Bool {
   :cut(damage, left) = fate else return true
   lost = damage.leading + damage.trailing + damage.decimals
   damage.leading >= 0 and damage.trailing >= 0 and damage.decimals >= 0 and match left {
     none => lost == digit_count(value)
     some(rest) => lost + digit_count(rest) == digit_count(value)
       and damage.sign == (value.shape.may_be_negative and not rest.shape.may_be_negative)
-      and (value.shape.may_be_negative or not rest.shape.may_be_negative)
+      and (value.shape.may_be_negative or rest.shape.may_be_negative == gains_sign)
   }
 }
 

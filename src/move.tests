@@ -118,6 +118,16 @@ test "an overlay reads only its own bytes" {
   expect moved(full("S9(5)"), field("S9(6)"), field("S9(6)")) == "reading sign 1, 9(5)0 at 0..6"
 }
 
+test "a text may be negative to a signed field whose last byte is the text's" {
+  (text, wide) = (full("X(5)"), field("S9(9)"))
+  expect moved(text, field("S9(5)"), wide) == "S9(5) at 0..9"
+  expect moved(text, field("S9(3)"), wide) == "reading trailing_digits 2, S9(3) at 0..9"
+  expect moved(text, field("S9(5)"), field("X(5)")) == "storing sign 1, 9(5) at 0..5"
+  expect moved(text, field("S9(6)"), wide) == "9(5)0 at 0..9"
+  expect moved(text, field(each("9(5)", "X(5)")), wide) == "9(5) at 0..9"
+  expect moved(text, field("S9(5)"), group(0, 5)) == "9(5) at 0..5"
+}
+
 test "an overlay with another scale moves the decimal point" {
   usage = each("", " COMP-3", " COMP")
   expect moved(full("9(5)V99{usage}"), field("9(7){usage}"), field("9(5)V99"))

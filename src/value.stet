@@ -205,8 +205,12 @@ pub fn Value.read_as(self, reader: Picture, field: Span) -> Fate {
 
   proof @tally_in(room, :read_by(reader, field.start))
   number = if reader.usage is :text { Picture { ..reader, usage: :zoned } } else { reader }
+
+  // A text has no sign of its own, but any of its characters may be a digit with a minus.
+  gains_sign = @picture.usage is :text and reader.is_signed and @bytes.has(field.end - 1)
   left = @shape.kept_in(room).map(kept => {
-    Value(@area, field.start, number, Shape { ..kept, places: kept.places.shifted(shift) })
+    may_be_negative = kept.may_be_negative or gains_sign
+    Value(@area, field.start, number, Shape { places: kept.places.shifted(shift), may_be_negative })
   })
 
   :cut(@shape.damage_in(room), left)
