@@ -265,6 +265,37 @@ test "a signed overlay of a text source may be negative" with scenarios {
   expect_report(extract, 1, report)
 }
 
+test "the digits beside a separate sign are traced without it" with scenarios {
+  extract = """
+    01 REC
+    05 AMT PIC +9(5)
+    05 PARTS REDEFINES AMT
+    10 AMT-SIGN PIC X
+    10 AMT-DIGITS PIC 9(5)
+    01 W PIC 9(3)
+    SOURCE AMT
+    MOVE AMT-DIGITS TO W
+    """
+  report = """
+    LEADING DIGITS (1)
+
+    a.txt:8  MOVE AMT-DIGITS TO W
+      Loses 2 leading digits of 9(5), because W is 9(3).
+        a.txt:7  SOURCE AMT            S9(5) edited in AMT, bytes 1-6 of REC
+        a.txt:8  MOVE AMT-DIGITS TO W  <- lost here
+
+    SIGNS (1)
+
+    a.txt:8  MOVE AMT-DIGITS TO W
+      Loses the sign of S9(5) edited, because AMT-DIGITS is 9(5), at bytes 2-6.
+        a.txt:7  SOURCE AMT            S9(5) edited in AMT, bytes 1-6 of REC
+        a.txt:8  MOVE AMT-DIGITS TO W  <- lost here
+
+    2 losses found.
+    """
+  expect_report(extract, 1, report)
+}
+
 test "a printed amount is described by its digits" with scenarios {
   with_tool(() => {
     expect explanations("01 A PIC ZZ9.9; 01 B PIC Z9.9; SOURCE A; MOVE A TO B")
