@@ -8,7 +8,7 @@ import ./span { Span }
 import ./unchecked
 import ./value { Value }
 
-type Format = text | zoned | packed
+type Format = text | zoned | packed | sign_first | sign_last
 data Pic { format: Format, whole: Int, scale: Int, is_signed: Bool }
 
 // A field, or with no picture, a record or the file.
@@ -18,10 +18,12 @@ data World { layout: List<Text>, slots: List<Slot>, transfers: List<Transfer>, s
 
 data Digit { half_byte: Int, place: Int }
 
-// `sign_at` is the half byte that's meant for the sign, if it's still there.
+// `sign_at` is the half byte that's meant for the sign, if it's still there. `frame` has the bytes
+// that the value would take if none had been cut off.
 data Held {
   area: Int,
   format: Format,
+  frame: List<Int>,
   bytes: List<Int>,
   digits: List<Digit>,
   sign_at: Int?,
@@ -33,27 +35,58 @@ data Harm { kind: Text, count: Int }
 
 fn Slot.has(self, byte: Int) -> Bool { @start <= byte < @start + @size }
 
-fn Held.is_packed(self) -> Bool { @format is :packed }
+// Whether the field that `view` fills would find digits where this value has them.
+fn Held.is_legible_to(self, view: Held) -> Bool {
+  match @format {
+    :text | :zoned => view.format is :text | :zoned
+    :packed => view.format is :packed and not view.digits.any(digit => digit.half_byte == @sign_at)
+    :sign_first | :sign_last => {
+      takes_sign = @sign_at is some(at) and view.bytes.has(at / 2)
+      (view.format, view.frame) == (@format, @frame) or (view.format is :zoned and not takes_sign)
+    }
+  }
+}
 
 // A negative number, if the picture allows one, with all of its digits.
 fn filled(area: Int, start: Int, pic: Pic) -> Held {
   count = pic.whole + pic.scale
-  is_packed = pic.format is :packed
   size = size_of(pic)
   last = 2 * (start + size) - 1
   digits = List.filled_by(count, from_right => {
-    half_byte = if is_packed { last - 1 - from_right } else { last - 2 * from_right }
+    half_byte = match pic.format {
+      :text | :zoned | :sign_first => last - 2 * from_right
+      :packed => last - 1 - from_right
+      :sign_last => last - 2 - 2 * from_right
+    }
+
     Digit { half_byte, place: from_right - pic.scale }
   })
 
   bytes = List.filled_by(size, offset => start + offset)
-  sign_at = if is_packed { last } else { last - 1 }
-  Held { area, format: pic.format, bytes, digits, sign_at, is_negative: pic.is_signed }
+  sign_at = match pic.format {
+    :text | :zoned | :sign_last => last - 1
+    :packed => last
+    :sign_first => 2 * start
+  }
+
+  Held {
+    area,
+    format: pic.format,
+    frame: bytes,
+    bytes,
+    digits,
+    sign_at,
+    is_negative: pic.is_signed,
+  }
 }
 
 fn size_of(pic: Pic) -> Int {
   count = pic.whole + pic.scale
-  if pic.format is :packed { (count + 1).ceil_div(2) } else { count }
+  match pic.format {
+    :text | :zoned => count
+    :packed => (count + 1).ceil_div(2)
+    :sign_first | :sign_last => count + 1
+  }
 }
 
 // Notes the harm of keeping only some of the digits.
@@ -110,6 +143,7 @@ fn copy_bytes(edit harms: List<Harm>, held: Held, from: Slot, to: Slot) -> Held 
   copied = Held {
     ..sent,
     area: to.area,
+    frame: sent.frame.map(byte => byte + distance),
     bytes: sent.bytes.map(byte => byte + distance),
     digits: sent.digits.map(digit => Digit { ..digit, half_byte: digit.half_byte + 2 * distance }),
     sign_at: sent.sign_at.map(at => at + 2 * distance),
@@ -128,8 +162,7 @@ fn World.convert(
   to_pic: Pic,
 ) -> Held {
   view = filled(from.area, from.start, from_pic)
-  is_sign_a_digit = held.is_packed() and view.digits.any(digit => digit.half_byte == held.sign_at)
-  if view.is_packed() != held.is_packed() or is_sign_a_digit {
+  if not held.is_legible_to(view) {
     harms.push(Harm { kind: "garbled", count: 1 })
     return Held { ..held, digits: [] }
   }
@@ -167,7 +200,8 @@ fn World.has_own_field(self, held: Held, matches: fn(Digit, Digit) -> Bool) -> B
     view = filled(slot.area, slot.start, pic)
     pic.format is not :text
       and (@is_overlay_used() or not slot.is_in_overlay())
-      and (view.area, view.is_packed(), view.bytes) == (held.area, held.is_packed(), held.bytes)
+      and (view.area, view.bytes) == (held.area, held.bytes)
+      and held.is_legible_to(view)
       and held.digits.all(digit => view.digits.any(other => matches(digit, other)))
   })
 }
@@ -227,7 +261,7 @@ fn World.run(self, edit harms: List<Harm>, transfer: Transfer, held: Held) -> He
 
   if from.pic is some(from_pic)
       and to.pic is some(to_pic)
-      and (from_pic.format, to_pic.format) != (:text, :text) {
+      and (from_pic.format is :zoned | :packed or to_pic.format is not :text) {
     return @convert(edit harms, held, from, from_pic, to, to_pic)
   }
 
@@ -255,7 +289,8 @@ fn World.losses(self) -> Set<(Text, Text)> {
 }
 
 fn random_pic(edit rng: random.Rng) -> Pic {
-  format = Format.all[rng.below(5) % 3]
+  // Text and display numbers come twice as often as the others.
+  format = Format.all[rng.below(7) % 5]
   if format is :text {
     return Pic { format, whole: 1 + rng.below(6), scale: 0, is_signed: false }
   }
@@ -265,15 +300,20 @@ fn random_pic(edit rng: random.Rng) -> Pic {
     format,
     whole: rng.below(5) + if scale == 0 { 1 } else { 0 },
     scale,
-    is_signed: rng.below(2) == 0,
+    is_signed: format is :sign_first | :sign_last or rng.below(2) == 0,
   }
 }
 
 fn spelling(pic: Pic) -> Text {
-  if pic.format is :text { return "X".repeat(pic.whole) }
   sign = if pic.is_signed { "S" } else { "" }
-  usage = if pic.format is :packed { " COMP-3" } else { "" }
-  "{sign}{"9".repeat(pic.whole)}V{"9".repeat(pic.scale)}{usage}"
+  digits = "{"9".repeat(pic.whole)}V{"9".repeat(pic.scale)}"
+  match pic.format {
+    :text => "X".repeat(pic.whole)
+    :zoned => "{sign}{digits}"
+    :packed => "{sign}{digits} COMP-3"
+    :sign_first => "+{digits}"
+    :sign_last => "{digits}-"
+  }
 }
 
 // Four records, of which the last redefines the third, and a file.

@@ -173,6 +173,38 @@ test "a printed amount is garbled by a picture with its digits elsewhere" {
     == "9(3)V99 at 0..5"
 }
 
+test "a display number reads the digits beside a separate sign, and loses the sign" {
+  (sign, digits) = (each("+", "-"), each("9(5)", "99999", "9(5)V", "9(3)V99", "V9(5)"))
+  (value, start) = each((full("{sign}{digits}"), 1), (full("{digits}{sign}"), 0))
+  expect moved(value, field("{each("", "S")}{digits}", start), field("S9(5)V9(5)"))
+    == "reading sign 1, {pic(digits).notation()} at 0..10"
+}
+
+test "any other field garbles a number that has a separate sign" {
+  wide = field("S9(9)")
+  expect moved(full("+9(5)"), field(each("9(6)", "S9(6)", "9(3)")), wide) == "reading garbled 1"
+  expect moved(full("9(5)-"), field(each("9(5)", "S9(5)"), 1), wide) == "reading garbled 1"
+  expect moved(full("+9(5)"), field(each("X(5)", "Z(4)9", "9(9) COMP-3", "9(9) COMP"), 1), wide)
+    == "reading garbled 1"
+}
+
+test "a display number garbles the digits of any other printed amount" {
+  printed = each(
+    "+Z(4)9",
+    "+*9(4)",
+    "++9(4)",
+    "$9(5)",
+    "+999.99",
+    "+9(5)B",
+    "9(5)CR",
+    "9+999",
+    "V+9(5)",
+    "9(5)+V",
+    "09(5)",
+  )
+  expect moved(full(printed), field("99", 2), field("S9(9)")) == "reading garbled 1"
+}
+
 test "a packed number whose sign is gone can be read by a longer field" {
   copy_front = Move { sender: group(0, 2), receiver: group(0, 2) }
   front = copy_front.carry(full("9(5) COMP-3")).arrival else panic("four digits are left")
