@@ -62,6 +62,9 @@
   point. A text goes into a number as an unsigned whole number as long as the text's field.
 - When a signed field reads a text, and its last byte is one of the text's, the number that it reads
   may be negative.
+- A picture that has only 9s, perhaps a V, and one `+` or `-` at either end has a separate sign. An
+  unedited display number that doesn't take the sign's byte reads its digits as a display number's,
+  and loses the sign, even if it's signed itself. Once that byte has been cut off, no field takes it.
 - A binary field has 2, 4 or 8 bytes, and holds no more digits than its picture. Reading a wider
   number through it loses leading digits if its bytes hold the number, and otherwise garbles it.
 - An overlay that's longer than what it redefines pushes the later fields along.

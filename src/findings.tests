@@ -248,3 +248,10 @@ test "only a field that's in use, and reads a number rightly, excuses misreading
   wrong = each("9(4)V9", "X(5)", "9(3)V999", "9(7)V99 COMP-3")
   expect harms_in_copy("9(3)V99", "{stale} {wrong}; {used}") == ["misread 2"]
 }
+
+test "the digits beside a separate sign can be misread too" {
+  record = "01 R; 05 PIC X; 05 A PIC S9(5); MOVE A TO W"
+  expect harms_in_copy("+9(3)V99", record) == ["sign 1", "misread 2"]
+  expect harms_in_copy("+9(3)V99", "{record}; 01 B REDEFINES R PIC -9(3)V99; MOVE B TO W")
+    == ["sign 1"]
+}

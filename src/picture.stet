@@ -16,7 +16,13 @@ pub type Usage =
   | edited(Mask)  // printed, with commas, a point or a sign among the digits
 
 // Where an edited picture puts its digits and its sign.
-pub data Mask { spelling: Text, byte_count: Int, digit_bytes: List<Span>, sign_byte: Int? }
+pub data Mask {
+  spelling: Text,
+  byte_count: Int,
+  digit_bytes: List<Span>,
+  sign_byte: Int?,
+  has_separate_sign: Bool,  // it's just a display number's digits, with a sign before or after them
+}
 
 // `digits` counts the characters of a text. The last `scale` of them are decimal places.
 pub data Picture { usage: Usage, digits: Length, scale: Length = 0, is_signed: Bool = false }
@@ -33,6 +39,13 @@ fn Mask.is_for(self, digits: Length) -> Bool {
   @digit_bytes.all(span => 0 <= span.start < span.end <= @byte_count)
     and @digit_bytes.sum(span => span.end - span.start) == digits
     and 0 <= (@sign_byte else 0) < @byte_count
+    and (not @has_separate_sign or @is_sign_beside(digits))
+}
+
+// Whether the mask is one run of this many digits, and a sign at one end.
+fn Mask.is_sign_beside(self, digits: Length) -> Bool {
+  [run] = @digit_bytes else return false
+  @byte_count == digits + 1 and @sign_byte == if run.start == 0 { digits } else { 0 }
 }
 
 pub table BadPicture  | message: Str {
@@ -82,6 +95,13 @@ fn Mask.add_digits(edit self, bytes: Span) {
   }
 }
 
+// Whether the picture has only 9s, perhaps a V, and one + or - at either end.
+fn is_separately_signed(runs: [Run]) -> Bool {
+  has_only(runs, "9V+-")
+    and count_of(runs, "+-") == 1
+    and (runs[0].symbol is '+' | '-' or runs[runs.size - 1].symbol is '+' | '-')
+}
+
 fn parse_edited(spelling: Str) -> Picture {
   without_suffix = spelling.strip_suffix("CR") else spelling.strip_suffix("DB")
   runs = read_runs(without_suffix else spelling)
@@ -90,7 +110,8 @@ fn parse_edited(spelling: Str) -> Picture {
     fail BadPicture.malformed
   }
 
-  var mask = Mask { spelling, byte_count: 0, digit_bytes: [], sign_byte: none }
+  has_separate_sign = is_separately_signed(runs)
+  var mask = Mask { spelling, byte_count: 0, digit_bytes: [], sign_byte: none, has_separate_sign }
   var scale = 0, is_past_point = false, has_currency = false, has_fixed_digit = false
   for Run { symbol, count } in runs {
     if symbol is '.' | 'V' { is_past_point = true }

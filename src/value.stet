@@ -1,7 +1,7 @@
 // A source's value, or what's left of it, as it lies in storage.
 part proofs/value
 
-import ./picture { Length, Picture }
+import ./picture { Length, Mask, Picture }
 import ./shape { Damage, Room, Shape }
 import ./span { Span }
 
@@ -141,7 +141,8 @@ fn point_position(picture: Picture, origin: Int) -> Int {
   match picture.usage {
     :text | :zoned => origin + picture.digits - picture.scale
     :packed => 2 * (origin + picture.byte_count()) - 1 - picture.scale
-    :binary | :edited(_) => -picture.scale
+    :binary => -picture.scale
+    :edited(mask) => origin + Int(mask.sign_byte == 0) + picture.digits - picture.scale
   }
 }
 
@@ -158,6 +159,12 @@ fn Value.is_legible_to(self, reader: Picture, field: Span) -> Bool {
       and field.end == @end()
       and @stored_digits() <= binary_capacity(field.size())
       and (not @shape.may_be_negative or (reader.is_signed and field.start >= @bytes.start))
+
+    // A separate sign mustn't be taken for a digit either, unless it's been cut off.
+    :edited(mask) if mask.has_separate_sign and reader.usage is :zoned => {
+      sign_byte = @origin + (mask.sign_byte else panic("a separate sign has a byte"))
+      not field.intersection(@bytes).has(sign_byte)
+    }
 
     :edited(mask) => reader.usage is :edited(other)
       and other.digit_bytes == mask.digit_bytes
@@ -195,12 +202,20 @@ pub fn Value.read_as(self, reader: Picture, field: Span) -> Fate {
       == (reader.usage is :binary and @shape.may_be_negative and not reader.is_signed)
   }
 
+  // A display number can read the digits beside a separate sign, and no other printed amount's.
+  claim if @picture.usage is :edited(_) and reader.usage is :zoned {
+    (result is :garbled) == not @has_plain_digits_in(field)
+  }
+
   if not @is_legible_to(reader, field) { return :garbled }
 
   shift = point_position(reader, field.start) - point_position(@picture, @origin)
+
+  // A display number doesn't see a separate sign, even if it ends where the value does.
+  is_sign_apart = @picture.usage is :edited(_) and reader.usage is :zoned
   room = Room {
     places: reader.room().places.shifted(-shift),
-    has_sign: reader.is_signed and field.end == @end(),
+    has_sign: reader.is_signed and field.end == @end() and not is_sign_apart,
   }
 
   proof @tally_in(room, :read_by(reader, field.start))
@@ -317,8 +332,9 @@ pub spec fn Value.is_read_by(self, place: Int, reader: Picture, start: Int) -> B
 
     :binary => place + @picture.scale < reader.digits
 
-    // This is read whole, or else garbled.
-    :edited(_) => true
+    // Any field but a display number reads this whole, or else garbles it.
+    :edited(_) => reader.usage is not :zoned
+      or (@is_before(place, start + reader.digits) and not @is_before(place, start))
   }
 }
 
@@ -329,6 +345,10 @@ pub spec fn Value.place_in(self, place: Int, reader: Picture, start: Int) -> Int
     :packed => {
       bytes_past = start + reader.byte_count() - (@origin + @picture.byte_count())
       place + @picture.scale + 2 * bytes_past
+    }
+
+    :edited(Mask { digit_bytes: [run], .. }) if reader.usage is :zoned => {
+      start + reader.digits - (@origin + run.end) + place + @picture.scale
     }
 
     // These are only read by a field whose last digit is the same as theirs.
@@ -345,8 +365,18 @@ pub spec fn Value.may_show_minus(self, reader: Picture, field: Span) -> Bool {
     and if @picture.usage is :text {
       @bytes.start < field.end <= @bytes.end
     } else {
-      @shape.may_be_negative and field.end == @origin + @picture.byte_count()
+      @shape.may_be_negative
+        and field.end == @origin + @picture.byte_count()
+        and (@picture.usage is :edited(_)) == (reader.usage is :edited(_))
     }
+}
+
+// Whether the value has a separate sign, and these bytes take none of its own but digits.
+pub spec fn Value.has_plain_digits_in(self, field: Span) -> Bool {
+  @picture.usage is :edited(Mask { has_separate_sign: true, digit_bytes: [run], .. })
+    and (max(field.start, @bytes.start) >= min(field.end, @bytes.end)
+      or (@origin + run.start <= max(field.start, @bytes.start)
+        and min(field.end, @bytes.end) <= @origin + run.end))
 }
 
 // Whether these bytes have none of the value's digits. Any byte of a binary number may matter.
@@ -361,6 +391,7 @@ pub spec fn Value.is_own_field(self, picture: Picture, field: Span) -> Bool {
     :text | :zoned => picture.usage is :zoned
     :packed => picture.usage is :packed
     :binary => picture.usage is :binary and (picture.is_signed or not @shape.may_be_negative)
+    :edited(_) if picture.usage is :zoned => @has_plain_digits_in(field)
     :edited(mask) => picture.usage is :edited(other)
       and (other.digit_bytes, other.sign_byte) == (mask.digit_bytes, mask.sign_byte)
       and (field.start, field.end) == (@origin, @origin + mask.byte_count)
