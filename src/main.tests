@@ -316,6 +316,21 @@ test "a field's shortfall is given if it's more than the digits that are lost" w
   })
 }
 
+test "with no losses but a move that isn't checked, it exits with 4" with scenarios {
+  extract = """
+    01 REF PIC 9(12)
+    01 OLD-REF PIC 9(10)
+    01 BRANCH PIC 9(4)
+    SOURCE BRANCH
+    MOVE REF TO OLD-REF
+    """
+  expect_report(
+    extract,
+    4,
+    "0 losses found. 1 move not checked, for lack of a source (see --unchecked).",
+  )
+}
+
 test "moves that no source reaches are counted, and listed on request" with scenarios {
   input = "01 A PIC 99\n01 B PIC 9\nSOURCE B\nMOVE A TO B\nREAD F INTO A\n"
   summary = "0 losses found. 2 moves not checked, for lack of a source (see --unchecked).\n"
