@@ -49,6 +49,28 @@ fn complain(exit: Exit, message: Str) -> u8 {
   io.report(exit.code, "{system.unquoted_line("{command}: {message}")}")
 }
 
+// Prints the report, and returns the exit code.
+fn report_on(resolved: Batch, lists_unchecked: Bool) -> u8 {
+  // A script can take 0 for a clean run.
+  spec values = flow.reach(resolved)
+  claim if result == 0 {
+    findings.find(resolved, values).is_empty() and unchecked.find(resolved, values).is_empty()
+  }
+
+  reached = flow.reach(resolved)
+  found = findings.find(resolved, reached)
+  unchecked_moves = unchecked.find(resolved, reached)
+  io.with_stdout(add => {
+    report.write_findings(resolved, reached, found, add)
+    if lists_unchecked { add(report.unchecked_section(resolved, unchecked_moves)) }
+    add(report.summary(found.size, unchecked_moves.size))
+  }) catch e {
+    return complain(:output_lost, "the report is incomplete: {e.text()}")
+  }
+
+  if found.is_empty() { Exit.no_losses.code } else { Exit.losses.code }
+}
+
 fn main() -> u8 {
   options = cli.read<Options>(command) catch e { return cli.report(e) }
   resolved = read_batch(options.files) catch e {
@@ -59,16 +81,5 @@ fn main() -> u8 {
     })
   }
 
-  reached = flow.reach(resolved)
-  found = findings.find(resolved, reached)
-  unchecked_moves = unchecked.find(resolved, reached)
-  io.with_stdout(add => {
-    report.write_findings(resolved, reached, found, add)
-    if options.unchecked { add(report.unchecked_section(resolved, unchecked_moves)) }
-    add(report.summary(found.size, unchecked_moves.size))
-  }) catch e {
-    return complain(:output_lost, "the report is incomplete: {e.text()}")
-  }
-
-  if found.is_empty() { Exit.no_losses.code } else { Exit.losses.code }
+  report_on(resolved, options.unchecked)
 }
