@@ -16,8 +16,6 @@
   split, so it's only reported once a value is large enough to reach the stale field.
 - **Is a value that no move reads lost?** We say that it isn't. So there's no finding for a field that
   has shifted wholly into an old layout's filler.
-- **Should moves that weren't checked change the exit code?** They don't, since an analyst may trace
-  only a few fields. So a script that only looks at the code can't tell that a source is missing.
 
 ## Rules that must always hold
 1. No loss is missed: if some order of the moves can chop a source's digits, decimal places or sign,
@@ -34,6 +32,7 @@
    is counted as not checked.
 9. A number that's read as one, through a numeric field, keeps its size, or has a finding, unless the
    layout has a field that reads it rightly.
+10. Exit code 0 means that no loss was found and no move went unchecked.
 
 ## Other rules
 - Each narrowing is reported once, for its worst value, by a shortest path. That's the largest value

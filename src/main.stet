@@ -25,10 +25,11 @@ Options is cli.Cli { files as "FILE" }
 const command = "truncations"
 
 table Exit    | code: u8 {
-  no_losses   | 0
+  clean       | 0
   losses      | 1
   bad_input   | 2
   output_lost | 3
+  not_checked | 4
 }
 
 data NoSources {}
@@ -51,11 +52,13 @@ fn complain(exit: Exit, message: Str) -> u8 {
 
 // Prints the report, and returns the exit code.
 fn report_on(resolved: Batch, lists_unchecked: Bool) -> u8 {
-  // A script can take 0 for a clean run.
   spec values = flow.reach(resolved)
-  claim if result == 0 {
-    findings.find(resolved, values).is_empty() and unchecked.find(resolved, values).is_empty()
-  }
+  spec has_losses = not findings.find(resolved, values).is_empty()
+  spec has_unchecked = not unchecked.find(resolved, values).is_empty()
+
+  // A script can take 0 for a clean run.
+  claim if result == 0 { not has_losses and not has_unchecked }
+  claim result == 3 or result == if has_losses { 1 } else if has_unchecked { 4 } else { 0 }
 
   reached = flow.reach(resolved)
   found = findings.find(resolved, reached)
@@ -68,7 +71,8 @@ fn report_on(resolved: Batch, lists_unchecked: Bool) -> u8 {
     return complain(:output_lost, "the report is incomplete: {e.text()}")
   }
 
-  if found.is_empty() { Exit.no_losses.code } else { Exit.losses.code }
+  if not found.is_empty() { return Exit.losses.code }
+  if unchecked_moves.is_empty() { Exit.clean.code } else { Exit.not_checked.code }
 }
 
 fn main() -> u8 {

@@ -331,6 +331,14 @@ test "with no losses but a move that isn't checked, it exits with 4" with scenar
   )
 }
 
+test "a loss exits with 1, though another move isn't checked" with scenarios {
+  with_tool(() => {
+    run = check("01 A PIC 99; 01 B PIC 9; SOURCE B PIC 99; MOVE A TO B")
+    expect run.exit_code == 1
+    expect run.stdout.contains("1 loss found. 1 move not checked")
+  })
+}
+
 test "moves that no source reaches are counted, and listed on request" with scenarios {
   input = "01 A PIC 99\n01 B PIC 9\nSOURCE B\nMOVE A TO B\nREAD F INTO A\n"
   summary = "0 losses found. 2 moves not checked, for lack of a source (see --unchecked).\n"
@@ -341,9 +349,9 @@ test "moves that no source reaches are counted, and listed on request" with scen
     -:5  READ F INTO A  nothing writes the file, and the record has no source
     """
   with_tool(() => {
-    expect run_command("-", input: input) == CommandResult { stdout: summary }
+    expect run_command("-", input: input) == CommandResult { exit_code: 4, stdout: summary }
     expect run_command("--unchecked -", input: input)
-      == CommandResult { stdout: "{list}\n\n{summary}" }
+      == CommandResult { exit_code: 4, stdout: "{list}\n\n{summary}" }
   })
 }
 
@@ -357,7 +365,8 @@ test "a forgotten source is named, though another source reaches the move" with 
     0 losses found. 1 move not checked, for lack of a source (see --unchecked).
     """
   with_tool(() => {
-    expect run_command("--unchecked -", input: input) == CommandResult { stdout: "{report}\n" }
+    expect run_command("--unchecked -", input: input)
+      == CommandResult { exit_code: 4, stdout: "{report}\n" }
     expect run_command("--unchecked -", input: input + "SOURCE A PIC 9\n")
       == CommandResult { stdout: "0 losses found.\n" }
   })
@@ -416,8 +425,13 @@ test "damaged input gives a report or a refusal" (position: u16, new_byte: u8?) 
   with_tool(() => {
     scenarios.write_file("damaged", input)
     run = run_command("damaged")
-    expect run.exit_code <= 2
-    expect run.stdout.is_empty() == (run.exit_code == 2)
+    expected = match run.stdout.lines().last() {
+      none => 2
+      some("0 losses found.") => 0
+      some(summary) => if summary.starts_with("0 losses found. ") { 4 } else { 1 }
+    }
+
+    expect run.exit_code == expected
   })
 }
 

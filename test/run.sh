@@ -28,6 +28,10 @@ expect_text out 'Loses 2 leading digits of 9(12), because B is 9(10).'
 expect_exit 0 "$PROGRAM" moves - < narrow
 expect_text out '0 losses found.'
 
+echo 'SOURCE B' > other
+expect_exit 4 "$PROGRAM" moves other
+expect_text out '0 losses found. 1 move not checked'
+
 expect_exit 2 "$PROGRAM" missing
 expect_text err 'no such file or folder'
 
