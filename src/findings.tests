@@ -255,3 +255,10 @@ test "the digits beside a separate sign can be misread too" {
   expect harms_in_copy("+9(3)V99", "{record}; 01 B REDEFINES R PIC -9(3)V99; MOVE B TO W")
     == ["sign 1"]
 }
+
+test "of two numbers that are misread at one byte, the one that's further out is reported" {
+  extract = "01 A; 05 N PIC 9(6); 01 B REDEFINES A; 05 PIC X; 05 TAIL PIC X(5); SOURCE N PIC 99;"
+    + "01 R; 05 F PIC 9(8); 01 W PIC 9(8); MOVE F TO W"
+  expect harms([extract, each("MOVE A TO R; MOVE TAIL TO R", "MOVE TAIL TO R; MOVE A TO R")])
+    == ["misread 3"]
+}

@@ -11,7 +11,7 @@ expect_summary() {
     echo "$1: expected '$2', but got exit code $code and '$(tail -n 1 out)'"
     exit 1
   fi
-  if [ "$(grep -c '<- lost here' out)" != "${2%% *}" ]; then
+  if [ "$(grep -c '<- lost here' out)" != "$(echo "${2%% *}" | tr -d ,)" ]; then
     echo "$1: the report doesn't list as many losses as it counts"
     exit 1
   fi
@@ -56,6 +56,28 @@ MOVE A TO B
 MOVE B TO C
 END
 expect_summary 'the longest fields' '1 loss found.'
+
+# The only zeros in this report are those of the factor.
+cat > in <<'END'
+01 A PIC 9(999999998)
+01 R
+05 B PIC V9(999999998)
+SOURCE A
+MOVE A TO R
+MOVE B TO B
+END
+zeros=$("$PROGRAM" in | tr -cd 0 | wc -c)
+[ "$zeros" -eq 999999998 ] || { echo "the largest factor has $zeros zeros"; exit 1; }
+
+awk 'BEGIN {
+  print "01 NEW"
+  for (f = 0; f < 10000; f++) print "05 N" f " PIC 9(7)V99"
+  print "01 OLD"
+  for (f = 0; f < 10000; f++) print "05 O" f " PIC 9(9)"
+  print "01 W PIC 9(9)\nSOURCE NEW\nMOVE NEW TO OLD"
+  for (f = 0; f < 10000; f++) print "MOVE O" f " TO W"
+}' > in
+expect_summary 'a record of 10,000 misread fields' '10,000 losses found.'
 
 # No source reaches the buffer, and trying its fields mustn't cost the square of its length.
 cat > in <<'END'
