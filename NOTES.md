@@ -1,21 +1,9 @@
 # Notes
 
 ## Open questions about the spec
-- **What do the extracts look like?** The spec gives no format. We take the programs to be COBOL on
-  an IBM mainframe, and read a one-line-per-item form of its layouts and moves (see README.md).
-- **What is a source?** We trace only what an analyst names in a `SOURCE` line. So that a forgotten
-  source can't pass for a clean result, each field that no source reaches is tried as if it had one,
-  and the moves that would harm it are listed as not checked. So is one that's read from a file that
-  nothing writes, unless a `SOURCE` is in its bytes. Otherwise, once any of a field's bytes gets some
-  source's value, even a check digit, we take it to get nothing else. So a second source for it can
-  be forgotten. The alternative, to try every field, would list every move into a smaller one.
-- **Is reading part of a value through an overlay a loss?** We say that it is, since that's how an
-  old layout chops a widened field. So a deliberate split, such as a date's year, is reported too.
-- **Is reading only a number's padding a loss?** We say that it is, unless the layout has a numeric
-  field for the whole number. A stale layout that redefines such a field looks just like a deliberate
-  split, so it's only reported once a value is large enough to reach the stale field.
-- **Is a value that no move reads lost?** We say that it isn't. So there's no finding for a field that
-  has shifted wholly into an old layout's filler.
+- **Should a field with the wrong point excuse reading a number's padding?** It does, as the rule on
+  padding was settled. We take a move that gets none of a number's digits not to read that number, so
+  rule 9 doesn't apply. A move that reads the number through that field is reported.
 
 ## Rules that must always hold
 1. No loss is missed: if some order of the moves can chop a source's digits, decimal places or sign,
@@ -35,12 +23,17 @@
 10. Exit code 0 means that no loss was found and no move went unchecked.
 
 ## Other rules
+- The programs are taken to be COBOL on an IBM mainframe, in the form that README.md gives.
+- Only what a `SOURCE` line names is traced. Once any of a field's bytes gets some source's value,
+  even a check digit, it's taken to get nothing else, apart from the unwritten files of rule 8.
+- Reading part of a value through an overlay is a loss, even in a deliberate split.
+- A value that no move reads isn't lost, even if it has shifted wholly into a filler.
 - Each narrowing is reported once, for its worst value, by a shortest path. That's the largest value
   for leading digits, the finest for decimal places, and the one that's furthest out for a misreading.
   Each field that a whole-record move cuts is a narrowing of its own, and so is each picture or length
   of text that it cuts at the same bytes.
 - What's left of a chopped value is traced further, and so are misread digits, in their new places. A
-  garbled value isn't.
+  garbled value isn't. So what's left of a number that lost its last digits may then be misread.
 - A read that loses digits or garbles isn't also a misreading. One that loses only the sign can be both.
 - A text is never misread. A move from a text field, or one that only copies bytes, misreads nothing.
   But a number that's been moved into a text field is still a number, and a numeric overlay can

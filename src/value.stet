@@ -371,7 +371,7 @@ pub spec fn Value.may_show_minus(self, reader: Picture, field: Span) -> Bool {
     }
 }
 
-// Whether the value has a separate sign, and these bytes take none of its own but digits.
+// Whether the value has a separate sign, and the field takes only its digits' bytes.
 pub spec fn Value.has_plain_digits_in(self, field: Span) -> Bool {
   @picture.usage is :edited(Mask { has_separate_sign: true, digit_bytes: [run], .. })
     and (max(field.start, @bytes.start) >= min(field.end, @bytes.end)
