@@ -4,6 +4,11 @@
 - **Should a field with the wrong point excuse reading a number's padding?** It does, as the rule on
   padding was settled. We take a move that gets none of a number's digits not to read that number, so
   rule 9 doesn't apply. A move that reads the number through that field is reported.
+- **With `--widen`, how large is a source without a PIC whose field can't grow?** It has the size that
+  the field would have had, since the ticket says "the size that rule 2 gives". So if a twin needs 19
+  digits, a binary field stays as it is, but the fields that it's moved to grow to 19.
+- **Should `--widen` follow a source with a PIC that's given for a group?** It doesn't, since a group
+  isn't a field. What that source loses is left to the report.
 
 ## Rules that must always hold
 1. No loss is missed: if some order of the moves can chop a source's digits, decimal places or sign,
@@ -20,7 +25,13 @@
    is counted as not checked.
 9. A number that's read as one, through a numeric field, keeps its size, or has a finding, unless the
    layout has a field that reads it rightly.
-10. Exit code 0 means that no loss was found and no move went unchecked.
+10. Exit code 0 means that no loss was found and no move went unchecked. With `--widen`, it also means
+    that nothing has to change.
+11. The report after the list of `--widen` is just what a plain run gives once the listed changes are
+    made in the input.
+12. After those changes, no field is smaller than a source that reaches it, unless it's edited or its
+    new picture would be invalid. No numeric field grows more than it or a twin needs.
+13. The order of the statements doesn't change the new pictures.
 
 ## Other rules
 - The programs are taken to be COBOL on an IBM mainframe, in the form that README.md gives.
@@ -67,3 +78,10 @@
   more. Fillers aren't tried.
 - A name can't end with a period, and a field can't be named like a clause, such as `COMP-5` or `SYNC`.
   A picture can only end with a comma or a point just before the line's final period.
+- For `--widen`, pictures are compared by what they mean, so `ZZ9` is `Z(2)9`, and `A(3)` is `X(3)`. Its
+  list writes them as the report does. An edited field isn't a text.
+- A picture is invalid if it has over 999,999,999 symbols, counting its `S` and `V`. A text that would be
+  too long with the fields inside it stays as it is in the input, even if a source reaches it.
+- A field that lines up at several places in a text or a file adds its bytes at each of them.
+- A change to a file's length is to all of its `FILE` lines.
+- The input's order is that of the files on the command line, and then of their lines.
