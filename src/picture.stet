@@ -189,6 +189,40 @@ pub fn Picture.byte_count(self) -> Int {
   }
 }
 
+// The whole digits, or a text's characters.
+pub fn Picture.size(self) -> Int { @digits - @scale }
+
+// The picture with another size, or none if it's edited, or an extract couldn't declare that.
+pub fn Picture.resized(self, size: Size) -> Picture? {
+  digits = size + @scale
+  symbols = digits + Int(@is_signed) + Int(@scale > 0)
+  if @usage is :edited(_) or symbols > max_length { return none }
+  if @usage is :binary and digits > max_binary_digits { return none }
+
+  Picture { ..self, digits }
+}
+
+// Writes an edited picture with a count for each run of symbols, so that ZZ9 and Z(2)9 are equal.
+fn counted(spelling: Str) -> Text {
+  body = spelling.trim_suffix("CR").trim_suffix("DB")
+  runs = read_runs(body) catch _ { panic("an edited picture has been read before") }
+  counts = runs
+    .chunks_by(run => run.symbol)
+    .map(same => "{Char(same[0].symbol)}({same.sum(run => run.count)})")
+  counts.join("") + spelling[body.size..]
+}
+
+// This is the same for pictures that differ at most by an S, counting X(n) as 9(n).
+pub fn Picture.twin_form(self) -> Picture {
+  match @usage {
+    :text => Picture { ..self, usage: :zoned, is_signed: false }
+    :zoned | :packed | :binary => Picture { ..self, is_signed: false }
+    :edited(mask) => {
+      Picture { ..self, usage: :edited(Mask { ..mask, spelling: counted(mask.spelling) }) }
+    }
+  }
+}
+
 pub fn Picture.room(self) -> Room {
   Room { places: Span { start: -@scale, end: @digits - @scale }, has_sign: @is_signed }
 }

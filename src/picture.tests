@@ -66,3 +66,44 @@ test "a sign or a currency symbol after a fixed digit is never a digit" {
   with_symbol = parse(start + each("+", "-", "$", "++", "--", "$$")) catch _ { return }
   expect with_symbol.digits == parse(start).digits
 }
+
+fn resized(before: Picture, size: Size) -> Text { before.resized(size)?.notation() else "none" }
+
+test "a new size keeps the decimal places, the sign and the usage" {
+  expect resized(parse("S9(9)V99").stored_as(:packed), 11) == "S9(11)V99 COMP-3"
+  expect resized(parse("V9"), 1) == "9V9"
+  expect resized(parse("AX9"), 4) == "X(4)"
+}
+
+test "an edited picture has no other size, and a binary one has at most 18 digits" {
+  expect resized(parse(each("ZZ9", "+999")), 4) == "none"
+  expect resized(parse("9V99").stored_as(:binary), 16) == "9(16)V99 COMP"
+  expect resized(parse("9V99").stored_as(:binary), 17) == "none"
+}
+
+test "a picture can be made just as long as one that can be read" {
+  (before, after) = each(("X", ""), ("9", ""), ("S9", ""), ("9", "V9"), ("S9", "V99"))
+  size = max_length + each(-5..2)
+  declared: Picture? = parse("{before}({size}){after}") catch _ { none }
+  expect parse("{before}{after}").resized(size) == declared
+}
+
+fn are_twins(one: Str, other: Str) -> Bool { parse(one).twin_form() == parse(other).twin_form() }
+
+test are_twins {
+  "9(3)V9", "S999V9"   => true
+  "X(3)", "S9(3)"      => true
+  "Z(2)Z9CR", "ZZZ9CR" => true
+  "X(3)", "99V9"       => false
+  "X(3)", "X(4)"       => false
+  "ZZ9", "999"         => false
+  "ZZ9", "Z99"         => false
+  "Z9CR", "Z9DB"       => false
+  "+99", "-99"         => false
+}
+
+test "pictures with other usages aren't twins, even with the same bytes" {
+  number = parse("99")
+  forms = [number, number.stored_as(:packed), number.stored_as(:binary)].map(it => it.twin_form())
+  expect Set.of(forms).size == 3
+}
