@@ -24,6 +24,7 @@ pub data Batch {
   steps: List<Step> = [],
   sources: List<Value> = [],
   unwritten_files: Set<Size> = Set(),
+  undeclared_files: Set<Size> = Set(),  // those without a FILE line
 }
 
 type Builder { batch: Batch, file_areas: Map<Text, Size> }
@@ -47,6 +48,10 @@ pub fn resolve(extract: Extract) -> Batch {
   }
 
   builder.size_files(extract)
+  for name, area in builder.file_areas {
+    if not extract.file_lengths.has(name) { builder.batch.undeclared_files.add(area) }
+  }
+
   take builder.batch
 }
 

@@ -11,6 +11,8 @@ pub fn Span.size(self) -> Int {
 
 pub fn Span.has(self, position: Int) -> Bool { @start <= position < @end }
 
+pub fn Span.has_all(self, other: Span) -> Bool { @start <= other.start and other.end <= @end }
+
 pub fn Span.intersection(self, other: Span) -> Span {
   Span { start: max(@start, other.start), end: min(@end, other.end) }
 }
