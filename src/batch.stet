@@ -4,12 +4,18 @@ import ./layout { Area, Item, Layout }
 import ./move { Field, Move }
 import ./picture { Picture }
 import ./span { Span }
-import ./syntax { Location, Mistake, Reference }
+import ./syntax { Location, Mistake, Reference, Statement }
 import ./value { Value }
+
+pub type StepKind =
+  | transfer        // a MOVE, a READ or a WRITE
+  | sized_source    // a SOURCE with a PIC
+  | filling_source  // a SOURCE without one
 
 // A move, and how the extract wrote it.
 pub data Step {
   move: Move,
+  kind: StepKind,
   location: Location,
   program: Text,
   statement: Text,
@@ -36,8 +42,14 @@ type Builder { batch: Batch, file_areas: Map<Text, Size> }
 // A field or a file, and what the extract calls it.
 data Operand { field: Field, name: Text }
 
-// Where a statement stands.
-data Context { program: Text, location: Location }
+// Where a statement stands, and what kind of steps it makes.
+data Context { program: Text, location: Location, kind: StepKind }
+
+table kind_of(statement: Statement) -> StepKind {
+  :source(_, some(_))                        => :sized_source
+  :source(_, none)                           => :filling_source
+  :move(_, _) or :write(_, _) or :read(_, _) => :transfer
+}
 
 pub fn resolve(extract: Extract) -> Batch {
   var builder = Builder { batch: Batch {}, file_areas: Map() }
@@ -56,7 +68,7 @@ pub fn resolve(extract: Extract) -> Batch {
 }
 
 fn Builder.add_statement(edit self, edit records: Layout, program: Str, listed: Listed) {
-  context = Context { program, location: listed.location }
+  context = Context { program, location: listed.location, kind: kind_of(listed.statement) }
   match listed.statement {
     :source(reference, declared) => {
       item = records.find(reference, context.location)
@@ -108,6 +120,7 @@ fn Builder.add_area(edit self, name: Str) -> Size {
 fn Builder.add_step(edit self, context: Context, statement: Str, from: Operand, to: Operand) {
   @batch.steps.push(Step {
     move: Move { sender: from.field, receiver: to.field },
+    kind: context.kind,
     location: context.location,
     program: context.program,
     statement,

@@ -40,6 +40,8 @@ pub fn Lining.new(batch: Batch) -> Lining {
   var senders = List.filled(batch.areas.size, List<Window>())
   var receivers = List.filled(batch.areas.size, List<Window>())
   for step in batch.steps {
+    if step.kind is not :transfer { continue }
+
     Move { sender, receiver } = step.move
     longest = longest_run(batch, step.move) else continue
     length = shared_length(batch, step.move)
