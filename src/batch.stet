@@ -1,6 +1,6 @@
 // The whole batch system, with every name resolved to bytes and every statement to moves.
 import ./extract { Extract, Listed }
-import ./layout { Area, Item, Layout }
+import ./layout { Area, Item, Layout, Run }
 import ./move { Field, Move }
 import ./picture { Picture }
 import ./span { Span }
@@ -30,7 +30,8 @@ pub data Batch {
   steps: List<Step> = [],
   sources: List<Value> = [],
   unwritten_files: Set<Size> = Set(),
-  undeclared_files: Set<Size> = Set(),  // those without a FILE line
+  undeclared_files: Set<Size> = Set(),          // those without a FILE line
+  declared_runs: Map<Text, List<Run>> = Map(),  // for each program, the bytes of its declarations
 }
 
 type Builder { batch: Batch, file_areas: Map<Text, Size> }
@@ -57,6 +58,7 @@ pub fn resolve(extract: Extract) -> Batch {
     var records = Layout(program.declarations, edit builder.batch.areas)
     for listed in program.statements { builder.add_statement(edit records, name, listed) }
     records.list_elements(edit builder.batch.areas)
+    builder.batch.declared_runs[name] = records.runs()
   }
 
   builder.size_files(extract)

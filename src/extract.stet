@@ -1,6 +1,6 @@
 // Gathers the lines of all the input files by program, so that their order doesn't matter.
 import ./layout { Declaration }
-import ./picture { Length }
+import ./picture { Length, Picture }
 import ./syntax { Location, Mistake, Statement }
 
 pub data Listed { statement: Statement, location: Location }
@@ -21,7 +21,7 @@ pub fn Extract.new() -> Extract {
 }
 
 pub fn Extract.start_input(edit self, name: Str) {
-  @location = Location { input: name, line: 0 }
+  @location = Location { input: name, line: 0, input_number: @location.input_number + 1 }
   @program = ""
   @is_in_record = false
 }
@@ -71,6 +71,12 @@ pub fn Extract.add_line(edit self, text: [u8]) {
   }
 
   @is_in_record = line is :entry(_)
+}
+
+// Changes the picture of a program's declaration numbered `index`.
+pub fn Extract.set_picture(edit self, program: Str, index: Size, picture: Picture) {
+  edit known = @programs.get(program) else panic("only a program that was read is changed")
+  known.declarations[index].entry.picture = picture
 }
 
 fn Extract.add_file(edit self, name: Str, file: FileLength) {

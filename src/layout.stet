@@ -9,6 +9,9 @@ import ./syntax { Entry, Location, Mistake, Reference }
 // A record, with any others that redefine it, or a file. `elements` leaves out unused overlays.
 pub data Area { name: Text, elements: List<Element> = [] }
 
+// Some consecutive bytes of an area.
+pub data Run { area: Size, bytes: Span }
+
 // A named elementary field of an area.
 pub data Element { name: Text, bytes: Span, picture: Picture }
 
@@ -261,6 +264,11 @@ pub fn Layout.elements(self, item: Item) -> List<Item> {
   } else {
     @elements(@items[child])
   })
+}
+
+// The bytes of each declaration.
+pub fn Layout.runs(self) -> List<Run> {
+  @items.map(item => Run { area: item.field.area, bytes: item.field.bytes })
 }
 
 // Lists the elements of each record, and of each overlay that's in use. Call it once all of the

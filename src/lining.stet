@@ -1,9 +1,8 @@
 // Finds the runs of bytes that copies line up with one another.
 import ./batch { Batch }
+import ./layout { Run }
 import ./move { Field, Move }
 import ./span { Span }
-
-pub data Run { area: Size, bytes: Span }
 
 // One side of a copy. Each run within `bytes`, of at most `longest` bytes, lines up with the one
 // that's `distance` bytes further on in `other_area`.

@@ -8,6 +8,7 @@ import ./move { Field, Kind, Loss, Move }
 import ./span { Span }
 import ./unchecked { Reason, Unchecked }
 import ./value { Value }
+import ./widen { Change }
 
 table heading(kind: Kind) -> Str {
   :leading_digits  => "LEADING DIGITS"
@@ -32,14 +33,12 @@ fn whereabouts(batch: Batch, value: Value) -> Text {
   if element.name == area.name { element.name } else { "{element.name}, {position}" }
 }
 
-fn step_cells(step: Step) -> List<Text> {
-  statement = if step.program.is_empty() {
-    step.statement
-  } else {
-    "{step.program}: {step.statement}"
-  }
+fn in_program(program: Str, text: Str) -> Text {
+  if program.is_empty() { text } else { "{program}: {text}" }
+}
 
-  [step.location.notation(), statement]
+fn step_cells(step: Step) -> List<Text> {
+  [step.location.notation(), in_program(step.program, step.statement)]
 }
 
 fn harm_text(step: Step, loss: Loss) -> Text {
@@ -104,6 +103,24 @@ fn reason_text(reason: Reason) -> Text {
     :no_writer => "nothing writes the file, and the record has no source"
     :unsourced(name) => "could lose part of {name}, which has no source"
   }
+}
+
+fn change_cells(change: Change) -> List<Text> {
+  Change { location, program, name, before, after, cause, .. } = change
+  reason = if cause is some(source) { "for {source.notation()}" } else { "to keep in step" }
+  [
+    location.notation(),
+    in_program(program, name),
+    "{before.notation()} -> {after.notation()}",
+    reason,
+  ]
+}
+
+pub fn changes_section(changes: [Change]) -> Text {
+  if changes.is_empty() { return "" }
+
+  rows = unicode.format_table(changes.map(change_cells), [])
+  "FIELDS TO WIDEN ({changes.size})\n\n{rows}\nAfter these changes:\n\n"
 }
 
 pub fn write_findings(

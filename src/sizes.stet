@@ -1,9 +1,11 @@
 // Works out the size that each field needs, for the sources that reach it or its twins.
-import ./batch { Batch, Step }
+import ./batch { Batch }
+import ./layout { Run }
 import ./levels
-import ./lining { Lining, Run }
+import ./lining { Lining }
 import ./move { Field }
 import ./picture { Picture }
+import ./syntax { Location }
 
 // Where twins could lie, and the form of their pictures. Twins with the same bytes share a slot. A
 // slot that has no field, as in a file, still passes a source on.
@@ -15,8 +17,8 @@ fn slot_of(field: Field) -> Slot? {
   Slot(Run { area: field.area, bytes: field.bytes }, try field.picture)
 }
 
-// The source that the step numbered `step` puts in a field, with its size in the input.
-data Source { slot: Slot, size: Int, step: Size }
+// A source, with its own field and its size in the input.
+pub data Source { slot: Slot, size: Int, location: Location }
 
 // The sources, and the ways in which they go on. `filled` has the fields of those without a PIC.
 pub type Routes {
@@ -28,14 +30,14 @@ pub type Routes {
 
 pub fn Routes.new(batch: Batch) -> Routes {
   var routes = Routes { lining: Lining(batch) }
-  for step, each in batch.steps {
-    from = slot_of(each.move.sender) else continue
-    to = slot_of(each.move.receiver) else continue
-    if each.kind is :transfer {
+  for step in batch.steps {
+    from = slot_of(step.move.sender) else continue
+    to = slot_of(step.move.receiver) else continue
+    if step.kind is :transfer {
       routes.moves.get_or_insert(from, []).push(to)
     } else {
-      routes.sources.push(Source { slot: to, size: from.form.size(), step })
-      if each.kind is :filling_source { routes.filled.add(to) }
+      routes.sources.push(Source { slot: to, size: from.form.size(), location: step.location })
+      if step.kind is :filling_source { routes.filled.add(to) }
     }
   }
 
@@ -82,3 +84,17 @@ pub fn Routes.sizes(self) -> Sizes {
 
 // The size that a field in this slot needs, whether or not its picture can have it.
 pub fn Sizes.needed(self, slot: Slot) -> Int { @levels.get(:needed(slot)) else slot.form.size() }
+
+// `ranked` has the sources from the smallest to the largest, and from the last to the first if they
+// have one size. `ranks` has the highest rank that reaches each slot.
+pub type Causes { ranked: List<Source>, ranks: Map<Slot, Int> }
+
+pub fn Routes.causes(self) -> Causes {
+  ranked = @sources.sorted_by(source => (-source.size, source.location.order())).reversed()
+  starts = List.filled_by(ranked.size, rank => (ranked[rank].slot, rank))
+  ranks = levels.spread(starts, _ => -1, slot => @onward(slot))
+  Causes { ranked, ranks }
+}
+
+// The first of the sources that reach the slot and are largest in the input.
+pub fn Causes.largest(self, slot: Slot) -> Source? { @ranked[try @ranks.get(slot)] }

@@ -1,7 +1,11 @@
 // Reads one line of an extract. README.md describes the format.
 import ./picture { Length, Picture, Usage }
 
-pub data Location { input: Text, line: Int }
+// `input_number` is the input's place on the command line.
+pub data Location { input: Text, line: Int, input_number: Int = 0 }
+
+// A key that sorts locations in the input's order.
+pub fn Location.order(self) -> (Int, Int) { (@input_number, @line) }
 
 pub fn Location.notation(self) -> Text { "{@input}:{@line}" }
 

@@ -1,0 +1,279 @@
+// These tests run the real main, with --widen, on a simulated machine.
+import server/scenarios { CommandResult, run_command }
+import ./main
+
+fn with_tool(scene: fn()) { scenarios.run(main.main, autostart: false, scene) }
+
+// Runs the tool on the file a.txt, and checks all that it prints.
+fn expect_widened(extract: Str, exit_code: u8, report: Str) {
+  with_tool(() => {
+    scenarios.write_file("a.txt", "{extract}\n")
+    expect run_command("--widen a.txt") == CommandResult { exit_code, stdout: "{report}\n" }
+    expect scenarios.read_file("a.txt") == "{extract}\n"
+  })
+}
+
+test "--widen lists each field that a source outgrows, and reports what's left" with scenarios {
+  extract = """
+    PROGRAM INTAKE
+    01 PAYMENT
+    05 REF PIC 9(10)
+    05 AMOUNT PIC S9(9)V99 COMP-3
+    05 BRANCH PIC 9(6)
+    SOURCE REF PIC 9(12)
+    SOURCE AMOUNT PIC S9(11)V99
+    SOURCE BRANCH PIC 9(4)
+    WRITE PAYMENT TO PAYMENTS
+    PROGRAM POSTING
+    01 IN-REC
+    05 IN-REF PIC X(10)
+    05 IN-AMOUNT PIC S9(9)V99 COMP-3
+    05 IN-BRANCH PIC 9(6)
+    01 WS-REF PIC 9(15)
+    01 OUT-REF PIC 9(10) COMP-3
+    01 OUT-AMOUNT PIC S9(9)
+    01 OUT-BRANCH PIC 9(4)
+    READ PAYMENTS INTO IN-REC
+    MOVE IN-REF TO WS-REF
+    MOVE WS-REF TO OUT-REF
+    MOVE IN-AMOUNT TO OUT-AMOUNT
+    MOVE IN-BRANCH TO OUT-BRANCH
+    """
+  report = """
+    FIELDS TO WIDEN (6)
+
+    a.txt:3   INTAKE: REF          9(10) -> 9(12)                       for a.txt:6
+    a.txt:4   INTAKE: AMOUNT       S9(9)V99 COMP-3 -> S9(11)V99 COMP-3  for a.txt:7
+    a.txt:12  POSTING: IN-REF      X(10) -> X(12)                       for a.txt:6
+    a.txt:13  POSTING: IN-AMOUNT   S9(9)V99 COMP-3 -> S9(11)V99 COMP-3  for a.txt:7
+    a.txt:16  POSTING: OUT-REF     9(10) COMP-3 -> 9(12) COMP-3         for a.txt:6
+    a.txt:17  POSTING: OUT-AMOUNT  S9(9) -> S9(11)                      for a.txt:7
+
+    After these changes:
+
+    DECIMAL PLACES (1)
+
+    a.txt:22  POSTING: MOVE IN-AMOUNT TO OUT-AMOUNT
+      Loses 2 decimal places of S9(11)V99 COMP-3, because OUT-AMOUNT is S9(11).
+        a.txt:7   INTAKE: SOURCE AMOUNT PIC S9(11)V99    S9(11)V99 COMP-3 in AMOUNT, bytes 13-19 of PAYMENT
+        a.txt:9   INTAKE: WRITE PAYMENT TO PAYMENTS      S9(11)V99 COMP-3 in bytes 13-19 of PAYMENTS
+        a.txt:19  POSTING: READ PAYMENTS INTO IN-REC     S9(11)V99 COMP-3 in IN-AMOUNT, bytes 13-19 of IN-REC
+        a.txt:22  POSTING: MOVE IN-AMOUNT TO OUT-AMOUNT  <- lost here
+
+    1 loss found.
+    """
+  expect_widened(extract, 1, report)
+}
+
+test "the other writers of a file keep in step with one that grows" with scenarios {
+  extract = """
+    PROGRAM CARDS
+    01 CARD-REC
+    05 CARD-REF PIC 9(10)
+    SOURCE CARD-REF PIC 9(12)
+    WRITE CARD-REC TO PAYMENTS
+    PROGRAM CHEQUES
+    01 CHQ-REC
+    05 CHQ-REF PIC S9(10)
+    01 CHQ-LOG PIC 9(10)
+    SOURCE CHQ-REF PIC 9(8)
+    MOVE CHQ-REF TO CHQ-LOG
+    WRITE CHQ-REC TO PAYMENTS
+    PROGRAM CASH
+    01 CASH-REC
+    05 CASH-REF PIC 9(10)
+    01 CASH-LOG PIC 9(10)
+    SOURCE CASH-REF
+    MOVE CASH-REF TO CASH-LOG
+    WRITE CASH-REC TO PAYMENTS
+    """
+  report = """
+    FIELDS TO WIDEN (4)
+
+    a.txt:3   CARDS: CARD-REF   9(10) -> 9(12)    for a.txt:4
+    a.txt:8   CHEQUES: CHQ-REF  S9(10) -> S9(12)  to keep in step
+    a.txt:15  CASH: CASH-REF    9(10) -> 9(12)    to keep in step
+    a.txt:16  CASH: CASH-LOG    9(10) -> 9(12)    to keep in step
+
+    After these changes:
+
+    0 losses found.
+    """
+  expect_widened(extract, 1, report)
+}
+
+test "an edited field and a binary one that can't grow still pass a source on" with scenarios {
+  extract = """
+    01 REF PIC 9(16)
+    01 BIN-REF PIC 9(16) COMP
+    01 LAST-REF PIC 9(16)
+    01 AMOUNT PIC 9(4)V99 COMP
+    01 SHOWN PIC ZZZ9.99
+    01 LAST-AMOUNT PIC 9(4)V99
+    SOURCE REF PIC 9(19)
+    SOURCE AMOUNT PIC 9(6)V99
+    MOVE REF TO BIN-REF
+    MOVE BIN-REF TO LAST-REF
+    MOVE AMOUNT TO SHOWN
+    MOVE SHOWN TO LAST-AMOUNT
+    """
+  report = """
+    FIELDS TO WIDEN (4)
+
+    a.txt:1  REF          9(16) -> 9(19)                for a.txt:7
+    a.txt:3  LAST-REF     9(16) -> 9(19)                for a.txt:7
+    a.txt:4  AMOUNT       9(4)V99 COMP -> 9(6)V99 COMP  for a.txt:8
+    a.txt:6  LAST-AMOUNT  9(4)V99 -> 9(6)V99            for a.txt:8
+
+    After these changes:
+
+    LEADING DIGITS (2)
+
+    a.txt:9  MOVE REF TO BIN-REF
+      Loses 3 leading digits of 9(19), because BIN-REF is 9(16) COMP.
+        a.txt:7  SOURCE REF PIC 9(19)  9(19) in REF
+        a.txt:9  MOVE REF TO BIN-REF   <- lost here
+
+    a.txt:11  MOVE AMOUNT TO SHOWN
+      Loses 2 leading digits of 9(6)V99 COMP, because SHOWN is ZZZ9.99.
+        a.txt:8   SOURCE AMOUNT PIC 9(6)V99  9(6)V99 COMP in AMOUNT
+        a.txt:11  MOVE AMOUNT TO SHOWN       <- lost here
+
+    2 losses found.
+    """
+  expect_widened(extract, 1, report)
+}
+
+test "changes follow the inputs' order, and name the first source that has their size"
+    with scenarios {
+  loader = """
+    PROGRAM LOADER
+    01 FEED-REC
+    05 FEED-REF PIC X(10)
+    01 SHORT-NAME PIC X(10)
+    01 NAME PIC X(10)
+    SOURCE FEED-REF PIC X(11)
+    SOURCE SHORT-NAME
+    READ FEED INTO FEED-REC
+    MOVE FEED-REF TO NAME
+    MOVE SHORT-NAME TO NAME
+    SOURCE FEED-REF PIC X(14)
+    SOURCE NAME PIC X(14)
+    """
+  audit = """
+    PROGRAM AUDIT
+    01 AUDIT-REC
+    05 AUDIT-REF PIC 9(10)
+    01 AUDIT-KEY PIC 9(10)
+    READ FEED INTO AUDIT-REC
+    MOVE AUDIT-REF TO AUDIT-KEY
+    """
+  report = """
+    FIELDS TO WIDEN (3)
+
+    b.txt:3  LOADER: FEED-REF  X(10) -> X(14)  for b.txt:11
+    b.txt:5  LOADER: NAME      X(10) -> X(14)  for b.txt:11
+    a.txt:3  AUDIT: AUDIT-REF  9(10) -> 9(14)  to keep in step
+
+    After these changes:
+
+    NOT CHECKED (2)
+
+    a.txt:5  AUDIT: READ FEED INTO AUDIT-REC     nothing writes the file, and the record has no source
+    a.txt:6  AUDIT: MOVE AUDIT-REF TO AUDIT-KEY  narrows, but no source reaches it
+
+    0 losses found. 2 moves not checked, for lack of a source (see --unchecked).
+    """
+  with_tool(() => {
+    scenarios.write_file("b.txt", loader)
+    scenarios.write_file("a.txt", audit)
+    expect run_command("--widen --unchecked b.txt a.txt")
+      == CommandResult { exit_code: 1, stdout: "{report}\n" }
+  })
+}
+
+test "a layout that's already out of step is left to the report" with scenarios {
+  extract = """
+    01 NEW-REC
+    05 NEW-REF PIC 9(12)
+    01 OLD-REC
+    05 OLD-REF PIC 9(10)
+    05 FILLER PIC X(2)
+    01 OUT-REF PIC 9(10)
+    SOURCE NEW-REF
+    MOVE NEW-REC TO OLD-REC
+    MOVE OLD-REF TO OUT-REF
+    """
+  report = """
+    TRAILING DIGITS (1)
+
+    a.txt:9  MOVE OLD-REF TO OUT-REF
+      Loses 2 trailing digits of 9(12), because OLD-REF is 9(10), at bytes 1-10.
+        a.txt:7  SOURCE NEW-REF           9(12) in NEW-REF, bytes 1-12 of NEW-REC
+        a.txt:8  MOVE NEW-REC TO OLD-REC  9(12) in bytes 1-12 of OLD-REC
+        a.txt:9  MOVE OLD-REF TO OUT-REF  <- lost here
+
+    1 loss found.
+    """
+  expect_widened(extract, 1, report)
+}
+
+test "with nothing to widen, a clean run is still clean" with scenarios {
+  extract = """
+    01 WIDE PIC 9(12)
+    01 NARROW PIC 9(6)
+    SOURCE WIDE PIC 9(6)
+    MOVE WIDE TO NARROW
+    """
+  expect_widened(extract, 0, "0 losses found.")
+}
+
+// Runs the tool on lines that are separated by semicolons.
+fn run_on(arguments: Str, lines: Str) -> CommandResult {
+  run_command("{arguments} -", input: lines.replace("; ", "\n"))
+}
+
+// The rows of the list, with single spaces.
+fn rows(lines: Str) -> List<Text> {
+  run_on("--widen", lines).stdout
+    .lines()
+    .filter(line => line.contains(" -> "))
+    .map(line => line.words().list().join(" "))
+}
+
+test "rows and sources go by their lines, though a program is continued later" with scenarios {
+  first = "PROGRAM P; 01 A PIC 9; PROGRAM Q; 01 B PIC 9; SOURCE B PIC 99; WRITE B TO F"
+  with_tool(() => {
+    expect rows("{first}; PROGRAM P; 01 C PIC 9; SOURCE A PIC 99; READ F INTO A; MOVE A TO C")
+      == ["-:2 P: A 9 -> 99 for -:5", "-:4 Q: B 9 -> 99 for -:5", "-:8 P: C 9 -> 99 for -:5"]
+  })
+}
+
+test "a source without a PIC is named if it had the size already" with scenarios {
+  with_tool(() => {
+    expect rows("01 R; 05 A PIC 999; 01 B PIC 9; SOURCE R; MOVE A TO B")
+      == ["-:3 B 9 -> 9(3) for -:4"]
+  })
+}
+
+test "a source without a PIC grows with a field that can't" with scenarios {
+  fields = "01 A PIC 9(16) COMP; 01 B PIC 9(16) COMP; 01 C PIC 9(16)"
+  with_tool(() => {
+    expect rows("{fields}; WRITE A TO F; WRITE B TO F; SOURCE A PIC 9(19); SOURCE B; MOVE B TO C")
+      == ["-:3 C 9(16) -> 9(19) to keep in step"]
+  })
+}
+
+test "with nothing to widen, the output and the exit code are a plain run's" with scenarios {
+  (lines, exit_code) = each(
+    ("01 A PIC 99; 01 B PIC 9; SOURCE B; MOVE A TO B", 4),
+    ("01 A PIC 9; SOURCE A PIC 9V9", 1),
+    ("01 A PIC 9", 2),
+    ("01 A PIC 9; SOURCE A PIC 99; MOVE A TO B", 2),
+  )
+  with_tool(() => {
+    plain = run_on("--unchecked", lines)
+    expect plain.exit_code == exit_code
+    expect run_on("--unchecked --widen", lines) == plain
+  })
+}
