@@ -30,6 +30,7 @@ pub data Batch {
   steps: List<Step> = [],
   sources: List<Value> = [],
   unwritten_files: Set<Size> = Set(),
+  file_areas: Map<Text, Size> = Map(),
   undeclared_files: Set<Size> = Set(),          // those without a FILE line
   declared_runs: Map<Text, List<Run>> = Map(),  // for each program, the bytes of its declarations
 }
@@ -62,6 +63,7 @@ pub fn resolve(extract: Extract) -> Batch {
   }
 
   builder.size_files(extract)
+  builder.batch.file_areas = builder.file_areas
   for name, area in builder.file_areas {
     if not extract.file_lengths.has(name) { builder.batch.undeclared_files.add(area) }
   }

@@ -79,6 +79,11 @@ pub fn Extract.set_picture(edit self, program: Str, index: Size, picture: Pictur
   known.declarations[index].entry.picture = picture
 }
 
+pub fn Extract.set_file_length(edit self, name: Str, length: Length) {
+  edit file = @file_lengths.get(name) else panic("only a file that has a FILE line is changed")
+  file.length = length
+}
+
 fn Extract.add_file(edit self, name: Str, file: FileLength) {
   first = @file_lengths.get_or_insert(name, file)
   if first.length != file.length {

@@ -106,14 +106,15 @@ fn reason_text(reason: Reason) -> Text {
 }
 
 fn change_cells(change: Change) -> List<Text> {
-  Change { location, program, name, before, after, cause, .. } = change
-  reason = if cause is some(source) { "for {source.notation()}" } else { "to keep in step" }
-  [
-    location.notation(),
-    in_program(program, name),
-    "{before.notation()} -> {after.notation()}",
-    reason,
-  ]
+  (subject, growth) = match change.what {
+    :field(program, _, before, after) => {
+      (in_program(program, change.name), "{before.notation()} -> {after.notation()}")
+    }
+    :file(before, after) => ("FILE {change.name}", "{before} -> {after}")
+  }
+
+  reason = if change.cause is some(source) { "for {source.notation()}" } else { "to keep in step" }
+  [change.location.notation(), subject, growth, reason]
 }
 
 pub fn changes_section(changes: [Change]) -> Text {

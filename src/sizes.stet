@@ -18,7 +18,7 @@ fn slot_of(field: Field) -> Slot? {
 }
 
 // A source, with its own field and its size in the input.
-pub data Source { slot: Slot, size: Int, location: Location }
+data Source { slot: Slot, size: Int, location: Location }
 
 // The sources, and the ways in which they go on. `filled` has the fields of those without a PIC.
 pub type Routes {
@@ -96,5 +96,8 @@ pub fn Routes.causes(self) -> Causes {
   Causes { ranked, ranks }
 }
 
-// The first of the sources that reach the slot and are largest in the input.
-pub fn Causes.largest(self, slot: Slot) -> Source? { @ranked[try @ranks.get(slot)] }
+// The first source that reaches the slot and has this size in the input, where none is larger.
+pub fn Causes.first_of_size(self, slot: Slot, size: Int) -> Location? {
+  largest = @ranked[try @ranks.get(slot)]
+  if largest.size == size { largest.location } else { none }
+}

@@ -228,6 +228,89 @@ test "with nothing to widen, a clean run is still clean" with scenarios {
   expect_widened(extract, 0, "0 losses found.")
 }
 
+test "buffers, fillers and files make room for the fields inside them" with scenarios {
+  extract = """
+    FILE PAYMENTS LENGTH 30
+    PROGRAM INTAKE
+    01 PAYMENT
+    05 REF PIC 9(10)
+    05 FEE PIC S9(4)V99 COMP-3
+    05 AMOUNT PIC S9(7)V99 COMP-3
+    05 BRANCH PIC 9(4)
+    05 FILLER PIC X(7)
+    SOURCE REF PIC 9(12)
+    SOURCE FEE PIC S9(5)V99
+    SOURCE AMOUNT PIC S9(9)V99
+    SOURCE BRANCH
+    WRITE PAYMENT TO PAYMENTS
+    PROGRAM COPIER
+    01 IN-BUF PIC X(30)
+    01 OUT-BUF PIC X(30)
+    READ PAYMENTS INTO IN-BUF
+    MOVE IN-BUF TO OUT-BUF
+    WRITE OUT-BUF TO SORTED
+    PROGRAM COUNTS
+    01 IN-REC
+    05 FILLER PIC X(19)
+    05 IN-BRANCH PIC 9(4)
+    05 FILLER PIC X(7)
+    01 WS-BRANCH PIC 9(4)
+    READ SORTED INTO IN-REC
+    MOVE IN-BRANCH TO WS-BRANCH
+    FILE PAYMENTS LENGTH 30
+    """
+  report = """
+    FIELDS TO WIDEN (7)
+
+    a.txt:1   FILE PAYMENTS    30 -> 33                            to keep in step
+    a.txt:4   INTAKE: REF      9(10) -> 9(12)                      for a.txt:9
+    a.txt:5   INTAKE: FEE      S9(4)V99 COMP-3 -> S9(5)V99 COMP-3  for a.txt:10
+    a.txt:6   INTAKE: AMOUNT   S9(7)V99 COMP-3 -> S9(9)V99 COMP-3  for a.txt:11
+    a.txt:15  COPIER: IN-BUF   X(30) -> X(33)                      to keep in step
+    a.txt:16  COPIER: OUT-BUF  X(30) -> X(33)                      to keep in step
+    a.txt:22  COUNTS: FILLER   X(19) -> X(22)                      to keep in step
+
+    After these changes:
+
+    0 losses found.
+    """
+  expect_widened(extract, 1, report)
+}
+
+test "a buffer makes room for the record types' fields that gain most together" with scenarios {
+  extract = """
+    01 BUFFER PIC X(20)
+    01 DEBIT REDEFINES BUFFER
+    05 D-REF PIC 9(6)
+    05 D-ACCOUNT PIC 9(8)
+    01 CREDIT REDEFINES BUFFER
+    05 C-REF PIC 9(10)
+    05 FILLER PIC X(4)
+    05 C-CODE PIC 9(3)
+    01 SPARE REDEFINES BUFFER
+    05 S-REF PIC X(6)
+    SOURCE D-REF PIC 9(8)
+    SOURCE D-ACCOUNT PIC 9(10)
+    SOURCE C-REF PIC 9(13)
+    SOURCE C-CODE PIC 9(4)
+    """
+  report = """
+    FIELDS TO WIDEN (6)
+
+    a.txt:1   BUFFER     X(20) -> X(25)  to keep in step
+    a.txt:3   D-REF      9(6) -> 9(8)    for a.txt:11
+    a.txt:4   D-ACCOUNT  9(8) -> 9(10)   for a.txt:12
+    a.txt:6   C-REF      9(10) -> 9(13)  for a.txt:13
+    a.txt:8   C-CODE     9(3) -> 9(4)    for a.txt:14
+    a.txt:10  S-REF      X(6) -> X(8)    for a.txt:11
+
+    After these changes:
+
+    0 losses found.
+    """
+  expect_widened(extract, 1, report)
+}
+
 // Runs the tool on lines that are separated by semicolons.
 fn run_on(arguments: Str, lines: Str) -> CommandResult {
   run_command("{arguments} -", input: lines.replace("; ", "\n"))
@@ -275,5 +358,44 @@ test "with nothing to widen, the output and the exit code are a plain run's" wit
     plain = run_on("--unchecked", lines)
     expect plain.exit_code == exit_code
     expect run_on("--unchecked --widen", lines) == plain
+  })
+}
+
+test "a text that grows past its source's size is only in step" with scenarios {
+  parts = "01 T PIC X(4); 01 P REDEFINES T; 05 A PIC 99; 05 B PIC 99; SOURCE A PIC 9(4)"
+  with_tool(() => {
+    expect rows("{parts}; SOURCE T PIC X(7)")[0] == "-:1 T X(4) -> X(7) for -:6"
+    expect rows("{parts}; SOURCE T PIC X(6)")[0] == "-:1 T X(4) -> X(6) for -:6"
+    expect rows("{parts}; SOURCE T PIC X(5)")[0] == "-:1 T X(4) -> X(6) to keep in step"
+  })
+}
+
+test "a text that makes room sets off no further change" with scenarios {
+  parts = "01 T PIC X(4); 01 N REDEFINES T PIC 9(4); 01 P REDEFINES T; 05 A PIC 99"
+  with_tool(() => {
+    expect rows("{parts}; 01 W PIC 9(4); SOURCE T; SOURCE A PIC 9(3); MOVE T TO W")
+      == ["-:1 T X(4) -> X(5) to keep in step", "-:4 A 99 -> 9(3) for -:7"]
+  })
+}
+
+test "a field adds its bytes at each place where it lines up" with scenarios {
+  pair = "01 G; 05 A PIC 9; 01 PAIR; 05 L PIC XX; 05 R PIC XX; MOVE G TO L R; WRITE PAIR TO F"
+  with_tool(() => {
+    expect rows("FILE F LENGTH 4; {pair}; SOURCE A PIC 9(4)")[0]
+      == "-:1 FILE F 4 -> 10 to keep in step"
+  })
+}
+
+test "a text or a file that would be too long stays as it is" with scenarios {
+  lines = "FILE F LENGTH 999999998; 01 T PIC X(999999998); 01 A PIC 9; WRITE A TO F; READ F INTO T"
+  with_tool(() => {
+    expect rows("{lines}; SOURCE A PIC 99") == [
+      "-:1 FILE F 999999998 -> 999999999 to keep in step",
+      "-:2 T X(999999998) -> X(999999999) to keep in step",
+      "-:3 A 9 -> 99 for -:6",
+    ]
+    expect rows("{lines}; SOURCE A PIC 9(3)") == ["-:3 A 9 -> 9(3) for -:6"]
+    expect rows("{lines}; SOURCE A PIC 9(3); SOURCE T PIC X(999999999)")
+      == ["-:3 A 9 -> 9(3) for -:6"]
   })
 }
