@@ -8,10 +8,13 @@ import ./picture { Picture }
 import ./syntax { Location }
 
 // Where twins could lie, and the form of their pictures. Twins with the same bytes share a slot. A
-// slot that has no field, as in a file, still passes a source on.
-pub data Slot { run: Run, form: Picture }
+// slot that has no field, as in a file, still passes a source on. There may be millions of those,
+// so they share their form.
+pub data Slot { run: Run, form: Frozen<Picture> }
 
-pub fn Slot.new(run: Run, picture: Picture) -> Slot { Slot { run, form: picture.twin_form() } }
+pub fn Slot.new(run: Run, picture: Picture) -> Slot {
+  Slot { run, form: Frozen.of(picture.twin_form()) }
+}
 
 fn slot_of(field: Field) -> Slot? {
   Slot(Run { area: field.area, bytes: field.bytes }, try field.picture)

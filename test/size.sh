@@ -18,6 +18,19 @@ expect_summary() {
   echo "$1 took $(( $(date +%s) - start )) s"
 }
 
+# Runs it with --widen, which has to list this many changes, and leave nothing to report.
+expect_changes() {
+  start=$(date +%s)
+  code=0
+  "$PROGRAM" --widen in > out || code=$?
+  got="$code, $(head -n 1 out), $(grep -c -e ' -> ' out), $(tail -n 1 out)"
+  if [ "$got" != "1, FIELDS TO WIDEN ($2), $2, 0 losses found." ]; then
+    echo "$1: expected $2 changes and no losses, but got $got"
+    exit 1
+  fi
+  echo "$1 took $(( $(date +%s) - start )) s"
+}
+
 # Each job is a chain of 10 programs, and the last one has an old, narrow field.
 awk 'BEGIN {
   for (p = 0; p < 2000; p++) {
@@ -32,9 +45,13 @@ awk 'BEGIN {
 }' > in
 expect_summary '2,000 programs with 200,000 moves' '200 losses found.'
 
+# Every field grows if every source does.
+mv in jobs
+awk '/^SOURCE/ { for (f = 0; f < 100; f++) print "SOURCE I" f " PIC S9(13)V99"; next } 1' jobs > in
+expect_changes 'widening all of their fields' 400000
+
 # With a source for only one field in 100, all of the others are tried as forgotten sources.
-sed 's/SOURCE IN-REC/SOURCE I0 PIC S9(12)V99/' in > sparse
-mv sparse in
+sed 's/SOURCE IN-REC/SOURCE I0 PIC S9(12)V99/' jobs > in
 expect_summary 'the same with few sources' \
   '200 losses found. 200 moves not checked, for lack of a source (see --unchecked).'
 
@@ -46,6 +63,31 @@ awk 'BEGIN {
 }' > in
 expect_summary 'a path through 10,000 fields of one record' '1 loss found.'
 [ "$(grep -c MOVE out)" = 10001 ]
+echo 'SOURCE F0 PIC 9(13)' >> in
+expect_changes 'widening that path' 10001
+
+# Each program has 100 fields and a buffer, which all grow with the file.
+awk 'BEGIN {
+  print "FILE MASTER LENGTH 1000"
+  for (p = 0; p < 2000; p++) {
+    print "PROGRAM P" p "\n01 BUFFER PIC X(1000)\n01 REC"
+    for (f = 0; f < 100; f++) print "05 F" f " PIC 9(10)"
+    print "READ MASTER INTO BUFFER\nMOVE BUFFER TO REC\nWRITE REC TO MASTER"
+  }
+  for (f = 0; f < 100; f++) print "SOURCE F" f " PIC 9(12)"
+}' > in
+expect_changes '2,000 programs that update one file' 202001
+grep -q '^in:1 .* 1000 -> 1200 ' out
+
+# Each program's number has a place of its own, and lines up with all of the other records. So
+# every filler grows too, apart from the first and the last.
+awk 'BEGIN {
+  for (p = 1; p <= 2000; p++) {
+    print "PROGRAM P" p "\n01 REC\n05 PIC X(" p ")\n05 N PIC 9\n05 PIC X(" 2001 - p ")"
+    print "SOURCE N PIC 99\nWRITE REC TO LOG"
+  }
+}' > in
+expect_changes '2,000 record types in one file' 5998
 
 cat > in <<'END'
 01 A PIC X(999999999)
