@@ -194,6 +194,18 @@ pub fn Picture.size(self) -> Int { @digits - @scale }
 
 // The picture with another size, or none if it's edited, or an extract couldn't declare that.
 pub fn Picture.resized(self, size: Size) -> Picture? {
+  claim if result is some(after) {
+    after.digits - after.scale == size
+      and (after.usage, after.scale, after.is_signed) == (@usage, @scale, @is_signed)
+  }
+
+  // COBOL counts an S and a V among a picture's symbols.
+  claim (result is none) == match @usage {
+    :edited(_) => true
+    :binary => size + @scale > 18
+    else => size + @scale + Int(@is_signed) + min(@scale, 1) > 999_999_999
+  }
+
   digits = size + @scale
   symbols = digits + Int(@is_signed) + Int(@scale > 0)
   if @usage is :edited(_) or symbols > max_length { return none }

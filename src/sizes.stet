@@ -30,17 +30,66 @@ pub type Routes {
   filled: Set<Slot> = Set(),
   moves: Map<Slot, List<Slot>> = Map(),
 }
+  claim every slot in @filled {
+    any source in @sources {
+      source.slot == slot and source.size == slot.form.digits - slot.form.scale
+    }
+  }
 
 pub fn Routes.new(batch: Batch) -> Routes {
+  claim identical(result.lining, Lining(batch))
+
+  // Each step from a field or a source to a field is a route, and there are no others.
+  claim every step in batch.steps {
+    if slot_of(step.move.sender) is some(from) and slot_of(step.move.receiver) is some(to) {
+      match step.kind {
+        :transfer => result.has_move(from, to)
+        :sized_source => any source in result.sources {
+          source.slot == to and source.size == from.form.size()
+        }
+        :filling_source => result.filled.has(to)
+      }
+    }
+  }
+
+  claim every from, receivers in result.moves {
+    every to in receivers {
+      any step in batch.steps {
+        step.kind is :transfer
+          and slot_of(step.move.sender) == from
+          and slot_of(step.move.receiver) == to
+      }
+    }
+  }
+
+  claim every slot in result.filled {
+    any step in batch.steps {
+      step.kind is :filling_source and slot_of(step.move.receiver) == slot
+    }
+  }
+
+  claim every source in result.sources {
+    (result.filled.has(source.slot) and source.size == source.slot.form.size())
+      or any step in batch.steps {
+        step.kind is :sized_source
+          and slot_of(step.move.receiver) == source.slot
+          and slot_of(step.move.sender) is some(from)
+          and source.size == from.form.size()
+      }
+  }
+
   var routes = Routes { lining: Lining(batch) }
   for step in batch.steps {
     from = slot_of(step.move.sender) else continue
     to = slot_of(step.move.receiver) else continue
-    if step.kind is :transfer {
-      routes.moves.get_or_insert(from, []).push(to)
-    } else {
-      routes.sources.push(Source { slot: to, size: from.form.size(), location: step.location })
-      if step.kind is :filling_source { routes.filled.add(to) }
+    match step.kind {
+      :transfer => routes.moves.get_or_insert(from, []).push(to)
+      :sized_source =>
+        routes.sources.push(Source { slot: to, size: from.form.size(), location: step.location })
+      :filling_source => {
+        routes.sources.push(Source { slot: to, size: to.form.size(), location: step.location })
+        routes.filled.add(to)
+      }
     }
   }
 
@@ -49,6 +98,10 @@ pub fn Routes.new(batch: Batch) -> Routes {
 
 // The slots that a source goes on to from this one, by one copy or one move.
 fn Routes.onward(self, slot: Slot) -> List<Slot> {
+  claim every other: Slot {
+    result.has(other) == (@carries(slot, other) or @has_move(slot, other))
+  }
+
   var slots = @lining.onward(slot.run).map(run => Slot { ..slot, run })
   if @moves.get(slot) is some(receivers) { slots.extend(receivers) }
   slots
@@ -67,6 +120,8 @@ fn Measure.floor(self) -> Int {
 
 // The measures that have to be at least as large as this one.
 fn Routes.raised_by(self, measure: Measure) -> List<Measure> {
+  claim every other: Measure { result.has(other) == @raises(measure, other) }
+
   match measure {
     :largest(slot) => @onward(slot).map(next => Measure.largest(next)) + [:needed(slot)]
     :needed(slot) => {
@@ -79,6 +134,15 @@ fn Routes.raised_by(self, measure: Measure) -> List<Measure> {
 pub type Sizes { levels: Map<Measure, Int> }
 
 pub fn Routes.sizes(self) -> Sizes {
+  claim result.are_enough(self)
+
+  // No field grows more than it or a twin needs.
+  claim every other: Sizes {
+    every slot: Slot {
+      if other.are_enough(self) { result.need(slot) <= other.need(slot) }
+    }
+  }
+
   starts = @sources.map(source => (Measure.largest(source.slot), source.size))
   Sizes {
     levels: levels.spread(starts, measure => measure.floor(), measure => @raised_by(measure)),
@@ -86,7 +150,11 @@ pub fn Routes.sizes(self) -> Sizes {
 }
 
 // The size that a field in this slot needs, whether or not its picture can have it.
-pub fn Sizes.needed(self, slot: Slot) -> Int { @levels.get(:needed(slot)) else slot.form.size() }
+pub fn Sizes.needed(self, slot: Slot) -> Int {
+  claim result == @need(slot)
+
+  @levels.get(:needed(slot)) else slot.form.size()
+}
 
 // `ranked` has the sources from the smallest to the largest, and from the last to the first if they
 // have one size. `ranks` has the highest rank that reaches each slot.
@@ -103,4 +171,46 @@ pub fn Routes.causes(self) -> Causes {
 pub fn Causes.first_of_size(self, slot: Slot, size: Int) -> Location? {
   largest = @ranked[try @ranks.get(slot)]
   if largest.size == size { largest.location } else { none }
+}
+
+// The words that the claims above use.
+
+// Whether the sizes leave room for every source, wherever it goes, and keep twins alike.
+pub spec fn Sizes.are_enough(self, routes: Routes) -> Bool {
+  every source in routes.sources { @largest(source.slot) >= source.size }
+    and every slot: Slot {
+      @need(slot) >= slot.form.digits - slot.form.scale
+        and @need(slot) >= @largest(slot)
+        and @largest(slot) >= if routes.filled.has(slot) { @need(slot) } else { 0 }
+    }
+    and every from: Slot {
+      every to: Slot {
+        (not routes.has_move(from, to) or @largest(to) >= @largest(from))
+          and (not routes.carries(from, to)
+            or (@largest(to) >= @largest(from) and @need(to) == @need(from)))
+      }
+    }
+}
+
+pub spec fn Sizes.need(self, slot: Slot) -> Int {
+  @levels.get(:needed(slot)) else (slot.form.digits - slot.form.scale)
+}
+
+spec fn Sizes.largest(self, slot: Slot) -> Int { @levels.get(:largest(slot)) else 0 }
+
+spec fn Routes.has_move(self, from: Slot, to: Slot) -> Bool {
+  @moves.get(from) is some(receivers) and receivers.has(to)
+}
+
+spec fn Routes.carries(self, from: Slot, to: Slot) -> Bool {
+  from.form == to.form and @lining.sends(from.run, to.run)
+}
+
+spec fn Routes.raises(self, measure: Measure, other: Measure) -> Bool {
+  match (measure, other) {
+    (:largest(from), :largest(to)) => @carries(from, to) or @has_move(from, to)
+    (:largest(from), :needed(to)) => from == to
+    (:needed(from), :needed(to)) => @carries(from, to) or @carries(to, from)
+    (:needed(from), :largest(to)) => from == to and @filled.has(from)
+  }
 }
