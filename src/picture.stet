@@ -193,7 +193,7 @@ pub fn Picture.byte_count(self) -> Int {
 pub fn Picture.size(self) -> Int { @digits - @scale }
 
 // The picture with another size, or none if it's edited, or an extract couldn't declare that.
-pub fn Picture.resized(self, size: Size) -> Picture? {
+pub fn Picture.resized(self, size: Int) -> Picture? {
   claim if result is some(after) {
     after.digits - after.scale == size
       and (after.usage, after.scale, after.is_signed) == (@usage, @scale, @is_signed)

@@ -3,8 +3,9 @@ import ./batch { Batch }
 import ./extract { Extract }
 import ./gains { Gains }
 import ./layout { Run }
+import ./lining { Lining }
 import ./picture { Length, Picture }
-import ./sizes { Routes, Sizes, Slot }
+import ./sizes { Causes, Routes, Sizes, Slot }
 import ./span { Span }
 import ./syntax { Location }
 
@@ -16,64 +17,146 @@ pub type Edit =
 // `cause` is the first source that reaches a field and already has its new size.
 pub data Change { location: Location, name: Text, what: Edit, cause: Location? = none }
 
-// The picture that a field needs for its sources and its twins, if it can have that.
-fn fitted(needs: Sizes, run: Run, before: Picture) -> Picture {
-  before.resized(needs.needed(Slot(run, before))) else before
+// A field of the input, which is its program's declaration numbered `index`.
+type Declared {
+  program: Str,
+  index: Size,
+  name: Str,
+  location: read Location,
+  slot: Slot,
+  picture: read Picture,
 }
+  claim @slot.form.digits == @picture.digits and @slot.form.scale == @picture.scale
 
-// The bytes of each field whose fitted picture takes more, and how many more.
-fn grown_fields(extract: Extract, resolved: Batch, needs: Sizes) -> List<(Run, Int)> {
-  var grown = List<(Run, Int)>()
+fn declared_fields(extract: Extract, resolved: Batch) -> List<Declared> {
+  var fields = List<Declared>()
   for program, runs in resolved.declared_runs {
     for index, declaration in extract.programs[program].declarations {
-      before = declaration.entry.picture else continue
-      count = fitted(needs, runs[index], before).byte_count() - before.byte_count()
-      if count > 0 { grown.push((runs[index], count)) }
+      picture = declaration.entry.picture else continue
+      fields.push(Declared {
+        program,
+        index,
+        name: declaration.entry.name,
+        location: declaration.location,
+        slot: Slot(runs[index], picture),
+        picture,
+      })
     }
   }
 
-  grown
+  fields
+}
+
+// The picture that the field needs for its sources and its twins, if it can have that.
+fn Declared.fitted(self, needs: Sizes) -> Picture {
+  @picture.resized(needs.needed(@slot)) else @picture
+}
+
+fn gains_of(fields: [Declared], needs: Sizes, lining: Lining) -> Gains {
+  claim every field in fields { field.fitted(needs) returns _ }
+  claim every field in fields {
+    count = field.fitted(needs).byte_count() - field.picture.byte_count()
+    count <= 0 or result.has_gain(field.slot.run, count)
+  }
+
+  var grown = List<(Run, Int)>()
+  for field in fields {
+    grown.push((field.slot.run, field.fitted(needs).byte_count() - field.picture.byte_count()))
+  }
+
+  Gains(lining, grown)
 }
 
 // A text makes room for the fields inside it, of which it's one itself.
-fn new_picture(needs: Sizes, gained: Gains, run: Run, before: Picture) -> Picture {
-  if before.usage is not :text { return fitted(needs, run, before) }
-  before.resized(before.size() + gained.within(run)) else before
+fn Declared.widened(self, needs: Sizes, gained: Gains) -> Picture {
+  if @picture.usage is not :text { return @fitted(needs) }
+  @picture.resized(@picture.size() + gained.within(@slot.run)) else @picture
+}
+
+fn field_changes(fields: [Declared], needs: Sizes, gained: Gains, causes: Causes) -> List<Change> {
+  claim every field in fields { field.widened(needs, gained) returns _ }
+  claim every field in fields {
+    after = field.widened(needs, gained)
+    after == field.picture or any change in result { change.is_for(field, after) }
+  }
+
+  claim every change in result {
+    any field in fields { change.is_for(field, field.widened(needs, gained)) }
+  }
+
+  var found = List<Change>()
+  for field in fields {
+    after = field.widened(needs, gained)
+    if after == field.picture { continue }
+
+    found.push(Change {
+      location: field.location,
+      name: field.name,
+      what: :field(field.program, field.index, field.picture, after),
+      cause: causes.first_of_size(field.slot, after.size()),
+    })
+  }
+
+  found
+}
+
+fn file_changes(extract: Extract, resolved: Batch, gained: Gains) -> List<Change> {
+  claim every change in result { change.what is :file(before, after) and after > before }
+
+  extract.file_lengths.filter_map((name, file) => {
+    run = Run { area: resolved.file_areas[name], bytes: Span { start: 0, end: file.length } }
+    after = try Length.of(file.length + gained.within(run))
+    if after == file.length { return none }
+
+    Change { location: file.location, name, what: :file(file.length, after) }
+  })
+}
+
+fn plan(extract: Extract, resolved: Batch, fields: [Declared]) -> List<Change> {
+  spec sizes = Routes(resolved).sizes()
+
+  // No field is left too small, unless it's edited or would be invalid. A text may also be too long
+  // with the fields inside it.
+  spec room = gains_of(fields, sizes, Routes(resolved).lining)
+  claim every field in fields {
+    need = sizes.needed(field.slot)
+    need <= field.picture.size()
+      or field.picture.resized(need) is none
+      or (field.picture.usage is :text
+        and (field.slot.run.bytes.is_empty()
+          or field.picture.resized(field.picture.size() + room.within(field.slot.run)) is none))
+      or any change in result {
+        change.what is :field(_, _, _, after)
+          and change.is_for(field, after)
+          and after.size() >= need
+      }
+  }
+
+  // Only a field's size changes. It never shrinks, and a number gets just the size that it needs.
+  claim every change in result {
+    if change.what is :field(_, _, before, after) {
+      (after.usage, after.scale, after.is_signed) == (before.usage, before.scale, before.is_signed)
+        and before.usage is not :edited(_)
+        and after.digits >= before.digits
+        and any field in fields {
+          change.is_for(field, after)
+            and (before.usage is :text or after.size() == sizes.needed(field.slot))
+        }
+    }
+  }
+
+  routes = Routes(resolved)
+  needs = routes.sizes()
+  gained = gains_of(fields, needs, routes.lining)
+  found =
+    field_changes(fields, needs, gained, routes.causes()) + file_changes(extract, resolved, gained)
+  found.sorted_by(change => change.location.order())
 }
 
 // The changes, in the input's order.
 pub fn changes(extract: Extract) -> List<Change> {
   resolved = batch.resolve(extract)
-  routes = Routes(resolved)
-  needs = routes.sizes()
-  gained = Gains(routes.lining, grown_fields(extract, resolved, needs))
-  causes = routes.causes()
-
-  var found = List<Change>()
-  for program, runs in resolved.declared_runs {
-    for index, declaration in extract.programs[program].declarations {
-      before = declaration.entry.picture else continue
-      after = new_picture(needs, gained, runs[index], before)
-      if after == before { continue }
-
-      found.push(Change {
-        location: declaration.location,
-        name: declaration.entry.name,
-        what: :field(program, index, before, after),
-        cause: causes.first_of_size(Slot(runs[index], before), after.size()),
-      })
-    }
-  }
-
-  for name, file in extract.file_lengths {
-    run = Run { area: resolved.file_areas[name], bytes: Span { start: 0, end: file.length } }
-    after = Length.of(file.length + gained.within(run)) else continue
-    if after == file.length { continue }
-
-    found.push(Change { location: file.location, name, what: :file(file.length, after) })
-  }
-
-  found.sorted_by(change => change.location.order())
+  plan(extract, resolved, declared_fields(extract, resolved))
 }
 
 pub fn apply(edit extract: Extract, listed: [Change]) {
@@ -83,4 +166,12 @@ pub fn apply(edit extract: Extract, listed: [Change]) {
       :file(_, after) => extract.set_file_length(change.name, after)
     }
   }
+}
+
+spec fn Change.is_for(self, field: Declared, picture: Picture) -> Bool {
+  @what is :field(program, index, before, after)
+    and program == field.program
+    and index == field.index
+    and before == field.picture
+    and after == picture
 }
