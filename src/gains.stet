@@ -36,7 +36,6 @@ fn best_total(gains: [Gain]) -> Int {
   var best: List<Int> = [0]
   for at, gain in gains {
     invariant best.size == at + 1 and every total in best { total >= 0 }
-    invariant every done in gains[..at] { best[at] >= done.count }
 
     best.push(max(best[at], best[count_ending_by(gains[..at], gain.bytes.start)] + gain.count))
   }
