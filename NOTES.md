@@ -1,14 +1,11 @@
 # Notes
 
 ## Open questions about the spec
-- **Should a field with the wrong point excuse reading a number's padding?** It does, as the rule on
-  padding was settled. We take a move that gets none of a number's digits not to read that number, so
-  rule 9 doesn't apply. A move that reads the number through that field is reported.
-- **With `--widen`, how large is a source without a PIC whose field can't grow?** It has the size that
-  the field would have had, since the ticket says "the size that rule 2 gives". So if a twin needs 19
-  digits, a binary field stays as it is, but the fields that it's moved to grow to 19.
-- **Should `--widen` follow a source with a PIC that's given for a group?** It doesn't, since a group
-  isn't a field. What that source loses is left to the report.
+- **Should clearing part of a value be a loss?** It is, by rule 1. A constant is never chopped itself,
+  but `MOVE SPACES TO STAT` wipes the end of a widened number that lies across `STAT`, as any move would.
+- **Should a field that only gets constants count as having no source?** It does, by rule 8, since a
+  total that's cleared and then added to looks just the same. So after `MOVE ZERO TO TOTAL`, a move from
+  `TOTAL` to a smaller field is no loss, but it's counted as not checked until a source reaches `TOTAL`.
 
 ## Rules that must always hold
 1. No loss is missed: if some order of the moves can chop a source's digits, decimal places or sign,
@@ -32,6 +29,10 @@
 12. After those changes, no field is smaller than a source that reaches it, unless it's edited or its
     new picture would be invalid. No numeric field grows more than it or a twin needs.
 13. The order of the statements doesn't change the new pictures.
+14. A value that reaches a cleared field is still followed from there.
+15. A constant is never chopped, garbled or misread. With `--widen`, it makes nothing grow, and lines
+    nothing up.
+16. A word that names a field or a group of its program is never taken for a constant.
 
 ## Other rules
 - The programs are taken to be COBOL on an IBM mainframe, in the form that README.md gives.
@@ -58,8 +59,12 @@
   only counts for a number if it takes just that number's bytes.
 - Reading only a number's padding zeros is harmless if the layout has a numeric field that takes just
   that number's bytes and reads all of its digits. If it hasn't, the layout is out of step with the
-  data, and the number counts as lost. A text buffer isn't such a field.
-- An overlay is ignored, apart from its length, unless a statement names it or something in it.
+  data, and the number counts as lost. A text buffer isn't such a field, but one with the wrong point
+  is. A move that gets none of a number's digits doesn't read that number, so rule 9 doesn't apply.
+- An overlay is ignored, apart from its length, unless a statement names it or something in it. A move
+  that clears it is such a statement.
+- A constant can only be a `MOVE`'s sender, and takes no `OF`. If several of a program's fields have a
+  constant's name, the word needs `OF`, like any other. A file or a program of that name doesn't count.
 - Record types that share a file, or overlay one another, are all assumed to reach every reader.
 - A number goes into a text field from the left, with its leading zeros and without its sign or its
   point. A text goes into a number as an unsigned whole number as long as the text's field.
@@ -80,6 +85,10 @@
   A picture can only end with a comma or a point just before the line's final period.
 - For `--widen`, pictures are compared by what they mean, so `ZZ9` is `Z(2)9`, and `A(3)` is `X(3)`. Its
   list writes them as the report does. An edited field isn't a text.
+- With `--widen`, a source without a `PIC` has the size that its field would have had, even if that field
+  can't grow. So if a twin needs 19 digits, a binary field stays as it is, but the fields that it's moved
+  to grow to 19.
+- With `--widen`, a source with a `PIC` that's given for a group is left to the report.
 - A picture is invalid if it has over 999,999,999 symbols, counting its `S` and `V`. A text that would be
   too long with the fields inside it stays as it is in the input, even if a source reaches it.
 - A field that lines up at several places in a text or a file adds its bytes at each of them.
