@@ -41,7 +41,7 @@ type Builder { batch: Batch, file_areas: Map<Text, Size> }
     area < @batch.areas.size and every other, its in @file_areas { its != area or other == name }
   }
 
-// A field or a file, and what the extract calls it.
+// A field, a file or a constant, and what the extract calls it.
 data Operand { field: Field, name: Text }
 
 // Where a statement stands, and what kind of steps it makes.
@@ -93,7 +93,7 @@ fn Builder.add_statement(edit self, edit records: Layout, program: Str, listed: 
       }
     }
     :move(sender, receivers) => {
-      from = operand(edit records, sender, context)
+      from = @sender(edit records, sender, context)
       for receiver in receivers {
         to = operand(edit records, receiver, context)
         @add_step(context, "MOVE {from.name} TO {to.name}", from, to)
@@ -114,6 +114,25 @@ fn Builder.add_statement(edit self, edit records: Layout, program: Str, listed: 
 
 fn operand(edit records: Layout, reference: Reference, context: Context) -> Operand {
   Operand { field: records.find(reference, context.location).field, name: reference.notation() }
+}
+
+// A constant has an area of its own, and no bytes. So its move sends nothing and lines nothing up,
+// but stores over what's in its receiver like any other.
+fn Builder.sender(
+  edit self,
+  edit records: Layout,
+  reference: Reference,
+  context: Context,
+) -> Operand {
+  if not reference.spells_constant() or records.has_name(reference.name) {
+    return operand(edit records, reference, context)
+  }
+
+  name = reference.name
+  Operand {
+    field: Field { area: @add_area(name), bytes: Span { start: 0, end: 0 }, picture: none },
+    name,
+  }
 }
 
 fn Builder.add_area(edit self, name: Str) -> Size {

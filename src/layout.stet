@@ -241,6 +241,8 @@ fn Layout.index_of(self, reference: Reference, location: Location) -> Size {
   fail Mistake { location, message: "{reference.notation()} {problem}" }
 }
 
+pub fn Layout.has_name(self, name: Str) -> Bool { @by_name.has(name) }
+
 // The item that a statement names. Any overlay that it's in is then in use.
 pub fn Layout.find(edit self, reference: Reference, location: Location) -> Item {
   found = @index_of(reference, location)

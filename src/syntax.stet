@@ -17,6 +17,14 @@ pub data Reference { name: Text, groups: List<Text> = [] }
 
 pub fn Reference.notation(self) -> Text { ([@name] + @groups).join(" OF ") }
 
+const constants: List<Text> = [
+  "0", "ZERO", "ZEROS", "ZEROES", "SPACE", "SPACES", "LOW-VALUE", "LOW-VALUES", "HIGH-VALUE",
+  "HIGH-VALUES",
+]
+
+// A program may still have a field of this name.
+pub fn Reference.spells_constant(self) -> Bool { @groups.is_empty() and constants.has(@name) }
+
 // A line of a record layout. A record's level is 1, and a group has no picture.
 pub data Entry { level: Int, name: Text, redefines: Text? = none, picture: Picture? = none }
 
@@ -153,7 +161,8 @@ fn Words.statement(edit self) -> Statement {
     field = @reference()
     :source(field, @picture())
   } else if @eat("MOVE") {
-    sender = @reference()
+    // The other constants are read as names.
+    sender = if @eat("0") { Reference { name: "0" } } else { @reference() }
     @demand("TO")
     var receivers: List<Reference> = [@reference()]
     while not @is_at_end() { receivers.push(@reference()) }

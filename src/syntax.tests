@@ -91,7 +91,7 @@ test "a name may look like a clause" {
 test "a broken statement says what was expected" {
   expect complaint("MOVE A B") == "expected TO, but found B"
   expect complaint("MOVE A TO") == "expected a name, but the line ends"
-  expect complaint("MOVE 0 TO A") == "expected a name, but found 0"
+  expect complaint("MOVE 1 TO A") == "expected a name, but found 1"
   expect complaint("MOVE A(1:3) TO B") == "expected a name, but found A(1:3)"
   expect complaint("FILE F LENGTH 0") == "expected a length from 1 to 999999999, but found 0"
   expect complaint("ADD A TO B").ends_with("WRITE or READ, but found ADD")
