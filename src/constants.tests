@@ -206,3 +206,82 @@ test "a constant isn't a source" with scenarios {
     "there's no SOURCE line, so there's nothing to trace",
   )
 }
+
+test "a constant that's stored over part of a widened number chops that number" with scenarios {
+  extract = """
+    PROGRAM NEW
+    01 REF PIC 9(12)
+    SOURCE REF
+    WRITE REF TO F
+    PROGRAM OLD
+    01 IN-REC
+    05 IN-REF PIC 9(10)
+    05 STAT PIC XX
+    READ F INTO IN-REC
+    move spaces to in-rec stat
+    """
+  report = """
+    TRAILING DIGITS (1)
+
+    a.txt:10  OLD: MOVE SPACES TO STAT
+      Loses 2 trailing digits of 9(12), because STAT is stored over it, at bytes 11-12.
+        a.txt:3   NEW: SOURCE REF           9(12) in REF
+        a.txt:4   NEW: WRITE REF TO F       9(12) in bytes 1-12 of F
+        a.txt:9   OLD: READ F INTO IN-REC   9(12) in bytes 1-12 of IN-REC
+        a.txt:10  OLD: MOVE SPACES TO STAT  <- lost here
+
+    1 loss found.
+    """
+  expect_report("a.txt", extract, 1, report)
+}
+
+test "such a move isn't checked if the number has no source" with scenarios {
+  extract = """
+    01 REF PIC 9(12)
+    01 OLD-REC
+    05 OLD-REF PIC 9(10)
+    05 STAT PIC XX
+    01 BRANCH PIC 9(4)
+    SOURCE BRANCH
+    MOVE REF TO OLD-REC
+    MOVE SPACES TO STAT
+    """
+  report = """
+    NOT CHECKED (1)
+
+    a.txt:8  MOVE SPACES TO STAT  could lose part of REF, which has no source
+
+    0 losses found. 1 move not checked, for lack of a source (see --unchecked).
+    """
+  expect_report("--unchecked a.txt", extract, 4, report)
+}
+
+test "clearing a field hides neither a forgotten source nor a file that nothing writes"
+    with scenarios {
+  extract = """
+    01 TOTAL PIC 9(9)
+    01 SHOWN PIC 9(7)
+    01 IN-REC PIC X(80)
+    SOURCE SHOWN
+    MOVE ZERO TO TOTAL IN-REC
+    MOVE TOTAL TO SHOWN
+    READ ZERO INTO IN-REC
+    """
+  report = """
+    NOT CHECKED (2)
+
+    a.txt:6  MOVE TOTAL TO SHOWN    narrows, but no source reaches it
+    a.txt:7  READ ZERO INTO IN-REC  nothing writes the file, and the record has no source
+
+    0 losses found. 2 moves not checked, for lack of a source (see --unchecked).
+    """
+  expect_report("--unchecked a.txt", extract, 4, report)
+}
+
+test "part of a number may be cleared if the layout has a field for all of it" with scenarios {
+  date = "01 TODAY PIC 9(8); 01 PARTS REDEFINES TODAY; 05 PIC 9(6); 05 DD PIC 99"
+  with_tool(() => {
+    expect check("{date}; SOURCE TODAY; MOVE 0 TO DD")
+      == CommandResult { stdout: "0 losses found.\n" }
+  })
+}
