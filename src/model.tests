@@ -13,7 +13,9 @@ data Pic { format: Format, whole: Int, scale: Int, is_signed: Bool }
 
 // A field, or with no picture, a record or the file.
 data Slot { name: Text, area: Int, start: Int, size: Int, pic: Pic? }
-data Transfer { line: Text, from: Slot, to: Slot }
+
+// A move of a constant has no `from`.
+data Transfer { line: Text, from: Slot?, to: Slot }
 data World { layout: List<Text>, slots: List<Slot>, transfers: List<Transfer>, sources: List<Slot> }
 
 data Digit { half_byte: Int, place: Int }
@@ -189,7 +191,7 @@ fn World.convert(
 fn Slot.is_in_overlay(self) -> Bool { @name == "R3" or @name.starts_with("F3-") }
 
 fn World.is_overlay_used(self) -> Bool {
-  @transfers.any(each => each.from.is_in_overlay() or each.to.is_in_overlay())
+  @transfers.any(each => each.from?.is_in_overlay() == true or each.to.is_in_overlay())
 }
 
 // Whether a numeric field that's in use takes just the number's bytes, and has a match for each of
@@ -250,8 +252,9 @@ fn World.store_over(self, edit harms: List<Harm>, to: Slot, held: Held) {
 
 // What the transfer leaves in its receiver, which has no digits if nothing gets there.
 fn World.run(self, edit harms: List<Harm>, transfer: Transfer, held: Held) -> Held {
-  Transfer { from, to, .. } = transfer
+  to = transfer.to
   @store_over(edit harms, to, held)
+  from = transfer.from else return Held { ..held, digits: [] }
 
   has_own_field = @has_own_field(held, (a, b) => a.half_byte == b.half_byte)
   bytes = if has_own_field { held.digits.map(digit => digit.half_byte / 2) } else { held.bytes }
@@ -375,7 +378,8 @@ fn check(world: World) {
     path = flow.path_to(reached, finding.sent).map(hop => hop.step) + [finding.step]
     expect lines[path[0]].starts_with("SOURCE")
 
-    var held = start_of(world.transfers[path[0]].from), harms = List<Harm>()
+    source = world.transfers[path[0]].from else panic("a source has a slot")
+    var held = start_of(source), harms = List<Harm>()
     for step in path {
       harms.clear()
       held = world.run(edit harms, world.transfers[step], held)
@@ -491,4 +495,30 @@ test "enough of the random systems have a forgotten source that would be harmed"
 test "the random systems have every kind of loss" {
   losses = List.filled_by(40, seed => random_world(u64(seed)).losses().keys()).join([])
   expect Set.of(losses.map(loss => loss.1)).size == 6
+}
+
+// Clearing seldom does harm, so most of the fields and records are cleared.
+fn cleared_world(seed: u64) -> World {
+  var world = random_world(seed), rng = random.new(~seed)
+  for to in world.slots {
+    if rng.below(3) > 0 {
+      world.transfers.push(Transfer { line: "MOVE ZERO TO {to.name}", from: none, to })
+    }
+  }
+
+  rng.shuffle(edit world.transfers)
+  world
+}
+
+test "with moves that clear fields, the findings and unchecked moves are the model's" (seed: u64) {
+  for offset in 0..5 {
+    world = cleared_world(seed +% u64(offset))
+    check(world)
+    _ = check_forgotten_sources(world)
+  }
+}
+
+test "enough of the random systems clear part of a value" {
+  losses = List.filled_by(100, seed => cleared_world(u64(seed)).losses().keys()).join([])
+  expect losses.count(loss => loss.0.starts_with("MOVE ZERO")) > 20
 }

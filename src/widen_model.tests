@@ -15,7 +15,14 @@ data Item { name: Text, line: Text, bytes: Bytes, pic: Pic? = none, is_file: Boo
 // Both are positions in the world's items.
 data Transfer { from: Int, to: Int }
 data Source { item: Int, pic: Pic? }
-data World { items: List<Item> = [], transfers: List<Transfer> = [], sources: List<Source> = [] }
+
+// `cleared` has the items that a constant is moved to, which the rules take no notice of.
+data World {
+  items: List<Item> = [],
+  transfers: List<Transfer> = [],
+  sources: List<Source> = [],
+  cleared: List<Int> = [],
+}
 
 fn Pic.length(self) -> Int {
   digits = @size + @scale
@@ -177,7 +184,7 @@ fn World.widened(self) -> World {
   after
 }
 
-// A line for each item, then one for each source, and then one for each transfer.
+// A line for each item, and then one for each source, each transfer and each cleared item.
 fn World.extract(self) -> Text {
   layout = @items.map(item => match item.pic {
     some(pic) => "{item.line} PIC {pic.spelling()}"
@@ -198,7 +205,8 @@ fn World.extract(self) -> Text {
     }
   })
 
-  (layout + sources + transfers).join("\n")
+  clears = @cleared.map(item => "MOVE ZEROS TO {@items[item].name}")
+  (layout + sources + transfers + clears).join("\n")
 }
 
 fn World.reason(self, field: Int, size: Int) -> Text {
@@ -324,6 +332,8 @@ fn random_world(seed: u64) -> World {
       pic: if is_declared { pic } else { none },
     })
   }
+
+  for _ in 0..rng.below(4) { world.cleared.push(named[rng.below(named.size)]) }
 
   world
 }
