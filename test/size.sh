@@ -50,6 +50,14 @@ mv in jobs
 awk '/^SOURCE/ { for (f = 0; f < 100; f++) print "SOURCE I" f " PIC S9(13)V99"; next } 1' jobs > in
 expect_changes 'widening all of their fields' 400000
 
+# Clearing each receiver too changes neither answer.
+clear_receivers() { awk '/^MOVE/ { print "MOVE ZERO TO " $4 } 1' "$1" > in; }
+mv in wider
+clear_receivers wider
+expect_changes 'widening them with 200,000 constants' 400000
+clear_receivers jobs
+expect_summary 'a plain run with 200,000 constants' '200 losses found.'
+
 # With a source for only one field in 100, all of the others are tried as forgotten sources.
 sed 's/SOURCE IN-REC/SOURCE I0 PIC S9(12)V99/' jobs > in
 expect_summary 'the same with few sources' \
