@@ -124,6 +124,15 @@ fn Builder.sender(
   reference: Reference,
   context: Context,
 ) -> Operand {
+  // A constant is never refused, and is neither a source nor a file.
+  claim if reference.spells_constant() and not (old records).has_name(reference.name) {
+    succeeds
+      and result.field.bytes.is_empty()
+      and result.field.picture is none
+      and @batch.sources == (old self).batch.sources
+      and every _, area in @file_areas { area != result.field.area }
+  }
+
   if not reference.spells_constant() or records.has_name(reference.name) {
     return operand(edit records, reference, context)
   }

@@ -143,6 +143,18 @@ pub fn outcome(batch: Batch, step: Size, value: Value) -> Outcome {
       or has_right_field(batch, value)
   }
 
+  // A constant, which has no bytes, sends nothing. It only harms a value that it clears part of.
+  claim if listed.sender.bytes.is_empty() {
+    cleared = listed.receiver.bytes
+    result.arrival is none and every loss in result.losses {
+      loss.stage is :overwriting
+        and loss.value == value
+        and listed.receiver.area == value.area
+        and cleared.overlaps(value.bytes)
+        and not value.lies_within(cleared.start, cleared.end)
+    }
+  }
+
   move = batch.steps[step].move
   var all = carried(batch, step, value)
   if misreading(batch, move, value) is some(loss) { all.losses.push(loss) }
