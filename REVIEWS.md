@@ -76,3 +76,81 @@ These follow the written rules, but could hurt. The first nine are all clean run
 11. **Many record types in one file are slow in a plain run too.** I had 2,000 programs, each with 100
     fields and moves, read and rewrite one file, with a single `SOURCE` in all. One record type took
     2 seconds, 50 took 32 seconds and 2 GB, and 200 took 66 seconds and 4.3 GB.
+
+## 2027-01-07, second review, of 835f507
+I looked where the first review didn't. I ran about 180,000 random chains of moves on simulated EBCDIC
+bytes, with texts, edited fields, separate signs and overlays, and read samples of each kind of
+disagreement with the program. I also tried what `--widen`'s changes do to real values, and a written-out
+table of 9,999 entries, which took 11 seconds. Nothing went wrong with odd file names, 5,000 files, a
+128 MB line, a BOM, UTF-16, a FIFO, closed streams, or the report piped back in. Nothing panicked.
+
+There's no COBOL compiler here, so the right answers come from COBOL's rules. `;` and *clean* are as
+above. The code hasn't changed since the first review, so its two bugs are still open.
+
+### Bugs
+Both are minor.
+
+**1. A sign is lost in a clean run, if it's read through another kind of sign that ends at the same byte.**
+
+    01 E PIC 9(5)B-
+    01 R
+    05 D PIC 9(5)CR
+    01 O PIC S9(5)
+    SOURCE E
+    MOVE E TO R
+    MOVE D TO O
+
+-123 is stored as `00123 -`, and `D` finds no `CR` there. So the last move should be a lost sign or a
+garbled value (NOTES.md, rule 1). The run is clean. It's also clean with the two pictures swapped, and
+for `9(5)CR` read through `9(5)DB`.
+
+**2. The digits beside a separate sign are called garbled if a text field holds them.**
+
+    01 E PIC +9(5)
+    01 R
+    05 SG PIC X
+    05 D PIC X(5)
+    01 O PIC 9(5)
+    SOURCE E PIC 9(5)
+    MOVE E TO R
+    MOVE D TO O
+
+`D` holds five plain digits, and NOTES.md says that a text goes into a number as an unsigned whole
+number. So `O` gets the value unharmed, and this should be clean (rule 2), as it is if `D` is `9(5)`.
+The program says "Garbles 9(5) edited", and exits with 1.
+
+With just `SOURCE E`, and `O` as `9(3)`, the move loses 2 leading digits and the sign. Neither is
+reported, only the garbling. The test "any other field garbles a number that has a separate sign"
+expects this answer, but neither README.md nor NOTES.md gives it.
+
+### For the owner to decide
+These follow the written rules, but could hurt.
+
+1. **`--widen` can break a program that works, and then find no loss.** For `01 A PIC 9(10);
+   01 T PIC X(10); 01 O PIC 9(10); SOURCE A; SOURCE T PIC X(12); MOVE A TO T; MOVE T TO O`, it widens `T`
+   and `O` to 12, and says "0 losses found." But `A` then leaves two spaces at the end of `T`, so each
+   old reference comes out 100 times too large, or as invalid data. Before the changes, it came out right.
+2. **A field that's widened into the bytes before it reads whatever they hold.** That's a usual way to
+   keep a record's length. `01 OLD; 05 PIC XX; 05 AMT PIC S9(7) COMP-3; 01 NEW; 05 WIDE PIC S9(11) COMP-3;
+   01 O PIC S9(11); SOURCE AMT; MOVE SPACES TO OLD; MOVE OLD TO NEW; MOVE WIDE TO O` is clean, though the
+   spaces add 40,400,000,000 to each amount. So is a `9(12)` that reads an `XX` source and a `9(10)` one
+   together. README.md doesn't list this under what passes unreported.
+3. **A misspelled file name can give a clean run.** `01 NEW PIC 9(12); 01 OLD PIC 9(10); SOURCE NEW;
+   WRITE NEW TO PAYMENT; READ PAYMENTS INTO OLD; WRITE OLD TO PAYMENTS` is clean, and has a loss once the
+   names agree. The `READ` counts as checked if the program rewrites the file, or if any field of its
+   record has a `SOURCE`. Nothing mentions a file that's never read, or an extract that's empty.
+4. **A packed number can lose its sign's half byte in a clean run,** if it can't be negative.
+   `01 A PIC 9(5)V99 COMP-3; 01 O PIC 9(5)V99; FILE F LENGTH 3; SOURCE A PIC 9(5); WRITE A TO F;
+   READ F INTO A; MOVE A TO O` leaves a space as the last byte, which isn't valid packed data. It's also
+   clean to read the first three bytes as `9(5) COMP-3`, which takes a digit for the sign.
+5. **`--widen` lists numbers that IBM's COBOL won't compile.** `01 T PIC X(35); 01 N PIC 9(10) COMP-3;
+   SOURCE T; MOVE T TO N` gives `9(35) COMP-3` and no loss. The limit is 18 digits, or 31 with
+   `ARITH(EXTEND)`, but only binary fields are held to one.
+6. **`--widen` can list a text that's still too short.** `01 N PIC 9(15); 01 T PIC X(10);
+   SOURCE N PIC 9(12); MOVE N TO T` gives `X(12)`, where the leading zeros need 15. `ZZZ,ZZ9` moved to an
+   `X(5)` gives `X(6)`, where the comma needs 7. The report after the list does show both losses, but
+   README.md only warns of this for decimal places.
+7. **One conversion job can bury the report.** Take a file `M` whose 2,000-byte record has 200 numbers,
+   each of which is moved to a `9(12)`. That's clean. Add `01 NEW; 05 PIC X; 05 BODY PIC X(2000);
+   READ M INTO BODY; WRITE NEW TO M`, and the record shifts again and again, for 35,975 losses in 119 MB.
+   With 20 programs that update the file, it printed 2.4 GB, and took about 45 seconds and 4 GB of memory.
