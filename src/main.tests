@@ -183,6 +183,39 @@ test "cents may overlay an amount, and a text is never misread" with scenarios {
   expect_report(extract, 0, "0 losses found.")
 }
 
+test "a number that's moved out of a text can be misread" with scenarios {
+  extract = """
+    01 AMT PIC 9(7)V99
+    01 REF PIC 9(9)
+    01 CODE PIC X(4)
+    01 T PIC X(9)
+    01 U PIC X(9)
+    01 KEPT PIC X(12)
+    01 O PIC 9(9)V99
+    SOURCE AMT
+    SOURCE REF
+    SOURCE CODE
+    MOVE AMT TO T
+    MOVE T TO O
+    MOVE T TO KEPT
+    MOVE REF TO U
+    MOVE CODE TO U
+    MOVE U TO O
+    """
+  report = """
+    MISREAD VALUES (1)
+
+    a.txt:12  MOVE T TO O
+      Reads 9(7)V99 as 100 times too large, because T is X(9), at bytes 1-9.
+        a.txt:8   SOURCE AMT     9(7)V99 in AMT
+        a.txt:11  MOVE AMT TO T  9(7)V99 in T
+        a.txt:12  MOVE T TO O    <- lost here
+
+    1 loss found.
+    """
+  expect_report(extract, 1, report)
+}
+
 test "a factor is written out, however large it is" with scenarios {
   with_tool(() => {
     expect explanations("01 A PIC 9(25); 01 R; 05 B PIC V9(25); SOURCE A; MOVE A TO R; MOVE B TO B")

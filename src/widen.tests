@@ -399,3 +399,34 @@ test "a text or a file that would be too long stays as it is" with scenarios {
       == ["-:3 A 9 -> 9(3) for -:6"]
   })
 }
+
+test "a text that grows around a number is reported as misreading it" with scenarios {
+  extract = """
+    01 A PIC 9(10)
+    01 T PIC X(10)
+    01 O PIC 9(10)
+    SOURCE A
+    SOURCE T PIC X(12)
+    MOVE A TO T
+    MOVE T TO O
+    """
+  report = """
+    FIELDS TO WIDEN (2)
+
+    a.txt:2  T  X(10) -> X(12)  for a.txt:5
+    a.txt:3  O  9(10) -> 9(12)  for a.txt:5
+
+    After these changes:
+
+    MISREAD VALUES (1)
+
+    a.txt:7  MOVE T TO O
+      Reads 9(10) as 100 times too large, because T is X(12), at bytes 1-12.
+        a.txt:4  SOURCE A     9(10) in A
+        a.txt:6  MOVE A TO T  9(10) in bytes 1-10 of T
+        a.txt:7  MOVE T TO O  <- lost here
+
+    1 loss found.
+    """
+  expect_widened(extract, 1, report)
+}
