@@ -210,7 +210,7 @@ fn World.has_own_field(self, held: Held, matches: fn(Digit, Digit) -> Bool) -> B
 
 // Notes the harm of reading all of a number's digits through `view`, but in other places.
 fn World.misread(self, edit harms: List<Harm>, held: Held, view: Held) {
-  if held.format is :text or view.format is :text { return }
+  if held.format is :text { return }
   if @has_own_field(held, (a, b) => a == b) { return }
 
   distances = held.digits.filter_map(digit => {

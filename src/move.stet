@@ -376,12 +376,9 @@ spec fn Move.copies_bytes(self) -> Bool {
   from.usage is :text | :edited(_) and to.usage is :text
 }
 
-// Whether the value is a number, and the move reads it as one, through a numeric field.
+// Whether the value is a number, and the move reads it as one, through a field of any kind.
 pub spec fn Move.reads_as_number(self, value: Value) -> Bool {
-  value.picture.usage is not :text
-    and @sender.picture is some(from)
-    and from.usage is not :text
-    and not @copies_bytes()
+  value.picture.usage is not :text and not @copies_bytes()
 }
 
 spec fn Move.converts_to_number(self) -> Bool {
