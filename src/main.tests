@@ -329,6 +329,47 @@ test "the digits beside a separate sign are traced without it" with scenarios {
   expect_report(extract, 1, report)
 }
 
+test "a text field reads the digits beside a separate sign too" with scenarios {
+  extract = """
+    01 E PIC +9(5)
+    01 R
+    05 SG PIC X
+    05 D PIC X(5)
+    01 O PIC 9(3)
+    SOURCE E
+    MOVE E TO R
+    MOVE D TO O
+    """
+  report = """
+    LEADING DIGITS (1)
+
+    a.txt:8  MOVE D TO O
+      Loses 2 leading digits of 9(5), because O is 9(3).
+        a.txt:6  SOURCE E     S9(5) edited in E
+        a.txt:7  MOVE E TO R  S9(5) edited in bytes 1-6 of R
+        a.txt:8  MOVE D TO O  <- lost here
+
+    SIGNS (1)
+
+    a.txt:8  MOVE D TO O
+      Loses the sign of S9(5) edited, because D is X(5), at bytes 2-6.
+        a.txt:6  SOURCE E     S9(5) edited in E
+        a.txt:7  MOVE E TO R  S9(5) edited in bytes 1-6 of R
+        a.txt:8  MOVE D TO O  <- lost here
+
+    2 losses found.
+    """
+  expect_report(extract, 1, report)
+}
+
+test "those digits come through a text field unharmed if they fit" with scenarios {
+  record = "01 E PIC +9(5); 01 R; 05 SG PIC X; 05 D PIC X(5); 01 O PIC 9(5)"
+  with_tool(() => {
+    expect check("{record}; SOURCE E PIC 9(5); MOVE E TO R; MOVE D TO O")
+      == CommandResult { stdout: "0 losses found.\n" }
+  })
+}
+
 test "a printed amount is described by its digits" with scenarios {
   with_tool(() => {
     expect explanations("01 A PIC ZZ9.9; 01 B PIC Z9.9; SOURCE A; MOVE A TO B")
