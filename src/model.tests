@@ -44,7 +44,8 @@ fn Held.is_legible_to(self, view: Held) -> Bool {
     :packed => view.format is :packed and not view.digits.any(digit => digit.half_byte == @sign_at)
     :sign_first | :sign_last => {
       takes_sign = @sign_at is some(at) and view.bytes.has(at / 2)
-      (view.format, view.frame) == (@format, @frame) or (view.format is :zoned and not takes_sign)
+      (view.format, view.frame) == (@format, @frame)
+        or (view.format is :text | :zoned and not takes_sign)
     }
   }
 }

@@ -80,6 +80,13 @@ fn Move.read(self, value: Value) -> Fate {
       and sent.shape == value.shape
   }
 
+  // A text that's moved to a number reads any value just as a display number in its bytes would.
+  claim every number: Picture {
+    if @converts_to_number() and @sender.picture is some(from) and is_text_for(from, number) {
+      result == value.read_as(number, @sender.bytes)
+    }
+  }
+
   claim if @copies_bytes() {
     is_harmless(result) == value.lies_within(@sender.bytes.start, @sender.bytes.end)
       and value.is_remainder(remainder(result), @sender.bytes.start, @sender.bytes.end)
@@ -383,6 +390,12 @@ pub spec fn Move.reads_as_number(self, value: Value) -> Bool {
 
 spec fn Move.converts_to_number(self) -> Bool {
   @sender.picture is not none and @receiver.picture is some(to) and to.usage is not :text
+}
+
+// Whether the pictures are X(n) and 9(n).
+spec fn is_text_for(text: Picture, number: Picture) -> Bool {
+  text == Picture { usage: :text, digits: number.digits }
+    and number == Picture { usage: :zoned, digits: text.digits }
 }
 
 // The part of the value that has a place in the picture.
