@@ -20,8 +20,8 @@
 8. A forgotten source can't pass for a clean result: if no source reaches a field, or it has none
    and is read from a file that nothing writes, the first move that would harm a value that fills it
    is counted as not checked.
-9. A number that's read as one, through a numeric field, keeps its size, or has a finding, unless the
-   layout has a field that reads it rightly.
+9. A number that's read through a numeric field, or moved out of a text into a number, keeps its size,
+   or has a finding, unless the layout has a field that reads it rightly.
 10. Exit code 0 means that no loss was found and no move went unchecked. With `--widen`, it also means
     that nothing has to change.
 11. The report after the list of `--widen` is just what a plain run gives once the listed changes are
@@ -47,9 +47,8 @@
 - What's left of a chopped value is traced further, and so are misread digits, in their new places. A
   garbled value isn't. So what's left of a number that lost its last digits may then be misread.
 - A read that loses digits or garbles isn't also a misreading. One that loses only the sign can be both.
-- A text is never misread. A move from a text field, or one that only copies bytes, misreads nothing.
-  But a number that's been moved into a text field is still a number, and a numeric overlay can
-  misread it.
+- A text is never misread, and a move that only copies bytes misreads nothing. But a number that's been
+  moved into a text field is still a number. A text field never counts as reading it rightly.
 - Sources add up. A narrow `SOURCE` for a field doesn't cancel a wide one for its record.
 - A field that lies wholly past the end of a shorter record loses its leading digits.
 - A value that lands across the fields of another layout is only flagged where a move reads part of
@@ -72,7 +71,8 @@
   may be negative.
 - A picture that has only 9s, perhaps a V, and one `+` or `-` at either end has a separate sign. An
   unedited display number that doesn't take the sign's byte reads its digits as a display number's,
-  and loses the sign, even if it's signed itself. Once that byte has been cut off, no field takes it.
+  and loses the sign, even if it's signed itself. So does a text that's moved to a number. Once that
+  byte has been cut off, no field takes it.
 - A binary field has 2, 4 or 8 bytes, and holds no more digits than its picture. Reading a wider
   number through it loses leading digits if its bytes hold the number, and otherwise garbles it.
 - An overlay that's longer than what it redefines pushes the later fields along.

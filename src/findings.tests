@@ -232,9 +232,26 @@ test "a read that loses digits or garbles isn't misread too, but one that loses 
   expect harms_in_copy("S9(3)V99", "01 R; 05 A PIC 9(5); MOVE A TO W") == ["sign 1", "misread 2"]
 }
 
-test "a text, a text field and a copy of bytes misread nothing" {
+test "a text field misreads a number just as an unsigned whole number would" {
+  to = "01 O PIC {each("9(9)V99", "9(9)V99 COMP-3", "Z(9).99")}; MOVE A TO O"
+  (source, overlay, expected) = each(
+    ("9(5)", "X(5)", ""),
+    ("9(3)", "X(5)", "misread 2"),
+    ("9(3)V99", "X(5)", "misread 2"),
+    ("S9(3)V99", "X(5)", "sign 1, misread 2"),
+    ("9(4)V99", "X(6)", "decimal_places 1"),
+    ("9(3)V99 COMP-3", "X(5)", "garbled 1"),
+    ("X(3)", "X(5)", ""),
+    ("9(3)", "9(3)", ""),
+    ("9(3)", "X(3)", "misread 2"),
+  )
+  layout = "01 R; 05 A PIC {each("X(5)", "9(5)")}; 05 B REDEFINES A PIC {overlay}; WRITE B TO F"
+  expect harms_in_copy(source, "{layout}; {to}").join(", ") == expected
+}
+
+test "a text and a copy of bytes misread nothing" {
   expect harms_in_copy("X(5)", "01 R; 05 A PIC 9(3)V99; MOVE A TO W") == []
-  expect harms_in_copy("9(3)V99", "01 R; 05 A PIC X(5); MOVE A TO W") == []
+  expect harms_in_copy("9(3)V99", "01 R; 05 A PIC X(5); 01 T PIC X(9); MOVE A TO T") == []
   expect harms_in_copy("9(3)V99", "01 R; 05 A PIC 9(5); 01 G; 05 PIC X(5); MOVE A TO G") == []
   expect harms_in_copy("ZZ9V99", "01 R; 05 A PIC Z(4)9; 01 T PIC X(5); MOVE A TO T") == []
 }

@@ -65,11 +65,13 @@ fn record(edit losses: List<Loss>, stage: Stage, value: Value, fate: Fate) -> Va
   left
 }
 
-// Returns the two fields' pictures if the move converts a number, and none if it copies bytes.
+// Returns the pictures that a number is read and stored by, or none if the move copies bytes. A
+// text is read as a display number.
 fn Move.conversion(self) -> (Picture, Picture)? {
   from = try @sender.picture
   to = try @receiver.picture
-  if from.usage is :text | :edited(_) and to.usage is :text { none } else { (from, to) }
+  if from.usage is :text | :edited(_) and to.usage is :text { return none }
+  if from.usage is :text { (Picture { ..from, usage: :zoned }, to) } else { (from, to) }
 }
 
 fn Move.read(self, value: Value) -> Fate {
@@ -81,10 +83,10 @@ fn Move.read(self, value: Value) -> Fate {
   }
 
   // A text that's moved to a number reads any value just as a display number in its bytes would.
-  claim every number: Picture {
-    if @converts_to_number() and @sender.picture is some(from) and is_text_for(from, number) {
-      result == value.read_as(number, @sender.bytes)
-    }
+  claim if @converts_to_number()
+      and @sender.picture is some(Picture { usage: :text, digits, scale: 0, is_signed: false }) {
+    number = Picture { usage: :zoned, digits }
+    if value.read_as(number, @sender.bytes) returns fate { result == fate }
   }
 
   claim if @copies_bytes() {
@@ -97,6 +99,7 @@ fn Move.read(self, value: Value) -> Fate {
   }
 
   (from, _) = @conversion() else return value.clipped(@sender.bytes)
+  proof value.same_losses(@sieve(:reading), value, :read_by(from, @sender.bytes.start))
   value.read_as(from, @sender.bytes)
 }
 
@@ -390,12 +393,6 @@ pub spec fn Move.reads_as_number(self, value: Value) -> Bool {
 
 spec fn Move.converts_to_number(self) -> Bool {
   @sender.picture is not none and @receiver.picture is some(to) and to.usage is not :text
-}
-
-// Whether the pictures are X(n) and 9(n).
-spec fn is_text_for(text: Picture, number: Picture) -> Bool {
-  text == Picture { usage: :text, digits: number.digits }
-    and number == Picture { usage: :zoned, digits: text.digits }
 }
 
 // The part of the value that has a place in the picture.

@@ -182,7 +182,7 @@ test "a display number reads the digits beside a separate sign, and loses the si
 
 test "the digits beside a separate sign are cut and padded like a display number's" {
   wide = field("S9(9)")
-  expect moved(full("+9(5)"), field("9(3)", 3), wide)
+  expect moved(full("+9(5)"), field(each("9(3)", "X(3)"), 3), wide)
     == "reading leading_digits 2, reading sign 1, 9(3) at 0..9"
   expect moved(full("9(5)-"), field("S9(3)"), wide)
     == "reading trailing_digits 2, reading sign 1, 9(3) at 0..9"
@@ -192,14 +192,15 @@ test "the digits beside a separate sign are cut and padded like a display number
 test "a number whose separate sign is gone can be read by a longer field" {
   copy_front = Move { sender: group(0, 5), receiver: group(0, 5) }
   digits = copy_front.carry(full("9(5)-")).arrival else panic("the digits are left")
-  expect moved(digits, field("S9(6)"), field("S9(6)")) == "9(5)0 at 0..6"
+  expect moved(digits, field(each("S9(6)", "X(6)")), field("S9(6)")) == "9(5)0 at 0..6"
 }
 
 test "any other field garbles a number that has a separate sign" {
   wide = field("S9(9)")
-  expect moved(full("+9(5)"), field(each("9(6)", "S9(6)", "9(3)")), wide) == "reading garbled 1"
-  expect moved(full("9(5)-"), field(each("9(5)", "S9(5)"), 1), wide) == "reading garbled 1"
-  expect moved(full("+9(5)"), field(each("X(5)", "Z(4)9", "9(9) COMP-3", "9(9) COMP"), 1), wide)
+  expect moved(full("+9(5)"), field(each("9(6)", "S9(6)", "9(3)", "X(6)", "X(3)")), wide)
+    == "reading garbled 1"
+  expect moved(full("9(5)-"), field(each("9(5)", "S9(5)", "X(5)"), 1), wide) == "reading garbled 1"
+  expect moved(full("+9(5)"), field(each("Z(4)9", "9(9) COMP-3", "9(9) COMP"), 1), wide)
     == "reading garbled 1"
 }
 

@@ -149,7 +149,7 @@ fn point_position(picture: Picture, origin: Int) -> Int {
 // Whether a field with this picture, in these bytes, would find the value's digits there.
 fn Value.is_legible_to(self, reader: Picture, field: Span) -> Bool {
   match @picture.usage {
-    :text | :zoned => reader.usage is :text | :zoned
+    :text | :zoned => reader.usage is :zoned
 
     // The half byte that holds the sign mustn't be taken for a digit.
     :packed => reader.usage is :packed and (field.end <= @end() or @bytes.end < @end())
@@ -176,6 +176,7 @@ fn Value.is_legible_to(self, reader: Picture, field: Span) -> Bool {
 // Reads the value as a number, through a field that overlaps it. If the field's decimal point is
 // somewhere else, the digits change their places.
 pub fn Value.read_as(self, reader: Picture, field: Span) -> Fate {
+  require reader.usage is not :text
   claim @is_tally(result, :read_by(reader, field.start))
 
   // What's left is each digit that the field reads, in the place that the field gives it.
@@ -219,13 +220,12 @@ pub fn Value.read_as(self, reader: Picture, field: Span) -> Fate {
   }
 
   proof @tally_in(room, :read_by(reader, field.start))
-  number = if reader.usage is :text { Picture { ..reader, usage: :zoned } } else { reader }
 
   // A text has no sign of its own, but any of its characters may be a digit with a minus.
   gains_sign = @picture.usage is :text and reader.is_signed and @bytes.has(field.end - 1)
   left = @shape.kept_in(room).map(kept => {
     may_be_negative = kept.may_be_negative or gains_sign
-    Value(@area, field.start, number, Shape { places: kept.places.shifted(shift), may_be_negative })
+    Value(@area, field.start, reader, Shape { places: kept.places.shifted(shift), may_be_negative })
   })
 
   :cut(@shape.damage_in(room), left)
@@ -332,8 +332,8 @@ pub spec fn Value.is_read_by(self, place: Int, reader: Picture, start: Int) -> B
 
     :binary => place + @picture.scale < reader.digits
 
-    // Any field but a display number reads this whole, or else garbles it.
-    :edited(_) => reader.usage is not :zoned
+    // Any field but a text or a display number reads this whole, or else garbles it.
+    :edited(_) => reader.usage is not :text | :zoned
       or (@is_before(place, start + reader.digits) and not @is_before(place, start))
   }
 }
