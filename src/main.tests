@@ -25,10 +25,10 @@ fn explanations(lines: Str) -> List<Text> {
 }
 
 // Runs the tool on the file a.txt, and checks all that it prints.
-fn expect_report(extract: Str, exit_code: u8, report: Str) {
+fn expect_report(extract: Str, exit_code: u8, report: Str, arguments: Str = "a.txt") {
   with_tool(() => {
     scenarios.write_file("a.txt", "{extract}\n")
-    expect run_command("a.txt") == CommandResult { exit_code, stdout: "{report}\n" }
+    expect run_command(arguments) == CommandResult { exit_code, stdout: "{report}\n" }
   })
 }
 
@@ -444,6 +444,56 @@ test "a forgotten source is named, though another source reaches the move" with 
     expect run_command("--unchecked -", input: input + "SOURCE A PIC 9\n")
       == CommandResult { stdout: "0 losses found.\n" }
   })
+}
+
+test "rewriting a file doesn't hide that its name is misspelled" with scenarios {
+  extract = """
+    PROGRAM INTAKE
+    01 NEW PIC 9(12)
+    SOURCE NEW
+    WRITE NEW TO PAYMENT
+    PROGRAM POSTING
+    01 OLD PIC 9(10)
+    READ PAYMENTS INTO OLD
+    WRITE OLD TO PAYMENTS
+    """
+  report = """
+    NOT CHECKED (1)
+
+    a.txt:7  POSTING: READ PAYMENTS INTO OLD  the file is only rewritten, and the record has no source
+
+    0 losses found. 1 move not checked, for lack of a source (see --unchecked).
+    """
+  expect_report(extract, 4, report, "--unchecked a.txt")
+}
+
+test "a rewritten file needs a source in its record" with scenarios {
+  extract = """
+    01 REC
+    05 BAL PIC 9(12)
+    01 FEE PIC 999
+    01 O PIC 9(5)
+    01 RATE PIC 9(4)
+    01 LAST-RATE PIC 9(4)
+    SOURCE FEE
+    READ MASTER INTO REC
+    MOVE FEE TO BAL
+    WRITE REC TO MASTER
+    MOVE BAL TO O
+    SOURCE RATE
+    READ RATES INTO RATE
+    WRITE RATE TO RATES
+    READ RATES INTO LAST-RATE
+    """
+  report = """
+    NOT CHECKED (2)
+
+    a.txt:8   READ MASTER INTO REC  the file is only rewritten, and the record has no source
+    a.txt:11  MOVE BAL TO O         could lose part of BAL, which has no source
+
+    0 losses found. 2 moves not checked, for lack of a source (see --unchecked).
+    """
+  expect_report(extract, 4, report, "--unchecked a.txt")
 }
 
 test "input that can't be checked exits with 2, and gives no report" with scenarios {
