@@ -443,7 +443,25 @@ test "a buffer over a record hides no harm to a number" (seed: u64) {
   }
 }
 
-// Fills each field that no value reaches, in turn, and returns how often that leads to a loss.
+fn World.statements(self, verb: Str) -> List<Transfer> {
+  @transfers.filter(transfer => transfer.line.starts_with(verb))
+}
+
+fn World.is_only_rewritten(self) -> Bool {
+  @statements("WRITE").all(write => {
+    @statements("READ").any(read => read.to.area == write.from?.area)
+      and not @statements("SOURCE").any(source => source.to.area == write.from?.area)
+  })
+}
+
+// Whether the slot is read from the file, and that's only rewritten.
+fn World.is_unknown(self, slot: Slot) -> Bool {
+  to = @statements("READ")[0].to
+  @is_only_rewritten() and to.area == slot.area and (to.has(slot.start) or slot.has(to.start))
+}
+
+// Fills each field that no value reaches, or that's unknown, in turn, and returns how often that
+// leads to a loss.
 fn check_forgotten_sources(world: World) -> Int {
   lines = world.transfers.map(transfer => transfer.line)
   batch = batch_of([lines.join(";"), world.layout.join(";")])
@@ -456,7 +474,8 @@ fn check_forgotten_sources(world: World) -> Int {
     is_filled =
       reached.any(each => each.value.area == slot.area and each.value.bytes.overlaps(bytes))
     pic = slot.pic else continue
-    if is_filled or (slot.is_in_overlay() and not world.is_overlay_used()) { continue }
+    if is_filled and not world.is_unknown(slot) { continue }
+    if slot.is_in_overlay() and not world.is_overlay_used() { continue }
 
     // The model follows the value until each order of the moves has harmed it.
     var unharmed = Set.of([filled(slot.area, slot.start, pic)]), known = 0
@@ -491,6 +510,17 @@ test "enough of the random systems have a forgotten source that would be harmed"
       .filled_by(40, seed => check_forgotten_sources(random_world(u64(seed))))
       .count(losses => losses > 0)
     > 20
+}
+
+test "the read of a file that's only rewritten is listed, and its fields are tried" {
+  worlds = List.filled_by(300, seed => random_world(u64(seed))).filter(it => it.is_only_rewritten())
+  expect worlds.size > 20
+  for world in worlds {
+    lines = world.transfers.map(transfer => transfer.line)
+    batch = batch_of([lines.join(";"), world.layout.join(";")])
+    expect unchecked.find(batch, flow.reach(batch)).any(it => lines[it.step].starts_with("READ"))
+    _ = check_forgotten_sources(world)
+  }
 }
 
 test "the random systems have every kind of loss" {

@@ -149,10 +149,10 @@ pub fn find(batch: Batch, reached: [Reached]) -> List<Unchecked> {
     }
   }
 
-  // So is each read of a file that nothing writes, unless a source is in the bytes that it fills.
+  // So is each read of an unknown file, unless a source is in the bytes that it fills.
   claim every step in 0..batch.steps.size {
     Move { sender, receiver } = batch.steps[step].move
-    if batch.unwritten_files.has(sender.area)
+    if is_unknown_file(batch, sender.area)
         and not has_source(batch, receiver.area, receiver.bytes) {
       any each in result { each.step == step }
     }
@@ -221,10 +221,26 @@ spec fn is_forgotten_in(batch: Batch, reached: [Reached], element: Element, valu
     })
 }
 
-// Whether a file that nothing writes is read into these bytes, and no source says what they hold.
+// Whether the area is a file that nothing writes, or that's only rewritten.
+spec fn is_unknown_file(batch: Batch, area: Size) -> Bool {
+  batch.file_areas.values().has(area) and every step in batch.steps {
+    step.move.receiver.area != area or only_rewrites(batch, step.move.sender.area, area)
+  }
+}
+
+spec fn only_rewrites(batch: Batch, record: Size, file: Size) -> Bool {
+  has_step(batch, file, record)
+    and every source in batch.sources { not has_step(batch, source.area, record) }
+}
+
+spec fn has_step(batch: Batch, from: Size, to: Size) -> Bool {
+  any step in batch.steps { step.move.sender.area == from and step.move.receiver.area == to }
+}
+
+// Whether an unknown file is read into these bytes, and no source says what they hold.
 spec fn is_unknown_input(batch: Batch, area: Size, bytes: Span) -> Bool {
   is_read = any step in batch.steps {
-    stores_in(step.move, area, bytes) and batch.unwritten_files.has(step.move.sender.area)
+    stores_in(step.move, area, bytes) and is_unknown_file(batch, step.move.sender.area)
   }
 
   is_read and not has_source(batch, area, bytes)
