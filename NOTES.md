@@ -18,8 +18,8 @@
 6. The order in which the moves are listed doesn't change which losses are found.
 7. A line that the checker doesn't understand stops the run. It's never skipped.
 8. A forgotten source can't pass for a clean result: if no source reaches a field, or it has none
-   and is read from a file that nothing writes, the first move that would harm a value that fills it
-   is counted as not checked.
+   and is read from a file that nothing writes or that's only rewritten, the first move that would harm
+   a value that fills it is counted as not checked.
 9. A number that's read through a numeric field, or moved out of a text into a number, keeps its size,
    or has a finding, unless the layout has a field that reads it rightly.
 10. Exit code 0 means that no loss was found and no move went unchecked. With `--widen`, it also means
@@ -37,7 +37,7 @@
 ## Other rules
 - The programs are taken to be COBOL on an IBM mainframe, in the form that README.md gives.
 - Only what a `SOURCE` line names is traced. Once any of a field's bytes gets some source's value,
-  even a check digit, it's taken to get nothing else, apart from the unwritten files of rule 8.
+  even a check digit, it's taken to get nothing else, apart from the files of rule 8.
 - Reading part of a value through an overlay is a loss, even in a deliberate split.
 - A value that no move reads isn't lost, even if it has shifted wholly into a filler.
 - Each narrowing is reported once, for its worst value, by a shortest path. That's the largest value

@@ -101,6 +101,7 @@ fn reason_text(reason: Reason) -> Text {
   match reason {
     :no_source => "narrows, but no source reaches it"
     :no_writer => "nothing writes the file, and the record has no source"
+    :only_rewritten => "the file is only rewritten, and the record has no source"
     :unsourced(name) => "could lose part of {name}, which has no source"
   }
 }

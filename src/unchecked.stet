@@ -12,6 +12,7 @@ import ./value { Value }
 pub type Reason =
   | no_source        // the move narrows, and no source reaches it
   | no_writer        // it reads a file that nothing writes, into a record that has no source
+  | only_rewritten   // the same, for a file whose every WRITE only rewrites it
   | unsourced(Text)  // it would harm the value of this field, which has no source
 
 pub data Unchecked { step: Size, reason: Reason }
@@ -103,6 +104,57 @@ fn sourced_bytes(batch: Batch) -> List<List<Span>> {
   bytes_stored_from(batch, Set.of(batch.sources.map(source => source.area)))
 }
 
+// Each file, with each record that it's read into and that has no source.
+fn reads_without_source(batch: Batch, files: Set<Size>) -> Set<(Size, Size)> {
+  claim every file in files {
+    every record: Size {
+      result.has((file, record)) == only_rewrites(batch, record, file)
+    }
+  }
+
+  sourced = sourced_bytes(batch)
+  prove every record in 0..sourced.size {
+    sourced[record].is_empty()
+      == every source in batch.sources { not has_step(batch, source.area, record) }
+  }
+
+  var reads = Set<(Size, Size)>()
+  for at, step in batch.steps {
+    invariant every pair in reads { only_rewrites(batch, pair.1, pair.0) }
+    invariant every done in batch.steps[..at] {
+      (from, to) = (done.move.sender.area, done.move.receiver.area)
+      if files.has(from) and only_rewrites(batch, to, from) { reads.has((from, to)) }
+    }
+
+    (file, record) = (step.move.sender.area, step.move.receiver.area)
+    if files.has(file) and sourced[record].is_empty() { reads.add((file, record)) }
+  }
+
+  reads
+}
+
+// The files that nothing writes, or that are only written back from such a record.
+fn unknown_files(batch: Batch) -> Set<Size> {
+  claim every area: Size { result.has(area) == is_unknown_file(batch, area) }
+
+  files = Set.of(batch.file_areas.values())
+  reads = reads_without_source(batch, files)
+  var unknown = copy files
+  for at, step in batch.steps {
+    invariant every area: Size {
+      unknown.has(area)
+        == (files.has(area) and every done in batch.steps[..at] {
+          done.move.receiver.area != area or reads.has((area, done.move.sender.area))
+        })
+    }
+
+    Move { sender, receiver } = step.move
+    if not reads.has((receiver.area, sender.area)) { unknown.swap_remove(receiver.area) }
+  }
+
+  unknown
+}
+
 fn any_overlaps(spans: [Span], bytes: Span) -> Bool { spans.any(span => span.overlaps(bytes)) }
 
 fn try_unsourced_fields(batch: Batch, reached: [Reached], steps: StepIndex) -> Trial {
@@ -113,7 +165,7 @@ fn try_unsourced_fields(batch: Batch, reached: [Reached], steps: StepIndex) -> T
   }
 
   filled = bytes_by_area(batch, reached)
-  unknown = bytes_stored_from(batch, batch.unwritten_files)
+  unknown = bytes_stored_from(batch, unknown_files(batch))
   sourced = sourced_bytes(batch)
   var trial = Trial {}
   for area in 0..batch.areas.size {
@@ -167,14 +219,23 @@ pub fn find(batch: Batch, reached: [Reached]) -> List<Unchecked> {
   }
 
   sourced = sourced_bytes(batch)
+  unknown = unknown_files(batch)
   trial = try_unsourced_fields(batch, reached, steps)
 
   var unchecked = List<Unchecked>()
   for step, each in batch.steps {
+    invariant every done in 0..step {
+      Move { sender: file, receiver: record } = batch.steps[done].move
+      if unknown.has(file.area) and not has_source(batch, record.area, record.bytes) {
+        any listed in unchecked { listed.step == done }
+      }
+    }
+
     Move { sender, receiver } = each.move
-    if batch.unwritten_files.has(sender.area)
-        and not any_overlaps(sourced[receiver.area], receiver.bytes) {
-      unchecked.push(Unchecked { step, reason: :no_writer })
+    if unknown.has(sender.area) and not any_overlaps(sourced[receiver.area], receiver.bytes) {
+      is_written = not batch.unwritten_files.has(sender.area)
+      reason: Reason = if is_written { :only_rewritten } else { :no_writer }
+      unchecked.push(Unchecked { step, reason })
     } else if not is_reached[step] and narrows(each.move) {
       unchecked.push(Unchecked { step, reason: :no_source })
     } else if trial.harmful.get(step) is some(name) {
@@ -234,7 +295,9 @@ spec fn only_rewrites(batch: Batch, record: Size, file: Size) -> Bool {
 }
 
 spec fn has_step(batch: Batch, from: Size, to: Size) -> Bool {
-  any step in batch.steps { step.move.sender.area == from and step.move.receiver.area == to }
+  any step in batch.steps {
+    step.move.sender.area == from and step.move.receiver.area == to
+  }
 }
 
 // Whether an unknown file is read into these bytes, and no source says what they hold.

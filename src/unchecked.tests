@@ -6,6 +6,7 @@ fn unchecked_in(inputs: [Str]) -> List<Text> {
     reason = match each.reason {
       :no_source => "no_source"
       :no_writer => "no_writer"
+      :only_rewritten => "only_rewritten"
       :unsourced(name) => "{name} is unsourced"
     }
 
@@ -30,6 +31,34 @@ test "a file that nothing writes needs a source in the record that it's read int
     == ["READ F INTO R: no_writer"]
   expect unchecked_in([fields, read, each("SOURCE A", "WRITE G TO F", "01 X PIC X; WRITE X TO F")])
     == []
+}
+
+const rewriter = "01 R; 05 A PIC 99; 05 B PIC 99; 01 V REDEFINES R; 05 C PIC 99; 05 D PIC 99;"
+  + "77 W PIC 99; READ F INTO A"
+
+test "a file is only rewritten from any part of its record, or of an overlay" {
+  write =
+    "WRITE {each("A", "B", "C", "D")} TO F; {each("", "MOVE ZERO TO R", "SOURCE W; MOVE W TO A")}"
+  expect unchecked_in([rewriter, write]) == ["READ F INTO A: only_rewritten"]
+}
+
+test "a source anywhere in the record, or one other writer, does more than rewrite a file" {
+  more = each(
+    "SOURCE A",
+    "SOURCE B PIC 9",
+    "SOURCE D",
+    "WRITE W TO F",
+    "READ G INTO W; SOURCE W; WRITE W TO F",
+  )
+  expect unchecked_in([rewriter, "WRITE A TO F", more]) == []
+}
+
+test "each reader of a file that's only rewritten needs a source" {
+  other = "PROGRAM OTHER; 01 N PIC 99; READ F INTO N"
+  expect unchecked_in([rewriter, "WRITE A TO F", other + each("", "; WRITE N TO F")])
+    == ["READ F INTO A: only_rewritten", "READ F INTO N: only_rewritten"]
+  expect unchecked_in([rewriter, "WRITE A TO F", other + "; SOURCE N"])
+    == ["READ F INTO A: only_rewritten"]
 }
 
 test "a small source doesn't vouch for a field that has none" {
