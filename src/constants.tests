@@ -285,3 +285,30 @@ test "part of a number may be cleared if the layout has a field for all of it" w
       == CommandResult { stdout: "0 losses found.\n" }
   })
 }
+
+test "clearing an overlay doesn't hide a misreading" with scenarios {
+  extract = """
+    01 W PIC S9(7)V9(4)
+    01 OLD
+    05 A PIC S9(9)V99
+    01 NEW REDEFINES OLD
+    05 B PIC S9(7)V9(4)
+    01 O PIC S9(9)V99
+    SOURCE W
+    MOVE W TO OLD
+    MOVE A TO O
+    MOVE SPACES TO NEW
+    """
+  report = """
+    MISREAD VALUES (1)
+
+    a.txt:9  MOVE A TO O
+      Reads S9(7)V9(4) as 100 times too large, because A is S9(9)V99, at bytes 1-11.
+        a.txt:7  SOURCE W       S9(7)V9(4) in W
+        a.txt:8  MOVE W TO OLD  S9(7)V9(4) in A, bytes 1-11 of OLD
+        a.txt:9  MOVE A TO O    <- lost here
+
+    1 loss found.
+    """
+  expect_report("a.txt", extract, 1, report)
+}
