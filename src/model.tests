@@ -195,14 +195,21 @@ fn World.is_overlay_used(self) -> Bool {
   @transfers.any(each => each.from?.is_in_overlay() == true or each.to.is_in_overlay())
 }
 
-// Whether a numeric field that's in use takes just the number's bytes, and has a match for each of
-// its digits.
+// Whether the slot is outside the overlay, or something other than a constant's move names that.
+fn World.can_excuse(self, slot: Slot) -> Bool {
+  not slot.is_in_overlay() or @transfers.any(each => {
+    each.from is some(from) and (from.is_in_overlay() or each.to.is_in_overlay())
+  })
+}
+
+// Whether a numeric field that can excuse takes just the number's bytes, and has a match for each
+// of its digits.
 fn World.has_own_field(self, held: Held, matches: fn(Digit, Digit) -> Bool) -> Bool {
   @slots.any(slot => {
     pic = slot.pic else return false
     view = filled(slot.area, slot.start, pic)
     pic.format is not :text
-      and (@is_overlay_used() or not slot.is_in_overlay())
+      and @can_excuse(slot)
       and (view.area, view.bytes) == (held.area, held.bytes)
       and held.is_legible_to(view)
       and held.digits.all(digit => view.digits.any(other => matches(digit, other)))
@@ -240,11 +247,10 @@ fn World.store_over(self, edit harms: List<Harm>, to: Slot, held: Held) {
   if to.area != held.area or to.has_all(held) { return }
   for slot in @slots {
     pic = slot.pic else continue
-    is_in_use = @is_overlay_used() or not slot.is_in_overlay()
     is_buffer = pic.format is :text
       and held.format is not :text
       and filled(slot.area, slot.start, pic).bytes != held.bytes
-    if is_in_use and slot.has_all(held) and not is_buffer { return }
+    if @can_excuse(slot) and slot.has_all(held) and not is_buffer { return }
   }
 
   keeps_sign = held.sign_at is some(at) and not to.has(at / 2)
@@ -399,26 +405,30 @@ test "the findings and their paths are the model's, in any order of the moves" (
   }
 }
 
-// Each overlay fits some value exactly, since no other would be taken for that value's field.
+// Overlays named FIT0, FIT1 and so on. Each fits some value exactly, since no other would be taken
+// for that value's field.
+fn fitting_overlays(reached: [flow.Reached]) -> List<Text> {
+  var overlays = List<Text>()
+  for each in reached {
+    Value { area, bytes, picture, .. } = each.value
+    if area > 2 { continue }
+
+    filler = if bytes.start == 0 { "" } else { "05 PIC X({bytes.start})" }
+    for spelled in [picture.notation(), "X({bytes.size()})"] {
+      overlays.push("01 FIT{overlays.size} REDEFINES R{area}; {filler}; 05 WHOLE PIC {spelled}")
+    }
+  }
+
+  overlays
+}
+
 test "overlays that no statement uses change nothing" (seed: u64) {
   for offset in 0..10 {
     world = random_world(seed +% u64(offset))
     lines = world.transfers.map(transfer => transfer.line).join(";")
     plain = batch_of([lines, world.layout.join(";")])
     reached = flow.reach(plain)
-
-    var layout = copy world.layout
-    for each in reached {
-      Value { area, bytes, picture, .. } = each.value
-      if area > 2 { continue }
-
-      filler = if bytes.start == 0 { "" } else { "05 PIC X({bytes.start})" }
-      for spelled in [picture.notation(), "X({bytes.size()})"] {
-        layout.push("01 UNUSED REDEFINES R{area}; {filler}; 05 WHOLE PIC {spelled}")
-      }
-    }
-
-    overlaid = batch_of([lines, layout.join(";")])
+    overlaid = batch_of([lines, (world.layout + fitting_overlays(reached)).join(";")])
     expect findings.find(overlaid, flow.reach(overlaid)) == findings.find(plain, reached)
   }
 }
@@ -552,4 +562,32 @@ test "with moves that clear fields, the findings and unchecked moves are the mod
 test "enough of the random systems clear part of a value" {
   losses = List.filled_by(100, seed => cleared_world(u64(seed)).losses().keys()).join([])
   expect losses.count(loss => loss.0.starts_with("MOVE ZERO")) > 20
+}
+
+// Each finding, and each move that isn't checked, with the number of its step.
+fn warnings(lines: [Text]) -> Set<Text> {
+  batch = batch_of([lines.join(";")])
+  reached = flow.reach(batch)
+  losses = findings.find(batch, reached).map(it => {
+    "{it.step}: {it.loss.stage.name} {it.loss.kind.name} {it.loss.count} at {it.loss.value.bytes}"
+  })
+
+  Set.of(losses + unchecked.find(batch, reached).map(it => "{it.step}: not checked"))
+}
+
+test "adding moves of constants hides no loss, and no move that isn't checked" (seed: u64) {
+  var rng = random.new(~seed)
+  for offset in 0..5 {
+    world = random_world(seed +% u64(offset))
+    sourced = world.layout + world.transfers.map(transfer => transfer.line)
+    overlays = fitting_overlays(flow.reach(batch_of([sourced.join(";")])))
+    names = world.slots.map(slot => slot.name) + List.filled_by(overlays.size, at => "FIT{at}")
+    clearing = names.filter(_ => rng.below(3) > 0).map(name => "MOVE SPACES TO {name}")
+
+    // Without the sources, many of the losses are moves that aren't checked.
+    for lines in [sourced, sourced.filter(line => not line.starts_with("SOURCE"))] {
+      hidden = warnings(lines + overlays).difference(warnings(lines + overlays + clearing))
+      expect hidden.keys() == []
+    }
+  }
 }
