@@ -33,6 +33,7 @@
 15. A constant is never chopped, garbled or misread. With `--widen`, it makes nothing grow, and lines
     nothing up.
 16. A word that names a field or a group of its program is never taken for a constant.
+17. Adding a move of a constant never hides a loss or a move that's not checked.
 
 ## Other rules
 - The programs are taken to be COBOL on an IBM mainframe, in the form that README.md gives.
@@ -60,8 +61,8 @@
   that number's bytes and reads all of its digits. If it hasn't, the layout is out of step with the
   data, and the number counts as lost. A text buffer isn't such a field, but one with the wrong point
   is. A move that gets none of a number's digits doesn't read that number, so rule 9 doesn't apply.
-- An overlay is ignored, apart from its length, unless a statement names it or something in it. A move
-  that clears it is such a statement.
+- An overlay is ignored, apart from its length, unless a statement names it or something in it. If only
+  moves of constants do, it doesn't even excuse clearing part of one of its own fields.
 - A constant can only be a `MOVE`'s sender, and takes no `OF`. If several of a program's fields have a
   constant's name, the word needs `OF`, like any other. A file or a program of that name doesn't count.
 - Record types that share a file, or overlay one another, are all assumed to reach every reader.

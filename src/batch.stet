@@ -1,6 +1,6 @@
 // The whole batch system, with every name resolved to bytes and every statement to moves.
 import ./extract { Extract, Listed }
-import ./layout { Area, Item, Layout, Run }
+import ./layout { Area, Item, Layout, Run, Use }
 import ./move { Field, Move }
 import ./picture { Picture }
 import ./span { Span }
@@ -94,8 +94,9 @@ fn Builder.add_statement(edit self, edit records: Layout, program: Str, listed: 
     }
     :move(sender, receivers) => {
       from = @sender(edit records, sender, context)
+      use: Use = if is_constant(records, sender) { :clearing } else { :values }
       for receiver in receivers {
-        to = operand(edit records, receiver, context)
+        to = operand(edit records, receiver, context, use)
         @add_step(context, "MOVE {from.name} TO {to.name}", from, to)
       }
     }
@@ -112,8 +113,18 @@ fn Builder.add_statement(edit self, edit records: Layout, program: Str, listed: 
   }
 }
 
-fn operand(edit records: Layout, reference: Reference, context: Context) -> Operand {
-  Operand { field: records.find(reference, context.location).field, name: reference.notation() }
+fn operand(
+  edit records: Layout,
+  reference: Reference,
+  context: Context,
+  use: Use = :values,
+) -> Operand {
+  item = records.find(reference, context.location, use)
+  Operand { field: item.field, name: reference.notation() }
+}
+
+fn is_constant(records: Layout, reference: Reference) -> Bool {
+  reference.spells_constant() and not records.has_name(reference.name)
 }
 
 // A constant has an area of its own, and no bytes. So its move sends nothing and lines nothing up,
@@ -133,9 +144,7 @@ fn Builder.sender(
       and every _, area in @file_areas { area != result.field.area }
   }
 
-  if not reference.spells_constant() or records.has_name(reference.name) {
-    return operand(edit records, reference, context)
-  }
+  if not is_constant(records, reference) { return operand(edit records, reference, context) }
 
   name = reference.name
   Operand {

@@ -279,3 +279,26 @@ test "of two numbers that are misread at one byte, the one that's further out is
   expect harms([extract, each("MOVE A TO R; MOVE TAIL TO R", "MOVE TAIL TO R; MOVE A TO R")])
     == ["misread 3"]
 }
+
+test "an overlay excuses nothing until more than a constant's move names it" {
+  (extract, loss) = each(
+    ("{widened} 01 R; {old_fields}", "leading_digits 2"),
+    (
+      "{widened} 01 R; 05 REF PIC 9(10)V99; 01 FINE PIC 9(12)V99".replace("TO W", "TO FINE"),
+      "misread 2",
+    ),
+    ("{updated} 01 R; 05 REF PIC 9(10); 05 STATE PIC XX", "trailing_digits 2"),
+  )
+  overlaid = "{extract}; 01 V REDEFINES R; 05 N PIC 9(12); 05 SPARE PIC X"
+  clearing = "MOVE {each("ZERO", "0")} TO {each("V", "N", "SPARE")}"
+  expect harms(["{overlaid}; {clearing}"]) == [loss]
+
+  use = each("WRITE SPARE TO H", "SOURCE SPARE", "01 SPACE PIC X; MOVE SPACE TO SPARE")
+  expect harms(["{overlaid}; {each("{clearing}; {use}", "{use}; {clearing}")}"]) == []
+}
+
+test "using an overlay doesn't let one that's only cleared inside it excuse anything" {
+  layout = "01 R; 05 REF PIC 9(10); 05 STATE PIC XX;"
+    + "01 V REDEFINES R; 05 BUF PIC X(13); 05 N REDEFINES BUF PIC 9(12)"
+  expect harms(["{updated} {layout}; WRITE V TO H; MOVE ZERO TO N"]) == ["trailing_digits 2"]
+}

@@ -13,9 +13,14 @@ pub data Link { from: Size, step: Size }
 // A source's own value has no link.
 pub data Reached { value: Value, link: Link? }
 
-// Whether the layout has a numeric field, outside any unused overlay, for all of the number.
+// Whether the value's record has such a field, outside any overlay that's unused or only cleared.
+fn has_excuse(batch: Batch, value: Value, is_suitable: fn(Element) -> Bool) -> Bool {
+  batch.areas[value.area].elements.any(element => element.can_excuse and is_suitable(element))
+}
+
+// Whether the layout has a numeric field for all of the number.
 fn has_own_field(batch: Batch, value: Value) -> Bool {
-  batch.areas[value.area].elements.any(element => value.belongs_in(element.picture, element.bytes))
+  has_excuse(batch, value, element => value.belongs_in(element.picture, element.bytes))
 }
 
 // Whether the move sends any of the value. A field that holds only a number's padding zeros is a
@@ -35,7 +40,7 @@ spec fn is_followed(batch: Batch, move: Move, value: Value) -> Bool {
   is_excused = value.is_padding(sent)
     and value.area < batch.areas.size
     and any element in batch.areas[value.area].elements {
-      value.is_own_field(element.picture, element.bytes)
+      element.can_excuse and value.is_own_field(element.picture, element.bytes)
     }
 
   move.sender.area == value.area
@@ -58,17 +63,18 @@ fn overwrites(batch: Batch, move: Move, value: Value) -> Bool {
   move.receiver.area == value.area
     and move.receiver.bytes.overlaps(value.bytes)
     and not value.is_within(move.receiver.bytes)
-    and not batch.areas[value.area].elements.any(element => is_field_for(element, value))
+    and not has_excuse(batch, value, element => is_field_for(element, value))
 }
 
 spec fn is_overwritten(batch: Batch, move: Move, value: Value) -> Bool {
   stored = move.receiver.bytes
   has_field = value.area < batch.areas.size and any element in batch.areas[value.area].elements {
-    if element.picture.usage is :text and value.picture.usage is not :text {
-      element.bytes == value.bytes
-    } else {
-      value.lies_within(element.bytes.start, element.bytes.end)
-    }
+    element.can_excuse
+      and if element.picture.usage is :text and value.picture.usage is not :text {
+        element.bytes == value.bytes
+      } else {
+        value.lies_within(element.bytes.start, element.bytes.end)
+      }
   }
 
   move.receiver.area == value.area
@@ -91,8 +97,8 @@ fn misreading(batch: Batch, move: Move, value: Value) -> Loss? {
   if not sends(batch, move, value) { return none }
 
   shift = move.misplacement(value)
-  elements = batch.areas[value.area].elements
-  if shift == 0 or elements.any(each => value.is_read_rightly_by(each.picture, each.bytes)) {
+  if shift == 0
+      or has_excuse(batch, value, each => value.is_read_rightly_by(each.picture, each.bytes)) {
     return none
   }
 
@@ -101,7 +107,7 @@ fn misreading(batch: Batch, move: Move, value: Value) -> Loss? {
 
 spec fn has_right_field(batch: Batch, value: Value) -> Bool {
   value.area < batch.areas.size and any element in batch.areas[value.area].elements {
-    value.is_right_field(element.picture, element.bytes)
+    element.can_excuse and value.is_right_field(element.picture, element.bytes)
   }
 }
 

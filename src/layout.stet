@@ -12,8 +12,13 @@ pub data Area { name: Text, elements: List<Element> = [] }
 // Some consecutive bytes of an area.
 pub data Run { area: Size, bytes: Span }
 
-// A named elementary field of an area.
-pub data Element { name: Text, bytes: Span, picture: Picture }
+// What a program does with a field or an overlay.
+pub type Use =
+  | clearing  // it only moves constants there, which doesn't show that it knows where a value is
+  | values
+
+// A named elementary field of an area. One in an overlay that's only cleared can't excuse a loss.
+pub data Element { name: Text, bytes: Span, picture: Picture, can_excuse: Bool }
 
 pub data Declaration { entry: Entry, location: Location }
 
@@ -34,7 +39,7 @@ pub data Item {
 pub type Layout {
   items: List<Item>,
   by_name: Map<Text, List<Size>>,
-  used_overlays: Set<Size> = Set(),
+  used_overlays: Map<Size, Use> = Map(),
 }
 
 // Makes an item of each declaration, and adds an area for each record that doesn't redefine
@@ -244,11 +249,19 @@ fn Layout.index_of(self, reference: Reference, location: Location) -> Size {
 pub fn Layout.has_name(self, name: Str) -> Bool { @by_name.has(name) }
 
 // The item that a statement names. Any overlay that it's in is then in use.
-pub fn Layout.find(edit self, reference: Reference, location: Location) -> Item {
+pub fn Layout.find(
+  edit self,
+  reference: Reference,
+  location: Location,
+  use: Use = :values,
+) -> Item {
   found = @index_of(reference, location)
   var next: Size? = found
   while next is some(index) {
-    if @items[index].is_overlay { @used_overlays.add(index) }
+    if @items[index].is_overlay and @used_overlays.get(index) != Use.values {
+      @used_overlays[index] = use
+    }
+
     next = @items[index].parent
   }
 
@@ -277,12 +290,17 @@ pub fn Layout.runs(self) -> List<Run> {
 // program's statements have found their fields.
 pub fn Layout.list_elements(self, edit areas: List<Area>) {
   for index, item in @items {
-    is_in_use = if item.is_overlay { @used_overlays.has(index) } else { item.parent is none }
-    if not is_in_use { continue }
+    if not item.is_overlay and item.parent is not none { continue }
 
+    use = if item.is_overlay { @used_overlays.get(index) else continue } else { Use.values }
     areas[item.field.area].elements.append(@elements(item).map(element => {
       picture = element.field.picture else panic("an elementary field has a picture")
-      Element { name: element.name, bytes: element.field.bytes, picture }
+      Element {
+        name: element.name,
+        bytes: element.field.bytes,
+        picture,
+        can_excuse: use is :values,
+      }
     }))
   }
 }
