@@ -370,6 +370,72 @@ test "those digits come through a text field unharmed if they fit" with scenario
   })
 }
 
+test "a floating sign is lost where its minus can be, and nowhere else" with scenarios {
+  extract = """
+    01 AMT PIC -(9)9
+    01 REC
+    05 HEAD PIC X(5)
+    05 GAP PIC X
+    05 FLAG PIC X
+    05 FILLER PIC X(3)
+    SOURCE AMT PIC S9(3)
+    MOVE AMT TO REC
+    MOVE SPACES TO HEAD
+    MOVE SPACE TO GAP
+    MOVE SPACE TO FLAG
+    """
+  report = """
+    SIGNS (1)
+
+    a.txt:11  MOVE SPACE TO FLAG
+      Loses the sign of S9(3) edited, because FLAG is stored over it, at byte 7.
+        a.txt:7   SOURCE AMT PIC S9(3)  S9(3) edited in AMT
+        a.txt:8   MOVE AMT TO REC       S9(3) edited in bytes 1-10 of REC
+        a.txt:11  MOVE SPACE TO FLAG    <- lost here
+
+    1 loss found.
+    """
+  expect_report(extract, 1, report)
+}
+
+test "a sign is lost if it's read as another kind of sign" with scenarios {
+  extract = """
+    01 AMT PIC -(7)9
+    01 REC
+    05 IN-AMT PIC +9(7)
+    01 FEE PIC 9(5)B-
+    01 ROW
+    05 IN-FEE PIC 9(5)CR
+    01 OUT PIC S9(7)
+    SOURCE AMT
+    SOURCE FEE
+    MOVE AMT TO REC
+    MOVE IN-AMT TO OUT
+    MOVE FEE TO ROW
+    MOVE IN-FEE TO OUT
+    MOVE AMT TO OUT
+    MOVE FEE TO OUT
+    """
+  report = """
+    SIGNS (2)
+
+    a.txt:11  MOVE IN-AMT TO OUT
+      Loses the sign of S9(7) edited, because IN-AMT is +9(7), at bytes 1-8.
+        a.txt:8   SOURCE AMT          S9(7) edited in AMT
+        a.txt:10  MOVE AMT TO REC     S9(7) edited in IN-AMT, bytes 1-8 of REC
+        a.txt:11  MOVE IN-AMT TO OUT  <- lost here
+
+    a.txt:13  MOVE IN-FEE TO OUT
+      Loses the sign of S9(5) edited, because IN-FEE is 9(5)CR, at bytes 1-7.
+        a.txt:9   SOURCE FEE          S9(5) edited in FEE
+        a.txt:12  MOVE FEE TO ROW     S9(5) edited in IN-FEE, bytes 1-7 of ROW
+        a.txt:13  MOVE IN-FEE TO OUT  <- lost here
+
+    2 losses found.
+    """
+  expect_report(extract, 1, report)
+}
+
 test "a printed amount is described by its digits" with scenarios {
   with_tool(() => {
     expect explanations("01 A PIC ZZ9.9; 01 B PIC Z9.9; SOURCE A; MOVE A TO B")
