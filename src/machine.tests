@@ -3,6 +3,7 @@
 import random
 import ./move { Field, Move }
 import ./picture { Picture, Usage }
+import ./shape { Shape }
 import ./span { Span }
 import ./value { Value }
 
@@ -129,4 +130,79 @@ test "a number that's chopped is harmed, even if luck brings its digits back" {
 test "enough of the random chains lose nothing" {
   var rng = random.new(1)
   expect List.filled_by(2000, _ => try_chain(edit rng)).count(is_whole => is_whole) > 40
+}
+
+// Prints minus this many units of the last digit, by a picture that has a - and no counts.
+fn printed(units: Int, symbols: Str) -> Text {
+  digits = units.zero_pad(symbols.count("9") + symbols.count("-") - 1)
+  is_floating = symbols.count("-") > 1
+  var line = "", next = 0, is_shown = false
+  for at, symbol in symbols.bytes {
+    if symbol is '9' | '.' | 'V' { is_shown = true }
+    if at == symbols.find('-') {
+      line.add(if is_floating { " " } else { "-" })
+    } else if symbol is '9' | '-' {
+      if digits[next] != '0' { is_shown = true }
+      line.add(if is_shown { digits[next..next + 1] } else { " " })
+      next += 1
+    } else if symbol != 'V' {
+      line.add(if is_shown { symbols[at..at + 1] } else { " " })
+    }
+  }
+
+  if is_floating { "-{line.trim_start()}".pad_start(line.size) } else { line }
+}
+
+test printed {
+  123, "---------9" => "      -123"
+  123, "--,--9"     => "  -123"
+  1234, "--,--9"    => "-1,234"
+  5, "---.--"       => "  -.05"
+  5, "-999"         => "-005"
+  5, "9V99-"        => "005-"
+}
+
+fn random_symbols(edit rng: random.Rng) -> Text {
+  var symbols = "-"
+  for _ in 0..rng.below(5) {
+    symbols.add(if rng.below(3) == 0 { ",-" } else { "-" })
+  }
+
+  for _ in 0..rng.below(3) {
+    symbols.add(if rng.below(3) == 0 { ",9" } else { "9" })
+  }
+
+  if symbols == "-" { return "9,999-" }
+
+  decimal = if symbols.ends_with("-") and rng.below(2) == 0 { "-" } else { "9" }
+  symbols + ["", ".{decimal}{decimal}", "V{decimal}{decimal}"][rng.below(3)]
+}
+
+fn group_at(area: Size, start: Int, end: Int) -> Field {
+  Field { area, bytes: Span { start, end }, picture: none }
+}
+
+fn loses_sign(losses: [move.Loss]) -> Bool { losses.any(loss => loss.kind is :sign) }
+
+test "a printed sign is lost just when a real number's minus is cut off or stored over" (
+  seed: u64,
+) {
+  var rng = random.new(seed)
+  for _ in 0..100 {
+    symbols = random_symbols(edit rng)
+    edited = picture.parse(symbols.replace("-", if rng.below(2) == 0 { "+" } else { "-" }))
+    (size, low) = (edited.byte_count(), rng.below(edited.digits))
+    count = 1 + rng.below(edited.digits - low)
+    places = Span { start: low, end: low + count }.shifted(-edited.scale)
+    value = Value(0, 0, edited, Shape { places, may_be_negative: true })
+    lines = List.filled_by(count, more => printed(10.pow(low + more), symbols))
+
+    start = rng.below(size)
+    end = start + 1 + rng.below(size - start)
+    (part, other) = (group_at(0, start, end), group_at(1, 0, record_size))
+    inside = lines.count(line => line[start..end].has('-'))
+    expect loses_sign(Move { sender: other, receiver: part }.overwrite(value)) == (inside > 0)
+    expect loses_sign(Move { sender: part, receiver: other }.carry(value).losses)
+      == (inside < count)
+  }
 }

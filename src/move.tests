@@ -173,6 +173,27 @@ test "a printed amount is garbled by a picture with its digits elsewhere" {
     == "9(3)V99 at 0..5"
 }
 
+// Reads a full value through another picture that has its five digits in the same bytes.
+fn expect_sign(printed: Str, reader: Str, is_kept: Bool) {
+  expect moved(full(printed), field(reader), field("S9(5)"))
+    == if is_kept { "S9(5) at 0..5" } else { "reading sign 1, 9(5) at 0..5" }
+}
+
+test "a minus, a CR and a DB are each only read as themselves" {
+  signs: [(Str, Str); 4] = [("B-", "minus"), ("B+", "minus"), ("CR", "credit"), ("DB", "debit")]
+  (ours, theirs) = (signs[each(0..4)], signs[each(0..4)])
+  expect_sign("9(5){ours.0}", "{each("9(5)", "Z(4)9")}{theirs.0}", ours.1 == theirs.1)
+}
+
+test "a fixed sign can't read a floating one, but a floating one reads either" {
+  floating = each("-(5)9", "+(5)9", "-(6)", "--9(4)")
+  fixed = each("-9(5)", "+9(5)", "-Z(4)9")
+  expect_sign(floating, fixed, false)
+  expect_sign(floating, "+(6)", true)
+  expect_sign(fixed, floating, true)
+  expect_sign(fixed, each("+9(5)", "+*(5)"), true)
+}
+
 test "a display number reads the digits beside a separate sign, and loses the sign" {
   (sign, digits) = (each("+", "-"), each("9(5)", "99999", "9(5)V", "9(3)V99", "V9(5)"))
   (value, start) = each((full("{sign}{digits}"), 1), (full("{digits}{sign}"), 0))
