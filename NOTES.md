@@ -74,6 +74,9 @@
   unedited display number that doesn't take the sign's byte reads its digits as a display number's,
   and loses the sign, even if it's signed itself. So does a text that's moved to a number. Once that
   byte has been cut off, no field takes it.
+- A sign floats if the picture has two or more `+` or `-` before its first 9 or point, as `-,--9` and
+  `$--9` have. Its minus can take a comma's byte, and a `V` stops it as a point does. A floating sign
+  reads a fixed one without loss. Once a cut may have lost the minus, what's left has no sign.
 - A binary field has 2, 4 or 8 bytes, and holds no more digits than its picture. Reading a wider
   number through it loses leading digits if its bytes hold the number, and otherwise garbles it.
 - An overlay that's longer than what it redefines pushes the later fields along.

@@ -254,9 +254,7 @@ pub fn Move.overwrite(self, value: Value) -> List<Loss> {
     has_kind(result, :leading_digits) == (value.lost_leading(sieve) > 0)
       and has_kind(result, :trailing_digits) == (value.lost_trailing(sieve) > 0)
       and has_kind(result, :decimal_places) == (value.lost_decimals(sieve) > 0)
-      and has_kind(result, :sign)
-        == (value.shape.may_be_negative
-          and @receiver.bytes.has(value.origin + value.picture.sign_byte()))
+      and has_kind(result, :sign) == value.may_have_minus_in(@receiver.bytes)
   }
 
   var losses = List<Loss>()

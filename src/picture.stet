@@ -15,13 +15,21 @@ pub type Usage =
   | binary        // a big-endian integer of 2, 4 or 8 bytes
   | edited(Mask)  // printed, with commas, a point or a sign among the digits
 
+// How an edited picture prints its sign, if it has one.
+pub type SignStyle =
+  | fixed                        // a + or a - that stays in its byte
+  | separate                     // such a sign, just before or after a display number's digits
+  | floating(last_byte: Length)  // a + or a - just before the first digit or point that's shown
+  | credit                       // CR
+  | debit                        // DB
+
 // Where an edited picture puts its digits and its sign.
 pub data Mask {
   spelling: Text,
   byte_count: Int,
   digit_bytes: List<Span>,
-  sign_byte: Int?,
-  has_separate_sign: Bool,  // it's just a display number's digits, with a sign before or after them
+  sign_byte: Int?,  // for a floating sign, the first that it can be in
+  sign_style: SignStyle,
 }
 
 // `digits` counts the characters of a text. The last `scale` of them are decimal places.
@@ -39,7 +47,11 @@ fn Mask.is_for(self, digits: Length) -> Bool {
   @digit_bytes.all(span => 0 <= span.start < span.end <= @byte_count)
     and @digit_bytes.sum(span => span.end - span.start) == digits
     and 0 <= (@sign_byte else 0) < @byte_count
-    and (not @has_separate_sign or @is_sign_beside(digits))
+    and match @sign_style {
+      :separate => @is_sign_beside(digits)
+      :floating(last_byte) => last_byte < @byte_count
+      :fixed | :credit | :debit => true
+    }
 }
 
 // Whether the mask is one run of this many digits, and a sign at one end.
@@ -102,6 +114,16 @@ fn is_separately_signed(runs: [Run]) -> Bool {
     and (runs[0].symbol is '+' | '-' or runs[runs.size - 1].symbol is '+' | '-')
 }
 
+fn sign_style_of(spelling: Str, runs: [Run]) -> SignStyle {
+  if spelling.ends_with("CR") { return :credit }
+  if spelling.ends_with("DB") { return :debit }
+  if is_separately_signed(runs) { return :separate }
+
+  // From the first 9 or the point on, even zeros are shown.
+  front = runs[..runs.find_where(run => run.symbol is '9' | '.' | 'V') else runs.size]
+  if count_of(front, "+-") < 2 { :fixed } else { :floating(front.sum(run => run.count) - 1) }
+}
+
 fn parse_edited(spelling: Str) -> Picture {
   without_suffix = spelling.strip_suffix("CR") else spelling.strip_suffix("DB")
   runs = read_runs(without_suffix else spelling)
@@ -110,8 +132,8 @@ fn parse_edited(spelling: Str) -> Picture {
     fail BadPicture.malformed
   }
 
-  has_separate_sign = is_separately_signed(runs)
-  var mask = Mask { spelling, byte_count: 0, digit_bytes: [], sign_byte: none, has_separate_sign }
+  sign_style = sign_style_of(spelling, runs)
+  var mask = Mask { spelling, byte_count: 0, digit_bytes: [], sign_byte: none, sign_style }
   var scale = 0, is_past_point = false, has_currency = false, has_fixed_digit = false
   for Run { symbol, count } in runs {
     if symbol is '.' | 'V' { is_past_point = true }
@@ -279,38 +301,82 @@ pub proof fn Picture.bytes_are_in_order(self, offset: Int, later: Int) {
   claim every place: Int {
     if offset <= later and @is_before(place, offset) { @is_before(place, later) }
   }
+
+  claim every place: Int {
+    if offset <= later and @is_sign_before(place, offset) { @is_sign_before(place, later) }
+  }
 }
 
-pub spec fn Picture.sign_byte(self) -> Int {
-  if @usage is :edited(Mask { sign_byte: some(byte), .. }) { byte } else { @byte_count() - 1 }
-}
-
-// The places, and the sign, that are stored in these bytes of the field, counted from 0.
-pub fn Picture.room_in(self, bytes: Span) -> Room {
+// The places that are stored in these bytes of the field, counted from 0.
+pub fn Picture.places_in(self, bytes: Span) -> Span {
   require @usage is not :binary
   claim if @usage is not :edited(_) {
     every place: Int {
-      result.places.has(place)
+      result.has(place)
         == (-@scale <= place < @digits - @scale and bytes.start <= @byte_of(place) < bytes.end)
     }
   }
 
   claim every place in -@scale..@digits - @scale {
-    (place < result.places.end) == not @is_before(place, bytes.start)
-      and (place >= result.places.start) == @is_before(place, bytes.end)
+    (place < result.end) == not @is_before(place, bytes.start)
+      and (place >= result.start) == @is_before(place, bytes.end)
   }
-
-  claim result.has_sign == (@is_signed and bytes.has(@sign_byte()))
 
   top = @digits - @scale
-  places = Span { start: top - @digits_before(bytes.end), end: top - @digits_before(bytes.start) }
-  sign_byte = if @usage is :edited(Mask { sign_byte: some(byte), .. }) {
-    byte
-  } else {
-    @byte_count() - 1
+  Span { start: top - @digits_before(bytes.end), end: top - @digits_before(bytes.start) }
+}
+
+// Whether a number whose highest digit is at this place has its sign in the first `offset` bytes.
+pub spec fn Picture.is_sign_before(self, place: Int, offset: Int) -> Bool {
+  :edited(Mask { sign_byte: some(byte), sign_style, .. }) =
+    @usage else return @byte_count() <= offset
+  :floating(last_byte) = sign_style else return byte < offset
+  byte < offset and (last_byte < offset or @is_before(place, offset + 1))
+}
+
+// How many of the places, from the top, would put the sign there as a number's highest digit.
+fn Picture.signs_before(self, offset: Int) -> Int {
+  claim every place in -@scale..@digits - @scale {
+    (@digits - @scale - place <= result) == @is_sign_before(place, offset)
   }
 
-  Room { places, has_sign: @is_signed and bytes.has(sign_byte) }
+  if @usage is :edited(Mask { sign_byte: some(byte), sign_style, .. }) {
+    if offset <= byte { return 0 }
+    if sign_style is :floating(last_byte) and offset <= last_byte {
+      return @digits_before(offset + 1)
+    }
+  } else if offset < @byte_count() {
+    return 0
+  }
+
+  @digits
+}
+
+// The places that a number's highest digit can be at, if its sign is to be in these bytes. That's
+// all of them or none, unless the sign floats.
+pub fn Picture.places_signed_in(self, bytes: Span) -> Span {
+  claim every place in -@scale..@digits - @scale {
+    (place < result.end) == not @is_sign_before(place, bytes.start)
+      and (place >= result.start) == @is_sign_before(place, bytes.end)
+  }
+
+  top = @digits - @scale
+  Span { start: top - @signs_before(bytes.end), end: top - @signs_before(bytes.start) }
+}
+
+table can_read_sign(reader: SignStyle, printed: SignStyle) -> Bool {
+  :fixed or :separate or :floating(_) | :fixed or :separate => true
+  :floating(_)                        | :floating(_)        => true
+  :credit                             | :credit             => true
+  :debit                              | :debit              => true
+  _                                   | _                   => false
+}
+
+// Whether a field with this picture knows the sign of a number that ends where it does, and was
+// stored by `other`. A display number doesn't see a separate sign.
+pub fn Picture.reads_sign_of(self, other: Picture) -> Bool {
+  :edited(printed) = other.usage else return @is_signed
+  @is_signed and @usage is :edited(mask) and can_read_sign(mask.sign_style, printed.sign_style)
 }
 
 pub fn Picture.notation(self) -> Text {

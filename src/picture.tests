@@ -33,12 +33,14 @@ test "a picture's notation reads back" (whole: u8, scale: u8, is_signed: Bool) {
   expect parse(number.notation()) == number
 }
 
-// The picture's shape, and a letter for each byte: d for a digit, s for the sign, or else a dot.
+// The picture's shape, and a letter for each byte when it's full: d for a digit, s for the sign, or
+// else a dot.
 fn anatomy(spelling: Str) -> Text {
   edited = parse(spelling)
   letters = List.filled_by(edited.byte_count(), at => {
-    room = edited.room_in(Span { start: at, end: at + 1 })
-    if room.has_sign { "s" } else if room.places.is_empty() { "." } else { "d" }
+    byte = Span { start: at, end: at + 1 }
+    has_sign = edited.is_signed and edited.places_signed_in(byte).has(edited.size() - 1)
+    if has_sign { "s" } else if edited.places_in(byte).is_empty() { "." } else { "d" }
   })
 
   "{edited.widest().notation()} {letters.join("")}"
@@ -54,6 +56,22 @@ test "an edited picture has its digits between its punctuation" {
 test "the first of a floating string isn't a digit" {
   expect anatomy("$$,$$9.99") == "9(4)V99 .d.ddd.dd"
   expect anatomy("-(4)9") == "S9(4) sdddd"
+}
+
+fn sign_style(spelling: Str) -> SignStyle {
+  :edited(mask) = parse(spelling).usage else panic("not an edited picture")
+  mask.sign_style
+}
+
+test sign_style {
+  "-(9)9"   => :floating(8)
+  "$++9.99" => :floating(2)
+  "-,--9"   => :floating(3)
+  "--.--"   => :floating(1)
+  "-$$9"    => :fixed
+  "-.--"    => :fixed
+  ".--"     => :fixed
+  "-99"     => :separate
 }
 
 test "an edited picture has one point, one sign and some digits" {

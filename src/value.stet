@@ -64,7 +64,11 @@ fn Value.room_in(self, window: Span) -> Room? {
     return Room { places: Span { start: 0, end: 0 }, has_sign: false }
   }
 
-  if @picture.usage is not :binary { return @picture.room_in(inside.shifted(-@origin)) }
+  if @picture.usage is not :binary {
+    kept = inside.shifted(-@origin)
+    has_sign = @picture.places_signed_in(kept).has_all(@shape.places)
+    return Room { places: @picture.places_in(kept), has_sign }
+  }
 
   // A binary number can only do without the high bytes that it doesn't need.
   if inside.end < @end() or @stored_digits() > binary_capacity(inside.size()) { return none }
@@ -119,13 +123,17 @@ pub fn Value.overwritten(self, window: Span) -> Fate {
   claim @is_tally(result, :outside(window.start, window.end))
   claim match result {
     :garbled => @picture.usage is :binary
-    :cut(damage, _) => @picture.usage is not :binary
-      and damage.sign == (@shape.may_be_negative and window.has(@origin + @picture.sign_byte()))
+    :cut(damage, _) => @picture.usage is not :binary and damage.sign == @may_have_minus_in(window)
   }
 
   if @picture.usage is :binary { return :garbled }
 
-  wiped = @picture.room_in(@bytes.intersection(window).shifted(-@origin))
+  under = @bytes.intersection(window).shifted(-@origin)
+  has_sign = @picture.places_signed_in(under).overlaps(@shape.places)
+  wiped = Room { places: @picture.places_in(under), has_sign }
+
+  spec lowest = max(@shape.places.start, @picture.places_signed_in(under).start)
+  prove if has_sign { @has_sign_in(lowest, window.start, window.end) }
   proof @tally_under(wiped, :outside(window.start, window.end))
   :cut(@shape.damage_under(wiped), none)
 }
@@ -161,7 +169,7 @@ fn Value.is_legible_to(self, reader: Picture, field: Span) -> Bool {
       and (not @shape.may_be_negative or (reader.is_signed and field.start >= @bytes.start))
 
     // A separate sign mustn't be taken for a digit either, unless it's been cut off.
-    :edited(mask) if mask.has_separate_sign and reader.usage is :zoned => {
+    :edited(mask) if mask.sign_style is :separate and reader.usage is :zoned => {
       sign_byte = @origin + (mask.sign_byte else panic("a separate sign has a byte"))
       not field.intersection(@bytes).has(sign_byte)
     }
@@ -211,12 +219,9 @@ pub fn Value.read_as(self, reader: Picture, field: Span) -> Fate {
   if not @is_legible_to(reader, field) { return :garbled }
 
   shift = point_position(reader, field.start) - point_position(@picture, @origin)
-
-  // A display number doesn't see a separate sign, even if it ends where the value does.
-  is_sign_apart = @picture.usage is :edited(_) and reader.usage is :zoned
   room = Room {
     places: reader.room().places.shifted(-shift),
-    has_sign: reader.is_signed and field.end == @end() and not is_sign_apart,
+    has_sign: field.end == @end() and reader.reads_sign_of(@picture),
   }
 
   proof @tally_in(room, :read_by(reader, field.start))
@@ -307,7 +312,21 @@ pub spec fn Value.lies_within(self, start: Int, end: Int) -> Bool {
 
   not @is_before(@shape.places.end - 1, start)
     and @is_before(@shape.places.start, end)
-    and (not @shape.may_be_negative or start <= @origin + @picture.sign_byte() < end)
+    and (not @shape.may_be_negative
+      or (@has_sign_in(@shape.places.start, start, end)
+        and @has_sign_in(@shape.places.end - 1, start, end)))
+}
+
+// Whether the sign is in these bytes when the number's highest digit is at this place.
+pub spec fn Value.has_sign_in(self, place: Int, start: Int, end: Int) -> Bool {
+  @picture.is_sign_before(place, end - @origin)
+    and not @picture.is_sign_before(place, start - @origin)
+}
+
+pub spec fn Value.may_have_minus_in(self, bytes: Span) -> Bool {
+  @shape.may_be_negative and any place in @shape.places.start..@shape.places.end {
+    @has_sign_in(place, bytes.start, bytes.end)
+  }
 }
 
 // Whether the value has this place's digit in these bytes. A binary number has all or none there.
@@ -367,13 +386,23 @@ pub spec fn Value.may_show_minus(self, reader: Picture, field: Span) -> Bool {
     } else {
       @shape.may_be_negative
         and field.end == @origin + @picture.byte_count()
-        and (@picture.usage is :edited(_)) == (reader.usage is :edited(_))
+        and are_signs_alike(@picture, reader)
     }
+}
+
+// A minus, a CR and a DB are only read as themselves, and a floating sign isn't read as a fixed
+// one.
+spec fn are_signs_alike(stored: Picture, reader: Picture) -> Bool {
+  :edited(Mask { sign_style: ours, .. }) = stored.usage else return reader.usage is not :edited(_)
+  reader.usage is :edited(Mask { sign_style: theirs, .. })
+    and (ours is :credit) == (theirs is :credit)
+    and (ours is :debit) == (theirs is :debit)
+    and (ours is not :floating(_) or theirs is :floating(_))
 }
 
 // Whether the value has a separate sign, and the field takes only its digits' bytes.
 pub spec fn Value.has_plain_digits_in(self, field: Span) -> Bool {
-  @picture.usage is :edited(Mask { has_separate_sign: true, digit_bytes: [run], .. })
+  @picture.usage is :edited(Mask { sign_style: :separate, digit_bytes: [run], .. })
     and (max(field.start, @bytes.start) >= min(field.end, @bytes.end)
       or (@origin + run.start <= max(field.start, @bytes.start)
         and min(field.end, @bytes.end) <= @origin + run.end))
