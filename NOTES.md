@@ -1,11 +1,10 @@
 # Notes
 
 ## Open questions about the spec
-- **Should clearing part of a value be a loss?** It is, by rule 1. A constant is never chopped itself,
-  but `MOVE SPACES TO STAT` wipes the end of a widened number that lies across `STAT`, as any move would.
-- **Should a field that only gets constants count as having no source?** It does, by rule 8, since a
-  total that's cleared and then added to looks just the same. So after `MOVE ZERO TO TOTAL`, a move from
-  `TOTAL` to a smaller field is no loss, but it's counted as not checked until a source reaches `TOTAL`.
+- **Does storing over just the first letter of a `CR` or a `DB` lose the sign?** It doesn't, since the sign
+  is taken to be in the last letter, which still tells a negative number from a positive one.
+- **Is a floating sign lost if it's read through one that doesn't float as far?** It isn't, since neither
+  is fixed. But when `--9(6)` reads a `-(7)9`, a small number's minus is among its 9s.
 
 ## Rules that must always hold
 1. No loss is missed: if some order of the moves can chop a source's digits, decimal places or sign,
