@@ -87,6 +87,12 @@ awk 'BEGIN {
 expect_changes '2,000 programs that update one file' 202001
 grep -q '^in:1 .* 1000 -> 1200 ' out
 
+# Without those sources, and with no other record in between, the file is only rewritten.
+sed -e '/^SOURCE/d' -e 's/WRITE REC/WRITE BUFFER/' in > rewriters
+printf '01 SMALL PIC 9\nSOURCE SMALL PIC 99\n' | cat rewriters - > in
+expect_summary '2,000 programs that only rewrite one file' \
+  '1 loss found. 2,000 moves not checked, for lack of a source (see --unchecked).'
+
 # Each program's number has a place of its own, and lines up with all of the other records. So
 # every filler grows too, apart from the first and the last.
 awk 'BEGIN {
@@ -106,6 +112,19 @@ MOVE A TO B
 MOVE B TO C
 END
 expect_summary 'the longest fields' '1 loss found.'
+
+cat > in <<'END'
+01 A PIC -(999999998)9
+01 R
+05 HEAD PIC X(999999996)
+05 FLAG PIC X
+05 FILLER PIC XX
+SOURCE A PIC S99
+MOVE A TO R
+MOVE SPACES TO HEAD FLAG
+END
+expect_summary 'the longest floating sign' '1 loss found.'
+grep -q 'Loses the sign of S99 edited, because FLAG' out
 
 # The only zeros in this report are those of the factor.
 cat > in <<'END'
