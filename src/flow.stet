@@ -223,6 +223,7 @@ pub fn reach(batch: Batch) -> List<Reached> {
   var reached = batch.sources.map(value => Reached { value, link: none })
   var seen = Set<Value>(), next = 0
   while next < reached.size {
+    // The sources stay at the front, and each step has been tried on the values before `next`.
     invariant reached.size >= batch.sources.size
       and every index in 0..batch.sources.size { reached[index].value == batch.sources[index] }
     invariant every known in seen { includes(reached, known) }
@@ -235,6 +236,7 @@ pub fn reach(batch: Batch) -> List<Reached> {
     value = reached[next].value
     near = steps.touching(value)
     for at, step in near {
+      // The same holds while this value's steps are tried, and each new value is linked to it.
       invariant next < reached.size and reached[next].value == value
       invariant is_linked(batch, reached)
       invariant every known in seen { includes(reached, known) }
