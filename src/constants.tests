@@ -1,26 +1,9 @@
 // These tests run the real main on moves that clear a field, on a simulated machine.
-import server/scenarios { CommandResult, run_command }
-import ./main
-
-fn with_tool(scene: fn()) { scenarios.run(main.main, autostart: false, scene) }
-
-// Runs the tool on the file a.txt, and checks all that it prints.
-fn expect_report(arguments: Str, extract: Str, exit_code: u8, report: Str) {
-  with_tool(() => {
-    scenarios.write_file("a.txt", "{extract}\n")
-    expect run_command(arguments) == CommandResult { exit_code, stdout: "{report}\n" }
-  })
-}
-
-// Runs the tool on lines that are separated by semicolons.
-fn check(lines: Str) -> CommandResult {
-  run_command("--unchecked -", input: lines.replace("; ", "\n"))
-}
+import server/scenarios { CommandResult }
+import ./helpers { expect_report, refusal, run_on, with_tool }
 
 fn expect_refusal(lines: Str, message: Str) {
-  with_tool(() => {
-    expect check(lines) == CommandResult { exit_code: 2, stderr: "truncations: {message}\n" }
-  })
+  with_tool(() => { expect run_on("--unchecked -", lines) == refusal(message) })
 }
 
 const words: List<Text> = [
@@ -153,8 +136,10 @@ test "a field or a group with a constant's name is like any other, wherever it's
   lines = "SOURCE R PIC 99; MOVE # TO GAP; MOVE 0 TO #; 01 GAP PIC 9; {layout}"
   plain_name = "Q".repeat(word.size)
   with_tool(() => {
-    report = check(lines.replace("#", plain_name)).stdout.replace(plain_name, word)
-    expect check(lines.replace("#", word)) == CommandResult { exit_code: 1, stdout: report }
+    report =
+      run_on("--unchecked -", lines.replace("#", plain_name)).stdout.replace(plain_name, word)
+    expect run_on("--unchecked -", lines.replace("#", word))
+      == CommandResult { exit_code: 1, stdout: report }
   })
 }
 
@@ -281,7 +266,7 @@ test "clearing a field hides neither a forgotten source nor a file that nothing 
 test "part of a number may be cleared if the layout has a field for all of it" with scenarios {
   date = "01 TODAY PIC 9(8); 01 PARTS REDEFINES TODAY; 05 PIC 9(6); 05 DD PIC 99"
   with_tool(() => {
-    expect check("{date}; SOURCE TODAY; MOVE 0 TO DD")
+    expect run_on("--unchecked -", "{date}; SOURCE TODAY; MOVE 0 TO DD")
       == CommandResult { stdout: "0 losses found.\n" }
   })
 }

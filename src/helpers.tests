@@ -1,5 +1,8 @@
+// What the tests share.
+import server/scenarios { CommandResult, run_command }
 import ./batch { Batch }
 import ./extract { Extract }
+import ./main
 
 // Reads inputs named 1, 2 and so on, whose lines end with a newline or a semicolon.
 pub fn batch_of(inputs: [Str]) -> Batch {
@@ -10,4 +13,30 @@ pub fn batch_of(inputs: [Str]) -> Batch {
   }
 
   batch.resolve(all)
+}
+
+// Gives the scene a simulated machine, on which each command runs the real main.
+pub fn with_tool(scene: fn()) { scenarios.run(main.main, autostart: false, scene) }
+
+// Runs the tool with these lines, which are separated by semicolons, as its standard input.
+pub fn run_on(arguments: Str, lines: Str) -> CommandResult {
+  run_command(arguments, input: lines.replace("; ", "\n"))
+}
+
+// Runs the tool with the extract in a.txt. Checks all that it prints, and that a.txt is unchanged.
+pub fn expect_report(arguments: Str, extract: Str, exit_code: u8, report: Str) {
+  with_tool(() => {
+    scenarios.write_file("a.txt", "{extract}\n")
+    expect run_command(arguments) == CommandResult { exit_code, stdout: "{report}\n" }
+    expect scenarios.read_file("a.txt") == "{extract}\n"
+  })
+}
+
+pub fn refusal(message: Str) -> CommandResult {
+  CommandResult { exit_code: 2, stderr: "truncations: {message}\n" }
+}
+
+// The rows of the list that --widen prints, with single spaces.
+pub fn rows_of(output: Str) -> List<Text> {
+  output.lines().filter(line => line.contains(" -> ")).map(line => line.words().list().join(" "))
 }

@@ -1,50 +1,36 @@
 // These tests run the real main on a simulated machine.
 import server/scenarios { CommandResult, run_command, start_command }
+import ./helpers { expect_report, refusal, run_on, with_tool }
 
 const intake: [u8] = embed "../example/intake.txt"
 const posting: [u8] = embed "../example/posting.txt"
 const example_report: [u8] = embed "../example/report.txt"
 
-fn with_tool(scene: fn()) {
-  scenarios.run(main, autostart: false, () => {
+fn with_example(scene: fn()) {
+  with_tool(() => {
     scenarios.write_file("intake.txt", intake)
     scenarios.write_file("posting.txt", posting)
     scene()
   })
 }
 
-// Runs the tool on lines that are separated by semicolons.
-fn check(lines: Str) -> CommandResult { run_command("-", input: lines.replace("; ", "\n")) }
-
 // The sentence of each finding.
 fn explanations(lines: Str) -> List<Text> {
-  check(lines).stdout
+  run_on("-", lines).stdout
     .lines()
     .filter(line => line.contains("because"))
     .map(line => Text(line.trim()))
 }
 
-// Runs the tool on the file a.txt, and checks all that it prints.
-fn expect_report(extract: Str, exit_code: u8, report: Str, arguments: Str = "a.txt") {
-  with_tool(() => {
-    scenarios.write_file("a.txt", "{extract}\n")
-    expect run_command(arguments) == CommandResult { exit_code, stdout: "{report}\n" }
-  })
-}
-
-fn refusal(message: Str) -> CommandResult {
-  CommandResult { exit_code: 2, stderr: "truncations: {message}\n" }
-}
-
 test "the example gives its report, and exits with 1" with scenarios {
-  with_tool(() => {
+  with_example(() => {
     expect run_command("intake.txt posting.txt")
       == CommandResult { exit_code: 1, stdout: example_report.utf8_lossy() }
   })
 }
 
 test "with no losses, it exits with 0" with scenarios {
-  with_tool(() => {
+  with_example(() => {
     expect run_command("intake.txt") == CommandResult { stdout: "0 losses found.\n" }
   })
 }
@@ -73,7 +59,7 @@ test "each kind of loss has its own section, and exits with 1 by itself" with sc
     ("B PIC S999; 01 R; 05 E PIC S999; MOVE A TO R; MOVE E TO B", "MISREAD VALUES"),
   )
   with_tool(() => {
-    run = check("01 A PIC S99V9; SOURCE A; 01 {receiver}")
+    run = run_on("-", "01 A PIC S99V9; SOURCE A; 01 {receiver}")
     expect run.exit_code == 1
     expect run.stdout.starts_with("{heading} (1)\n")
     expect run.stdout.ends_with("\n1 loss found.\n")
@@ -130,7 +116,7 @@ test "a number that's read with its point elsewhere is misread" with scenarios {
 
     2 losses found.
     """
-  expect_report(extract, 1, report)
+  expect_report("a.txt", extract, 1, report)
 }
 
 test "a number that's read with its filler is misread, and traced in its new places"
@@ -165,7 +151,7 @@ test "a number that's read with its filler is misread, and traced in its new pla
 
     2 losses found.
     """
-  expect_report(extract, 1, report)
+  expect_report("a.txt", extract, 1, report)
 }
 
 test "cents may overlay an amount, and a text is never misread" with scenarios {
@@ -180,7 +166,7 @@ test "cents may overlay an amount, and a text is never misread" with scenarios {
     MOVE CENTS TO W
     MOVE AMT-N TO W
     """
-  expect_report(extract, 0, "0 losses found.")
+  expect_report("a.txt", extract, 0, "0 losses found.")
 }
 
 test "a number that's moved out of a text can be misread" with scenarios {
@@ -213,7 +199,7 @@ test "a number that's moved out of a text can be misread" with scenarios {
 
     1 loss found.
     """
-  expect_report(extract, 1, report)
+  expect_report("a.txt", extract, 1, report)
 }
 
 test "a factor is written out, however large it is" with scenarios {
@@ -256,7 +242,7 @@ test "a buffer doesn't hide a number that's stored over" with scenarios {
 
     1 loss found.
     """
-  expect_report(extract, 1, report)
+  expect_report("a.txt", extract, 1, report)
 }
 
 test "part of a number may be changed in a text field of just its size" with scenarios {
@@ -273,7 +259,7 @@ test "part of a number may be changed in a text field of just its size" with sce
     MOVE TODAY TO DATE-X
     MOVE FIRST-DAY TO DD
     """
-  expect_report(extract, 0, "0 losses found.")
+  expect_report("a.txt", extract, 0, "0 losses found.")
 }
 
 test "a signed overlay of a text source may be negative" with scenarios {
@@ -295,7 +281,7 @@ test "a signed overlay of a text source may be negative" with scenarios {
 
     1 loss found.
     """
-  expect_report(extract, 1, report)
+  expect_report("a.txt", extract, 1, report)
 }
 
 test "the digits beside a separate sign are traced without it" with scenarios {
@@ -326,7 +312,7 @@ test "the digits beside a separate sign are traced without it" with scenarios {
 
     2 losses found.
     """
-  expect_report(extract, 1, report)
+  expect_report("a.txt", extract, 1, report)
 }
 
 test "a text field reads the digits beside a separate sign too" with scenarios {
@@ -359,13 +345,13 @@ test "a text field reads the digits beside a separate sign too" with scenarios {
 
     2 losses found.
     """
-  expect_report(extract, 1, report)
+  expect_report("a.txt", extract, 1, report)
 }
 
 test "those digits come through a text field unharmed if they fit" with scenarios {
   record = "01 E PIC +9(5); 01 R; 05 SG PIC X; 05 D PIC X(5); 01 O PIC 9(5)"
   with_tool(() => {
-    expect check("{record}; SOURCE E PIC 9(5); MOVE E TO R; MOVE D TO O")
+    expect run_on("-", "{record}; SOURCE E PIC 9(5); MOVE E TO R; MOVE D TO O")
       == CommandResult { stdout: "0 losses found.\n" }
   })
 }
@@ -395,7 +381,7 @@ test "a floating sign is lost where its minus can be, and nowhere else" with sce
 
     1 loss found.
     """
-  expect_report(extract, 1, report)
+  expect_report("a.txt", extract, 1, report)
 }
 
 test "a sign is lost if it's read as another kind of sign" with scenarios {
@@ -433,7 +419,7 @@ test "a sign is lost if it's read as another kind of sign" with scenarios {
 
     2 losses found.
     """
-  expect_report(extract, 1, report)
+  expect_report("a.txt", extract, 1, report)
 }
 
 test "a printed amount is described by its digits" with scenarios {
@@ -465,6 +451,7 @@ test "with no losses but a move that isn't checked, it exits with 4" with scenar
     MOVE REF TO OLD-REF
     """
   expect_report(
+    "a.txt",
     extract,
     4,
     "0 losses found. 1 move not checked, for lack of a source (see --unchecked).",
@@ -473,7 +460,7 @@ test "with no losses but a move that isn't checked, it exits with 4" with scenar
 
 test "a loss exits with 1, though another move isn't checked" with scenarios {
   with_tool(() => {
-    run = check("01 A PIC 99; 01 B PIC 9; SOURCE B PIC 99; MOVE A TO B")
+    run = run_on("-", "01 A PIC 99; 01 B PIC 9; SOURCE B PIC 99; MOVE A TO B")
     expect run.exit_code == 1
     expect run.stdout.contains("1 loss found. 1 move not checked")
   })
@@ -530,7 +517,7 @@ test "rewriting a file doesn't hide that its name is misspelled" with scenarios 
 
     0 losses found. 1 move not checked, for lack of a source (see --unchecked).
     """
-  expect_report(extract, 4, report, "--unchecked a.txt")
+  expect_report("--unchecked a.txt", extract, 4, report)
 }
 
 test "a rewritten file needs a source in its record" with scenarios {
@@ -559,15 +546,15 @@ test "a rewritten file needs a source in its record" with scenarios {
 
     0 losses found. 2 moves not checked, for lack of a source (see --unchecked).
     """
-  expect_report(extract, 4, report, "--unchecked a.txt")
+  expect_report("--unchecked a.txt", extract, 4, report)
 }
 
 test "input that can't be checked exits with 2, and gives no report" with scenarios {
-  with_tool(() => {
+  with_example(() => {
     expect run_command("intake.txt x") == refusal("x: no such file or folder")
     expect run_command("posting.txt")
       == refusal("there's no SOURCE line, so there's nothing to trace")
-    expect check("01 A PIC 9; SOURCE A; MOVE A TO B")
+    expect run_on("-", "01 A PIC 9; SOURCE A; MOVE A TO B")
       == refusal("-:3: B isn't a field of this program")
     expect run_command("").exit_code == 2
   })
@@ -581,7 +568,7 @@ test "a comment needn't be UTF-8, and lines may end with CR LF" with scenarios {
 }
 
 test "a comment doesn't swallow an extract whose lines end with a mainframe's NEL" with scenarios {
-  with_tool(() => {
+  with_example(() => {
     scenarios.write_file("old", posting.replace("\n", [0x85]))
     expect run_command("intake.txt old")
       == refusal("old:1: a line ends with CR or NEL (hex 85), so convert the line ends to LF")
@@ -626,7 +613,7 @@ test "damaged input gives a report or a refusal" (position: u16, new_byte: u8?) 
 }
 
 test "a reader that goes away ends the tool with 141" with scenarios {
-  with_tool(() => {
+  with_example(() => {
     process = start_command("intake.txt posting.txt")
     process.close_output()
     expect process.wait_for_exit(1m) == 141

@@ -1,17 +1,8 @@
 // These tests run the real main, with --widen, on a simulated machine.
 import server/scenarios { CommandResult, run_command }
-import ./main
+import ./helpers { expect_report, rows_of, run_on, with_tool }
 
-fn with_tool(scene: fn()) { scenarios.run(main.main, autostart: false, scene) }
-
-// Runs the tool on the file a.txt, and checks all that it prints.
-fn expect_widened(extract: Str, exit_code: u8, report: Str) {
-  with_tool(() => {
-    scenarios.write_file("a.txt", "{extract}\n")
-    expect run_command("--widen a.txt") == CommandResult { exit_code, stdout: "{report}\n" }
-    expect scenarios.read_file("a.txt") == "{extract}\n"
-  })
-}
+fn widen_rows(lines: Str) -> List<Text> { rows_of(run_on("--widen -", lines).stdout) }
 
 test "--widen lists each field that a source outgrows, and reports what's left" with scenarios {
   extract = """
@@ -62,7 +53,7 @@ test "--widen lists each field that a source outgrows, and reports what's left" 
 
     1 loss found.
     """
-  expect_widened(extract, 1, report)
+  expect_report("--widen a.txt", extract, 1, report)
 }
 
 test "the other writers of a file keep in step with one that grows" with scenarios {
@@ -99,7 +90,7 @@ test "the other writers of a file keep in step with one that grows" with scenari
 
     0 losses found.
     """
-  expect_widened(extract, 1, report)
+  expect_report("--widen a.txt", extract, 1, report)
 }
 
 test "an edited field and a binary one that can't grow still pass a source on" with scenarios {
@@ -141,7 +132,7 @@ test "an edited field and a binary one that can't grow still pass a source on" w
 
     2 losses found.
     """
-  expect_widened(extract, 1, report)
+  expect_report("--widen a.txt", extract, 1, report)
 }
 
 test "changes follow the inputs' order, and name the first source that has their size"
@@ -215,7 +206,7 @@ test "a layout that's already out of step is left to the report" with scenarios 
 
     1 loss found.
     """
-  expect_widened(extract, 1, report)
+  expect_report("--widen a.txt", extract, 1, report)
 }
 
 test "with nothing to widen, a clean run is still clean" with scenarios {
@@ -225,7 +216,7 @@ test "with nothing to widen, a clean run is still clean" with scenarios {
     SOURCE WIDE PIC 9(6)
     MOVE WIDE TO NARROW
     """
-  expect_widened(extract, 0, "0 losses found.")
+  expect_report("--widen a.txt", extract, 0, "0 losses found.")
 }
 
 test "buffers, fillers and files make room for the fields inside them" with scenarios {
@@ -274,7 +265,7 @@ test "buffers, fillers and files make room for the fields inside them" with scen
 
     0 losses found.
     """
-  expect_widened(extract, 1, report)
+  expect_report("--widen a.txt", extract, 1, report)
 }
 
 test "a buffer makes room for the record types' fields that gain most together" with scenarios {
@@ -308,33 +299,20 @@ test "a buffer makes room for the record types' fields that gain most together" 
 
     0 losses found.
     """
-  expect_widened(extract, 1, report)
-}
-
-// Runs the tool on lines that are separated by semicolons.
-fn run_on(arguments: Str, lines: Str) -> CommandResult {
-  run_command("{arguments} -", input: lines.replace("; ", "\n"))
-}
-
-// The rows of the list, with single spaces.
-fn rows(lines: Str) -> List<Text> {
-  run_on("--widen", lines).stdout
-    .lines()
-    .filter(line => line.contains(" -> "))
-    .map(line => line.words().list().join(" "))
+  expect_report("--widen a.txt", extract, 1, report)
 }
 
 test "rows and sources go by their lines, though a program is continued later" with scenarios {
   first = "PROGRAM P; 01 A PIC 9; PROGRAM Q; 01 B PIC 9; SOURCE B PIC 99; WRITE B TO F"
   with_tool(() => {
-    expect rows("{first}; PROGRAM P; 01 C PIC 9; SOURCE A PIC 99; READ F INTO A; MOVE A TO C")
+    expect widen_rows("{first}; PROGRAM P; 01 C PIC 9; SOURCE A PIC 99; READ F INTO A; MOVE A TO C")
       == ["-:2 P: A 9 -> 99 for -:5", "-:4 Q: B 9 -> 99 for -:5", "-:8 P: C 9 -> 99 for -:5"]
   })
 }
 
 test "a source without a PIC is named if it had the size already" with scenarios {
   with_tool(() => {
-    expect rows("01 R; 05 A PIC 999; 01 B PIC 9; SOURCE R; MOVE A TO B")
+    expect widen_rows("01 R; 05 A PIC 999; 01 B PIC 9; SOURCE R; MOVE A TO B")
       == ["-:3 B 9 -> 9(3) for -:4"]
   })
 }
@@ -342,8 +320,9 @@ test "a source without a PIC is named if it had the size already" with scenarios
 test "a source without a PIC grows with a field that can't" with scenarios {
   fields = "01 A PIC 9(16) COMP; 01 B PIC 9(16) COMP; 01 C PIC 9(16)"
   with_tool(() => {
-    expect rows("{fields}; WRITE A TO F; WRITE B TO F; SOURCE A PIC 9(19); SOURCE B; MOVE B TO C")
-      == ["-:3 C 9(16) -> 9(19) to keep in step"]
+    expect widen_rows(
+      "{fields}; WRITE A TO F; WRITE B TO F; SOURCE A PIC 9(19); SOURCE B; MOVE B TO C"
+    ) == ["-:3 C 9(16) -> 9(19) to keep in step"]
   })
 }
 
@@ -355,25 +334,25 @@ test "with nothing to widen, the output and the exit code are a plain run's" wit
     ("01 A PIC 9; SOURCE A PIC 99; MOVE A TO B", 2),
   )
   with_tool(() => {
-    plain = run_on("--unchecked", lines)
+    plain = run_on("--unchecked -", lines)
     expect plain.exit_code == exit_code
-    expect run_on("--unchecked --widen", lines) == plain
+    expect run_on("--unchecked --widen -", lines) == plain
   })
 }
 
 test "a text that grows past its source's size is only in step" with scenarios {
   parts = "01 T PIC X(4); 01 P REDEFINES T; 05 A PIC 99; 05 B PIC 99; SOURCE A PIC 9(4)"
   with_tool(() => {
-    expect rows("{parts}; SOURCE T PIC X(7)")[0] == "-:1 T X(4) -> X(7) for -:6"
-    expect rows("{parts}; SOURCE T PIC X(6)")[0] == "-:1 T X(4) -> X(6) for -:6"
-    expect rows("{parts}; SOURCE T PIC X(5)")[0] == "-:1 T X(4) -> X(6) to keep in step"
+    expect widen_rows("{parts}; SOURCE T PIC X(7)")[0] == "-:1 T X(4) -> X(7) for -:6"
+    expect widen_rows("{parts}; SOURCE T PIC X(6)")[0] == "-:1 T X(4) -> X(6) for -:6"
+    expect widen_rows("{parts}; SOURCE T PIC X(5)")[0] == "-:1 T X(4) -> X(6) to keep in step"
   })
 }
 
 test "a text that makes room sets off no further change" with scenarios {
   parts = "01 T PIC X(4); 01 N REDEFINES T PIC 9(4); 01 P REDEFINES T; 05 A PIC 99"
   with_tool(() => {
-    expect rows("{parts}; 01 W PIC 9(4); SOURCE T; SOURCE A PIC 9(3); MOVE T TO W")
+    expect widen_rows("{parts}; 01 W PIC 9(4); SOURCE T; SOURCE A PIC 9(3); MOVE T TO W")
       == ["-:1 T X(4) -> X(5) to keep in step", "-:4 A 99 -> 9(3) for -:7"]
   })
 }
@@ -381,7 +360,7 @@ test "a text that makes room sets off no further change" with scenarios {
 test "a field adds its bytes at each place where it lines up" with scenarios {
   pair = "01 G; 05 A PIC 9; 01 PAIR; 05 L PIC XX; 05 R PIC XX; MOVE G TO L R; WRITE PAIR TO F"
   with_tool(() => {
-    expect rows("FILE F LENGTH 4; {pair}; SOURCE A PIC 9(4)")[0]
+    expect widen_rows("FILE F LENGTH 4; {pair}; SOURCE A PIC 9(4)")[0]
       == "-:1 FILE F 4 -> 10 to keep in step"
   })
 }
@@ -389,13 +368,13 @@ test "a field adds its bytes at each place where it lines up" with scenarios {
 test "a text or a file that would be too long stays as it is" with scenarios {
   lines = "FILE F LENGTH 999999998; 01 T PIC X(999999998); 01 A PIC 9; WRITE A TO F; READ F INTO T"
   with_tool(() => {
-    expect rows("{lines}; SOURCE A PIC 99") == [
+    expect widen_rows("{lines}; SOURCE A PIC 99") == [
       "-:1 FILE F 999999998 -> 999999999 to keep in step",
       "-:2 T X(999999998) -> X(999999999) to keep in step",
       "-:3 A 9 -> 99 for -:6",
     ]
-    expect rows("{lines}; SOURCE A PIC 9(3)") == ["-:3 A 9 -> 9(3) for -:6"]
-    expect rows("{lines}; SOURCE A PIC 9(3); SOURCE T PIC X(999999999)")
+    expect widen_rows("{lines}; SOURCE A PIC 9(3)") == ["-:3 A 9 -> 9(3) for -:6"]
+    expect widen_rows("{lines}; SOURCE A PIC 9(3); SOURCE T PIC X(999999999)")
       == ["-:3 A 9 -> 9(3) for -:6"]
   })
 }
@@ -428,5 +407,5 @@ test "a text that grows around a number is reported as misreading it" with scena
 
     1 loss found.
     """
-  expect_widened(extract, 1, report)
+  expect_report("--widen a.txt", extract, 1, report)
 }

@@ -1,8 +1,8 @@
-// Compares --widen with a slow model on random systems. The model follows the ticket's words field
-// by field, and shares no code with the tool.
+// Compares --widen with a slow model on random systems. The model follows README.md's five widening
+// rules field by field, and shares no code with the tool.
 import random
 import server/scenarios { CommandResult, run_command }
-import ./main
+import ./helpers { rows_of, with_tool }
 
 type Format = text | zoned | packed | binary | edited
 data Pic { format: Format, size: Int, scale: Int = 0, is_signed: Bool = false }
@@ -108,7 +108,7 @@ fn World.twins(self, field: Int, is_both_ways: Bool) -> List<Int> {
   })
 }
 
-// Rule 1.
+// Widening rule 1: the fields that the source reaches.
 fn World.reached_by(self, source: Source) -> Set<Int> {
   var reached = Set.of([source.item]), known = 0
   while reached.size > known {
@@ -124,7 +124,7 @@ fn World.reached_by(self, source: Source) -> Set<Int> {
   reached
 }
 
-// Rules 2 and 3.
+// Widening rules 2 and 3: the size that each item needs.
 fn World.needs(self) -> List<Int> {
   reached = @sources.map(source => @reached_by(source))
   twins = Map.of(@fields(), field => (field, @twins(field, true)))
@@ -159,7 +159,7 @@ fn most_gained(gains: [(Bytes, Int)], bytes: Bytes) -> Int {
   from[0]
 }
 
-// The world with its new pictures and FILE lengths, by rules 4 and 5.
+// Widening rules 4 and 5: the world with its new pictures and FILE lengths.
 fn World.widened(self) -> World {
   sizes = @needs()
   var after = copy self, gains = List<(Bytes, Int)>()
@@ -338,13 +338,9 @@ fn random_world(seed: u64) -> World {
   world
 }
 
-fn rows_of(output: Str) -> List<Text> {
-  output.lines().filter(line => line.contains(" -> ")).map(line => line.words().list().join(" "))
-}
-
 test "the changes are the model's, and the report is a plain run's once they're made" (seed: u64)
     with scenarios {
-  scenarios.run(main.main, autostart: false, () => {
+  with_tool(() => {
     for offset in 0..20 {
       world = random_world(seed +% u64(offset))
       after = world.widened()
@@ -365,7 +361,7 @@ test "the changes are the model's, and the report is a plain run's once they're 
 
 test "the order of the statements doesn't change the new pictures" (seed: u64) with scenarios {
   var rng = random.new(seed)
-  scenarios.run(main.main, autostart: false, () => {
+  with_tool(() => {
     for offset in 0..5 {
       world = random_world(seed +% u64(offset))
       var lines = world.extract().lines().map(line => Text(line))
