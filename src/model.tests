@@ -1,6 +1,7 @@
 // Compares the checker with a slow model on random batch systems. The model shares no code with it,
 // and follows each digit by itself from one half byte to the next.
 import random
+import ./batch { Batch }
 import ./findings
 import ./flow
 import ./helpers { batch_of }
@@ -372,18 +373,24 @@ fn random_world(seed: u64) -> World {
   world
 }
 
+// What the checker makes of the world, with any further lines. Each transfer is the step with its
+// own number.
+fn World.batch(self, extra: List<Text> = []) -> Batch {
+  batch_of([@transfers.map(transfer => transfer.line).join(";"), (@layout + extra).join(";")])
+}
+
 // Checks that the checker finds the model's losses and no others, and that running just the moves
 // of each path causes its loss.
-fn check(world: World) {
-  lines = world.transfers.map(transfer => transfer.line)
-  batch = batch_of([lines.join(";"), world.layout.join(";")])
+fn check_findings(world: World) {
+  batch = world.batch()
   reached = flow.reach(batch)
   found = findings.find(batch, reached)
-  expect Set.of(found.map(each => (lines[each.step], Text(each.loss.kind.name)))) == world.losses()
+  losses = found.map(each => (world.transfers[each.step].line, Text(each.loss.kind.name)))
+  expect Set.of(losses) == world.losses()
 
   for finding in found {
     path = flow.path_to(reached, finding.sent).map(hop => hop.step) + [finding.step]
-    expect lines[path[0]].starts_with("SOURCE")
+    expect world.transfers[path[0]].line.starts_with("SOURCE")
 
     source = world.transfers[path[0]].from else panic("a source has a slot")
     var held = start_of(source), harms = List<Harm>()
@@ -399,9 +406,9 @@ fn check(world: World) {
 test "the findings and their paths are the model's, in any order of the moves" (seed: u64) {
   for offset in 0..5 {
     var world = random_world(seed +% u64(offset))
-    check(world)
+    check_findings(world)
     world.transfers.reverse()
-    check(world)
+    check_findings(world)
   }
 }
 
@@ -425,10 +432,9 @@ fn fitting_overlays(reached: [flow.Reached]) -> List<Text> {
 test "overlays that no statement uses change nothing" (seed: u64) {
   for offset in 0..10 {
     world = random_world(seed +% u64(offset))
-    lines = world.transfers.map(transfer => transfer.line).join(";")
-    plain = batch_of([lines, world.layout.join(";")])
+    plain = world.batch()
     reached = flow.reach(plain)
-    overlaid = batch_of([lines, (world.layout + fitting_overlays(reached)).join(";")])
+    overlaid = world.batch(fitting_overlays(reached))
     expect findings.find(overlaid, flow.reach(overlaid)) == findings.find(plain, reached)
   }
 }
@@ -437,13 +443,12 @@ test "overlays that no statement uses change nothing" (seed: u64) {
 test "a buffer over a record hides no harm to a number" (seed: u64) {
   for offset in 0..10 {
     world = random_world(seed +% u64(offset))
-    lines = world.transfers.map(transfer => transfer.line).join(";")
     buffers = List.filled_by(3, area => {
       "01 BUF{area} REDEFINES R{area} PIC X(99); 01 LOG{area} PIC X(99); MOVE BUF{area} TO LOG{area}"
     })
 
     harms = [[], buffers].map(extra => {
-      batch = batch_of([lines, (world.layout + extra).join(";")])
+      batch = world.batch(extra)
       findings.find(batch, flow.reach(batch))
         .filter(finding => finding.loss.value.picture.usage is not :text)
         .map(finding => (finding.step, finding.loss.kind, finding.loss.stage, finding.loss.count))
@@ -473,8 +478,7 @@ fn World.is_unknown(self, slot: Slot) -> Bool {
 // Fills each field that no value reaches, or that's unknown, in turn, and returns how often that
 // leads to a loss.
 fn check_forgotten_sources(world: World) -> Int {
-  lines = world.transfers.map(transfer => transfer.line)
-  batch = batch_of([lines.join(";"), world.layout.join(";")])
+  batch = world.batch()
   reached = flow.reach(batch)
   listed = Set.of(unchecked.find(batch, reached).map(each => each.step))
 
@@ -526,9 +530,9 @@ test "the read of a file that's only rewritten is listed, and its fields are tri
   worlds = List.filled_by(300, seed => random_world(u64(seed))).filter(it => it.is_only_rewritten())
   expect worlds.size > 20
   for world in worlds {
-    lines = world.transfers.map(transfer => transfer.line)
-    batch = batch_of([lines.join(";"), world.layout.join(";")])
-    expect unchecked.find(batch, flow.reach(batch)).any(it => lines[it.step].starts_with("READ"))
+    batch = world.batch()
+    listed = unchecked.find(batch, flow.reach(batch))
+    expect listed.any(it => world.transfers[it.step].line.starts_with("READ"))
     _ = check_forgotten_sources(world)
   }
 }
@@ -554,7 +558,7 @@ fn cleared_world(seed: u64) -> World {
 test "with moves that clear fields, the findings and unchecked moves are the model's" (seed: u64) {
   for offset in 0..5 {
     world = cleared_world(seed +% u64(offset))
-    check(world)
+    check_findings(world)
     _ = check_forgotten_sources(world)
   }
 }
@@ -565,8 +569,7 @@ test "enough of the random systems clear part of a value" {
 }
 
 // Each finding, and each move that isn't checked, with the number of its step.
-fn warnings(lines: [Text]) -> Set<Text> {
-  batch = batch_of([lines.join(";")])
+fn warnings(batch: Batch) -> Set<Text> {
   reached = flow.reach(batch)
   losses = findings.find(batch, reached).map(it => {
     "{it.step}: {it.loss.stage.name} {it.loss.kind.name} {it.loss.count} at {it.loss.value.bytes}"
@@ -579,14 +582,15 @@ test "adding moves of constants hides no loss, and no move that isn't checked" (
   var rng = random.new(~seed)
   for offset in 0..5 {
     world = random_world(seed +% u64(offset))
-    sourced = world.layout + world.transfers.map(transfer => transfer.line)
-    overlays = fitting_overlays(flow.reach(batch_of([sourced.join(";")])))
+    overlays = fitting_overlays(flow.reach(world.batch()))
     names = world.slots.map(slot => slot.name) + List.filled_by(overlays.size, at => "FIT{at}")
     clearing = names.filter(_ => rng.below(3) > 0).map(name => "MOVE SPACES TO {name}")
 
     // Without the sources, many of the losses are moves that aren't checked.
-    for lines in [sourced, sourced.filter(line => not line.starts_with("SOURCE"))] {
-      hidden = warnings(lines + overlays).difference(warnings(lines + overlays + clearing))
+    moves = world.transfers.filter(transfer => not transfer.line.starts_with("SOURCE"))
+    for tried in [world, World { ..world, transfers: moves, sources: [] }] {
+      hidden =
+        warnings(tried.batch(overlays)).difference(warnings(tried.batch(overlays + clearing)))
       expect hidden.keys() == []
     }
   }
