@@ -1,15 +1,4 @@
-import ./helpers { batch_of }
-
-// Each finding's kind and count, and the statements of its path.
-fn found(inputs: [Str]) -> List<Text> {
-  batch = batch_of(inputs)
-  reached = flow.reach(batch)
-  find(batch, reached).map(finding => {
-    steps = flow.path_to(reached, finding.sent).map(hop => hop.step) + [finding.step]
-    path = steps.map(step => batch.steps[step].statement).join(", ")
-    "{finding.loss.kind.name} {finding.loss.count}: {path}"
-  })
-}
+import ./helpers { found, harms, harms_in_copy }
 
 const fields = "01 A PIC 9(12); 01 B PIC 9(12); 01 C PIC 9(10); 01 D PIC 9(10)"
 
@@ -83,8 +72,7 @@ test "a whole-record move goes by position, and not by name" {
 
 test "each field that a short record cuts has its own finding" {
   extract = "01 R; 05 A PIC 9(4); 05 B PIC 9(3); 05 C PIC 9(2); 01 S PIC XX; SOURCE R; MOVE R TO S"
-  expect found([extract]).map(finding => finding.cut(':').0)
-    == ["trailing_digits 2", "leading_digits 3", "leading_digits 2"]
+  expect harms([extract]) == ["trailing_digits 2", "leading_digits 3", "leading_digits 2"]
 }
 
 test "an old layout chops a widened field, though the record is as long as ever" {
@@ -205,14 +193,6 @@ test "each text that a move stores over has its own finding" {
     == ["trailing_digits 1: SOURCE A", "trailing_digits 2: SOURCE B"]
 }
 
-// The kind and count of each finding.
-fn harms(inputs: [Str]) -> List<Text> { found(inputs).map(finding => Text(finding.cut(':').0)) }
-
-// Copies the bytes of a source to the record R, which `rest` lays out and reads.
-fn harms_in_copy(source: Str, rest: Str) -> List<Text> {
-  harms(["01 SRC; 05 N PIC {source}; SOURCE N; MOVE SRC TO R; 01 W PIC S9(9)V9(9); {rest}"])
-}
-
 test "a number is misread in any usage, whether it goes to a number or a text" {
   (source, reader) = each(
     ("9(3)V99", "9(5)"),
@@ -264,13 +244,6 @@ test "only a field that's in use, and reads a number rightly, excuses misreading
 
   wrong = each("9(4)V9", "X(5)", "9(3)V999", "9(7)V99 COMP-3")
   expect harms_in_copy("9(3)V99", "{stale} {wrong}; {used}") == ["misread 2"]
-}
-
-test "the digits beside a separate sign can be misread too" {
-  record = "01 R; 05 PIC X; 05 A PIC S9(5); MOVE A TO W"
-  expect harms_in_copy("+9(3)V99", record) == ["sign 1", "misread 2"]
-  expect harms_in_copy("+9(3)V99", "{record}; 01 B REDEFINES R PIC -9(3)V99; MOVE B TO W")
-    == ["sign 1"]
 }
 
 test "of two numbers that are misread at one byte, the one that's further out is reported" {

@@ -2,6 +2,8 @@
 import server/scenarios { CommandResult, run_command }
 import ./batch { Batch }
 import ./extract { Extract }
+import ./findings
+import ./flow
 import ./main
 
 // Reads inputs named 1, 2 and so on, whose lines end with a newline or a semicolon.
@@ -15,12 +17,39 @@ pub fn batch_of(inputs: [Str]) -> Batch {
   batch.resolve(all)
 }
 
+// Each finding's kind and count, and the statements of its path.
+pub fn found(inputs: [Str]) -> List<Text> {
+  batch = batch_of(inputs)
+  reached = flow.reach(batch)
+  findings.find(batch, reached).map(finding => {
+    steps = flow.path_to(reached, finding.sent).map(hop => hop.step) + [finding.step]
+    path = steps.map(step => batch.steps[step].statement).join(", ")
+    "{finding.loss.kind.name} {finding.loss.count}: {path}"
+  })
+}
+
+// The kind and count of each finding.
+pub fn harms(inputs: [Str]) -> List<Text> { found(inputs).map(finding => Text(finding.cut(':').0)) }
+
+// Copies the bytes of a source to the record R, which `rest` lays out and reads.
+pub fn harms_in_copy(source: Str, rest: Str) -> List<Text> {
+  harms(["01 SRC; 05 N PIC {source}; SOURCE N; MOVE SRC TO R; 01 W PIC S9(9)V9(9); {rest}"])
+}
+
 // Gives the scene a simulated machine, on which each command runs the real main.
 pub fn with_tool(scene: fn()) { scenarios.run(main.main, autostart: false, scene) }
 
 // Runs the tool with these lines, which are separated by semicolons, as its standard input.
 pub fn run_on(arguments: Str, lines: Str) -> CommandResult {
   run_command(arguments, input: lines.replace("; ", "\n"))
+}
+
+// The sentence of each finding of a plain run.
+pub fn explanations(lines: Str) -> List<Text> {
+  run_on("-", lines).stdout
+    .lines()
+    .filter(line => line.contains("because"))
+    .map(line => Text(line.trim()))
 }
 
 // Runs the tool with the extract in a.txt. Checks all that it prints, and that a.txt is unchanged.

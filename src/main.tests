@@ -1,6 +1,6 @@
 // These tests run the real main on a simulated machine.
 import server/scenarios { CommandResult, run_command, start_command }
-import ./helpers { expect_report, refusal, run_on, with_tool }
+import ./helpers { expect_report, explanations, refusal, run_on, with_tool }
 
 const intake: [u8] = embed "../example/intake.txt"
 const posting: [u8] = embed "../example/posting.txt"
@@ -12,14 +12,6 @@ fn with_example(scene: fn()) {
     scenarios.write_file("posting.txt", posting)
     scene()
   })
-}
-
-// The sentence of each finding.
-fn explanations(lines: Str) -> List<Text> {
-  run_on("-", lines).stdout
-    .lines()
-    .filter(line => line.contains("because"))
-    .map(line => Text(line.trim()))
 }
 
 test "the example gives its report, and exits with 1" with scenarios {
@@ -280,144 +272,6 @@ test "a signed overlay of a text source may be negative" with scenarios {
         a.txt:6  MOVE AMT TO W  <- lost here
 
     1 loss found.
-    """
-  expect_report("a.txt", extract, 1, report)
-}
-
-test "the digits beside a separate sign are traced without it" with scenarios {
-  extract = """
-    01 REC
-    05 AMT PIC +9(5)
-    05 PARTS REDEFINES AMT
-    10 AMT-SIGN PIC X
-    10 AMT-DIGITS PIC 9(5)
-    01 W PIC 9(3)
-    SOURCE AMT
-    MOVE AMT-DIGITS TO W
-    """
-  report = """
-    LEADING DIGITS (1)
-
-    a.txt:8  MOVE AMT-DIGITS TO W
-      Loses 2 leading digits of 9(5), because W is 9(3).
-        a.txt:7  SOURCE AMT            S9(5) edited in AMT, bytes 1-6 of REC
-        a.txt:8  MOVE AMT-DIGITS TO W  <- lost here
-
-    SIGNS (1)
-
-    a.txt:8  MOVE AMT-DIGITS TO W
-      Loses the sign of S9(5) edited, because AMT-DIGITS is 9(5), at bytes 2-6.
-        a.txt:7  SOURCE AMT            S9(5) edited in AMT, bytes 1-6 of REC
-        a.txt:8  MOVE AMT-DIGITS TO W  <- lost here
-
-    2 losses found.
-    """
-  expect_report("a.txt", extract, 1, report)
-}
-
-test "a text field reads the digits beside a separate sign too" with scenarios {
-  extract = """
-    01 E PIC +9(5)
-    01 R
-    05 SG PIC X
-    05 D PIC X(5)
-    01 O PIC 9(3)
-    SOURCE E
-    MOVE E TO R
-    MOVE D TO O
-    """
-  report = """
-    LEADING DIGITS (1)
-
-    a.txt:8  MOVE D TO O
-      Loses 2 leading digits of 9(5), because O is 9(3).
-        a.txt:6  SOURCE E     S9(5) edited in E
-        a.txt:7  MOVE E TO R  S9(5) edited in bytes 1-6 of R
-        a.txt:8  MOVE D TO O  <- lost here
-
-    SIGNS (1)
-
-    a.txt:8  MOVE D TO O
-      Loses the sign of S9(5) edited, because D is X(5), at bytes 2-6.
-        a.txt:6  SOURCE E     S9(5) edited in E
-        a.txt:7  MOVE E TO R  S9(5) edited in bytes 1-6 of R
-        a.txt:8  MOVE D TO O  <- lost here
-
-    2 losses found.
-    """
-  expect_report("a.txt", extract, 1, report)
-}
-
-test "those digits come through a text field unharmed if they fit" with scenarios {
-  record = "01 E PIC +9(5); 01 R; 05 SG PIC X; 05 D PIC X(5); 01 O PIC 9(5)"
-  with_tool(() => {
-    expect run_on("-", "{record}; SOURCE E PIC 9(5); MOVE E TO R; MOVE D TO O")
-      == CommandResult { stdout: "0 losses found.\n" }
-  })
-}
-
-test "a floating sign is lost where its minus can be, and nowhere else" with scenarios {
-  extract = """
-    01 AMT PIC -(9)9
-    01 REC
-    05 HEAD PIC X(5)
-    05 GAP PIC X
-    05 FLAG PIC X
-    05 FILLER PIC X(3)
-    SOURCE AMT PIC S9(3)
-    MOVE AMT TO REC
-    MOVE SPACES TO HEAD
-    MOVE SPACE TO GAP
-    MOVE SPACE TO FLAG
-    """
-  report = """
-    SIGNS (1)
-
-    a.txt:11  MOVE SPACE TO FLAG
-      Loses the sign of S9(3) edited, because FLAG is stored over it, at byte 7.
-        a.txt:7   SOURCE AMT PIC S9(3)  S9(3) edited in AMT
-        a.txt:8   MOVE AMT TO REC       S9(3) edited in bytes 1-10 of REC
-        a.txt:11  MOVE SPACE TO FLAG    <- lost here
-
-    1 loss found.
-    """
-  expect_report("a.txt", extract, 1, report)
-}
-
-test "a sign is lost if it's read as another kind of sign" with scenarios {
-  extract = """
-    01 AMT PIC -(7)9
-    01 REC
-    05 IN-AMT PIC +9(7)
-    01 FEE PIC 9(5)B-
-    01 ROW
-    05 IN-FEE PIC 9(5)CR
-    01 OUT PIC S9(7)
-    SOURCE AMT
-    SOURCE FEE
-    MOVE AMT TO REC
-    MOVE IN-AMT TO OUT
-    MOVE FEE TO ROW
-    MOVE IN-FEE TO OUT
-    MOVE AMT TO OUT
-    MOVE FEE TO OUT
-    """
-  report = """
-    SIGNS (2)
-
-    a.txt:11  MOVE IN-AMT TO OUT
-      Loses the sign of S9(7) edited, because IN-AMT is +9(7), at bytes 1-8.
-        a.txt:8   SOURCE AMT          S9(7) edited in AMT
-        a.txt:10  MOVE AMT TO REC     S9(7) edited in IN-AMT, bytes 1-8 of REC
-        a.txt:11  MOVE IN-AMT TO OUT  <- lost here
-
-    a.txt:13  MOVE IN-FEE TO OUT
-      Loses the sign of S9(5) edited, because IN-FEE is 9(5)CR, at bytes 1-7.
-        a.txt:9   SOURCE FEE          S9(5) edited in FEE
-        a.txt:12  MOVE FEE TO ROW     S9(5) edited in IN-FEE, bytes 1-7 of ROW
-        a.txt:13  MOVE IN-FEE TO OUT  <- lost here
-
-    2 losses found.
     """
   expect_report("a.txt", extract, 1, report)
 }

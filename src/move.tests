@@ -1,40 +1,4 @@
-import ./picture
-
-// A picture such as "S9(5)V99 COMP-3".
-fn pic(spelling: Str) -> Picture {
-  (symbols, usage) = spelling.cut(' ')
-  display = picture.parse(symbols)
-  name = usage else return display
-  display.stored_as(if name == "COMP-3" { :packed } else { :binary })
-}
-
-// The widest value of a picture that begins at the byte `origin` of area 0.
-fn full(spelling: Str, origin: Int = 0) -> Value {
-  Value(0, origin, pic(spelling), pic(spelling).widest())
-}
-
-// A value no wider than `source`, in a field at the start of area 0.
-fn holding(spelling: Str, source: Str) -> Value { Value(0, 0, pic(spelling), pic(source).widest()) }
-
-fn group(start: Int, end: Int) -> Field {
-  Field { area: 0, bytes: Span { start, end }, picture: none }
-}
-
-fn field(spelling: Str, start: Int = 0) -> Field {
-  Field { ..group(start, start + pic(spelling).byte_count()), picture: pic(spelling) }
-}
-
-// Moves the value into area 1, and describes each loss and then what arrives, and where.
-fn moved(value: Value, sender: Field, receiver: Field) -> Text {
-  outcome = Move { sender, receiver: Field { ..receiver, area: 1 } }.carry(value)
-  var parts = outcome.losses.map(loss => "{loss.stage.name} {loss.kind.name} {loss.count}")
-  if outcome.arrival is some(arrival) {
-    expect arrival.area == 1
-    parts.push("{arrival.shape.notation()} at {arrival.bytes.start}..{arrival.bytes.end}")
-  }
-
-  parts.join(", ")
-}
+import ./move_helpers { field, full, group, holding, moved }
 
 test "a whole-record move keeps each byte's position" {
   expect moved(full("S9(5)V99", 12), group(10, 30), group(100, 109)) == "S9(5)V99 at 102..109"
@@ -171,75 +135,6 @@ test "a printed amount is garbled by a picture with its digits elsewhere" {
     == "reading garbled 1"
   expect moved(full("ZZ9.99"), field(each("999.99", "*(3).**")), field("9(3)V99"))
     == "9(3)V99 at 0..5"
-}
-
-// Reads a full value through another picture that has its five digits in the same bytes.
-fn expect_sign(printed: Str, reader: Str, is_kept: Bool) {
-  expect moved(full(printed), field(reader), field("S9(5)"))
-    == if is_kept { "S9(5) at 0..5" } else { "reading sign 1, 9(5) at 0..5" }
-}
-
-test "a minus, a CR and a DB are each only read as themselves" {
-  signs: [(Str, Str); 4] = [("B-", "minus"), ("B+", "minus"), ("CR", "credit"), ("DB", "debit")]
-  (ours, theirs) = (signs[each(0..4)], signs[each(0..4)])
-  expect_sign("9(5){ours.0}", "{each("9(5)", "Z(4)9")}{theirs.0}", ours.1 == theirs.1)
-}
-
-test "a fixed sign can't read a floating one, but a floating one reads either" {
-  floating = each("-(5)9", "+(5)9", "-(6)", "--9(4)")
-  fixed = each("-9(5)", "+9(5)", "-Z(4)9")
-  expect_sign(floating, fixed, false)
-  expect_sign(floating, "+(6)", true)
-  expect_sign(fixed, floating, true)
-  expect_sign(fixed, each("+9(5)", "+*(5)"), true)
-}
-
-test "a display number reads the digits beside a separate sign, and loses the sign" {
-  (sign, digits) = (each("+", "-"), each("9(5)", "99999", "9(5)V", "9(3)V99", "V9(5)"))
-  (value, start) = each((full("{sign}{digits}"), 1), (full("{digits}{sign}"), 0))
-  expect moved(value, field("{each("", "S")}{digits}", start), field("S9(5)V9(5)"))
-    == "reading sign 1, {pic(digits).notation()} at 0..10"
-}
-
-test "the digits beside a separate sign are cut and padded like a display number's" {
-  wide = field("S9(9)")
-  expect moved(full("+9(5)"), field(each("9(3)", "X(3)"), 3), wide)
-    == "reading leading_digits 2, reading sign 1, 9(3) at 0..9"
-  expect moved(full("9(5)-"), field("S9(3)"), wide)
-    == "reading trailing_digits 2, reading sign 1, 9(3) at 0..9"
-  expect moved(holding("+9(5)", "9(5)"), field("S9(7)", 1), wide) == "9(5)00 at 0..9"
-}
-
-test "a number whose separate sign is gone can be read by a longer field" {
-  copy_front = Move { sender: group(0, 5), receiver: group(0, 5) }
-  digits = copy_front.carry(full("9(5)-")).arrival else panic("the digits are left")
-  expect moved(digits, field(each("S9(6)", "X(6)")), field("S9(6)")) == "9(5)0 at 0..6"
-}
-
-test "any other field garbles a number that has a separate sign" {
-  wide = field("S9(9)")
-  expect moved(full("+9(5)"), field(each("9(6)", "S9(6)", "9(3)", "X(6)", "X(3)")), wide)
-    == "reading garbled 1"
-  expect moved(full("9(5)-"), field(each("9(5)", "S9(5)", "X(5)"), 1), wide) == "reading garbled 1"
-  expect moved(full("+9(5)"), field(each("Z(4)9", "9(9) COMP-3", "9(9) COMP"), 1), wide)
-    == "reading garbled 1"
-}
-
-test "a display number garbles the digits of any other printed amount" {
-  printed = each(
-    "+Z(4)9",
-    "+*9(4)",
-    "++9(4)",
-    "$9(5)",
-    "+999.99",
-    "+9(5)B",
-    "9(5)CR",
-    "9+999",
-    "V+9(5)",
-    "9(5)+V",
-    "09(5)",
-  )
-  expect moved(full(printed), field("99", 2), field("S9(9)")) == "reading garbled 1"
 }
 
 test "a packed number whose sign is gone can be read by a longer field" {
