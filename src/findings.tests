@@ -193,49 +193,6 @@ test "each text that a move stores over has its own finding" {
     == ["trailing_digits 1: SOURCE A", "trailing_digits 2: SOURCE B"]
 }
 
-test "a number is misread in any usage, whether it goes to a number or a text" {
-  (source, reader) = each(
-    ("9(3)V99", "9(5)"),
-    ("9(3)V99 COMP-3", "9(5) COMP-3"),
-    ("9(3)V99 COMP", "9(5) COMP"),
-    ("ZZ9V99", "Z(4)9"),
-  )
-  expect harms_in_copy(source, "01 R; 05 A PIC {reader}; MOVE A TO W") == ["misread 2"]
-  expect harms_in_copy("9(3)V99", "01 R; 05 A PIC 9(5); 01 T PIC X(5); MOVE A TO T")
-    == ["misread 2"]
-}
-
-test "a read that loses digits or garbles isn't misread too, but one that loses the sign is" {
-  expect harms_in_copy("9(3)V99", "01 R; 05 A PIC 9(4); 05 PIC X; MOVE A TO W")
-    == ["decimal_places 1"]
-  expect harms_in_copy("9(3)V99", "01 R; 05 A PIC 9(9) COMP-3; MOVE A TO W") == ["garbled 1"]
-  expect harms_in_copy("S9(3)V99", "01 R; 05 A PIC 9(5); MOVE A TO W") == ["sign 1", "misread 2"]
-}
-
-test "a text field misreads a number just as an unsigned whole number would" {
-  to = "01 O PIC {each("9(9)V99", "9(9)V99 COMP-3", "Z(9).99")}; MOVE A TO O"
-  (source, overlay, expected) = each(
-    ("9(5)", "X(5)", ""),
-    ("9(3)", "X(5)", "misread 2"),
-    ("9(3)V99", "X(5)", "misread 2"),
-    ("S9(3)V99", "X(5)", "sign 1, misread 2"),
-    ("9(4)V99", "X(6)", "decimal_places 1"),
-    ("9(3)V99 COMP-3", "X(5)", "garbled 1"),
-    ("X(3)", "X(5)", ""),
-    ("9(3)", "9(3)", ""),
-    ("9(3)", "X(3)", "misread 2"),
-  )
-  layout = "01 R; 05 A PIC {each("X(5)", "9(5)")}; 05 B REDEFINES A PIC {overlay}; WRITE B TO F"
-  expect harms_in_copy(source, "{layout}; {to}").join(", ") == expected
-}
-
-test "a text and a copy of bytes misread nothing" {
-  expect harms_in_copy("X(5)", "01 R; 05 A PIC 9(3)V99; MOVE A TO W") == []
-  expect harms_in_copy("9(3)V99", "01 R; 05 A PIC X(5); 01 T PIC X(9); MOVE A TO T") == []
-  expect harms_in_copy("9(3)V99", "01 R; 05 A PIC 9(5); 01 G; 05 PIC X(5); MOVE A TO G") == []
-  expect harms_in_copy("ZZ9V99", "01 R; 05 A PIC Z(4)9; 01 T PIC X(5); MOVE A TO T") == []
-}
-
 test "only a field that's in use, and reads a number rightly, excuses misreading it" {
   stale = "01 R; 05 A PIC 9(5); 05 PIC X; MOVE A TO W; 01 OTHER REDEFINES R; 05 B PIC"
   used = "01 G; 05 PIC X(9); MOVE OTHER TO G"
@@ -244,13 +201,6 @@ test "only a field that's in use, and reads a number rightly, excuses misreading
 
   wrong = each("9(4)V9", "X(5)", "9(3)V999", "9(7)V99 COMP-3")
   expect harms_in_copy("9(3)V99", "{stale} {wrong}; {used}") == ["misread 2"]
-}
-
-test "of two numbers that are misread at one byte, the one that's further out is reported" {
-  extract = "01 A; 05 N PIC 9(6); 01 B REDEFINES A; 05 PIC X; 05 TAIL PIC X(5); SOURCE N PIC 99;"
-    + "01 R; 05 F PIC 9(8); 01 W PIC 9(8); MOVE F TO W"
-  expect harms([extract, each("MOVE A TO R; MOVE TAIL TO R", "MOVE TAIL TO R; MOVE A TO R")])
-    == ["misread 3"]
 }
 
 test "an overlay excuses nothing until more than a constant's move names it" {

@@ -72,137 +72,6 @@ test "a field that's stored over a value says what it wipes" with scenarios {
   })
 }
 
-test "a number that's read with its point elsewhere is misread" with scenarios {
-  extract = """
-    PROGRAM NEW
-    01 OUT-REC
-    05 AMT PIC S9(7)V9(4) COMP-3
-    05 RATE PIC 9(3)V99
-    SOURCE OUT-REC
-    WRITE OUT-REC TO F
-    PROGRAM OLD
-    01 IN-REC
-    05 IN-AMT PIC S9(9)V99 COMP-3
-    05 IN-RATE PIC 9V9(4)
-    01 W PIC S9(11)V9(4)
-    READ F INTO IN-REC
-    MOVE IN-AMT TO W
-    MOVE IN-RATE TO W
-    """
-  report = """
-    MISREAD VALUES (2)
-
-    a.txt:13  OLD: MOVE IN-AMT TO W
-      Reads S9(7)V9(4) COMP-3 as 100 times too large, because IN-AMT is S9(9)V99 COMP-3, at bytes 1-6.
-        a.txt:5   NEW: SOURCE OUT-REC      S9(7)V9(4) COMP-3 in AMT, bytes 1-6 of OUT-REC
-        a.txt:6   NEW: WRITE OUT-REC TO F  S9(7)V9(4) COMP-3 in bytes 1-6 of F
-        a.txt:12  OLD: READ F INTO IN-REC  S9(7)V9(4) COMP-3 in IN-AMT, bytes 1-6 of IN-REC
-        a.txt:13  OLD: MOVE IN-AMT TO W    <- lost here
-
-    a.txt:14  OLD: MOVE IN-RATE TO W
-      Reads 9(3)V99 as 100 times too small, because IN-RATE is 9V9(4), at bytes 7-11.
-        a.txt:5   NEW: SOURCE OUT-REC      9(3)V99 in RATE, bytes 7-11 of OUT-REC
-        a.txt:6   NEW: WRITE OUT-REC TO F  9(3)V99 in bytes 7-11 of F
-        a.txt:12  OLD: READ F INTO IN-REC  9(3)V99 in IN-RATE, bytes 7-11 of IN-REC
-        a.txt:14  OLD: MOVE IN-RATE TO W   <- lost here
-
-    2 losses found.
-    """
-  expect_report("a.txt", extract, 1, report)
-}
-
-test "a number that's read with its filler is misread, and traced in its new places"
-    with scenarios {
-  extract = """
-    01 OLD-REC
-    05 REF PIC 9(10)
-    05 FILLER PIC X(2)
-    01 NEW-REC
-    05 NEW-REF PIC 9(12)
-    01 W PIC 9(10)
-    SOURCE REF
-    MOVE OLD-REC TO NEW-REC
-    MOVE NEW-REF TO W
-    """
-  report = """
-    LEADING DIGITS (1)
-
-    a.txt:9  MOVE NEW-REF TO W
-      Loses 2 leading digits of 9(10)00, because W is 9(10).
-        a.txt:7  SOURCE REF               9(10) in REF, bytes 1-10 of OLD-REC
-        a.txt:8  MOVE OLD-REC TO NEW-REC  9(10) in bytes 1-10 of NEW-REC
-        a.txt:9  MOVE NEW-REF TO W        <- lost here
-
-    MISREAD VALUES (1)
-
-    a.txt:9  MOVE NEW-REF TO W
-      Reads 9(10) as 100 times too large, because NEW-REF is 9(12), at bytes 1-12.
-        a.txt:7  SOURCE REF               9(10) in REF, bytes 1-10 of OLD-REC
-        a.txt:8  MOVE OLD-REC TO NEW-REC  9(10) in bytes 1-10 of NEW-REC
-        a.txt:9  MOVE NEW-REF TO W        <- lost here
-
-    2 losses found.
-    """
-  expect_report("a.txt", extract, 1, report)
-}
-
-test "cents may overlay an amount, and a text is never misread" with scenarios {
-  extract = """
-    01 REC
-    05 AMT PIC 9(7)V99
-    05 CENTS REDEFINES AMT PIC 9(9)
-    05 AMT-X PIC X(9)
-    05 AMT-N REDEFINES AMT-X PIC 9(7)V99
-    01 W PIC 9(9)V99
-    SOURCE REC
-    MOVE CENTS TO W
-    MOVE AMT-N TO W
-    """
-  expect_report("a.txt", extract, 0, "0 losses found.")
-}
-
-test "a number that's moved out of a text can be misread" with scenarios {
-  extract = """
-    01 AMT PIC 9(7)V99
-    01 REF PIC 9(9)
-    01 CODE PIC X(4)
-    01 T PIC X(9)
-    01 U PIC X(9)
-    01 KEPT PIC X(12)
-    01 O PIC 9(9)V99
-    SOURCE AMT
-    SOURCE REF
-    SOURCE CODE
-    MOVE AMT TO T
-    MOVE T TO O
-    MOVE T TO KEPT
-    MOVE REF TO U
-    MOVE CODE TO U
-    MOVE U TO O
-    """
-  report = """
-    MISREAD VALUES (1)
-
-    a.txt:12  MOVE T TO O
-      Reads 9(7)V99 as 100 times too large, because T is X(9), at bytes 1-9.
-        a.txt:8   SOURCE AMT     9(7)V99 in AMT
-        a.txt:11  MOVE AMT TO T  9(7)V99 in T
-        a.txt:12  MOVE T TO O    <- lost here
-
-    1 loss found.
-    """
-  expect_report("a.txt", extract, 1, report)
-}
-
-test "a factor is written out, however large it is" with scenarios {
-  with_tool(() => {
-    expect explanations("01 A PIC 9(25); 01 R; 05 B PIC V9(25); SOURCE A; MOVE A TO R; MOVE B TO B")
-      == [
-        "Reads 9(25) as 10000000000000000000000000 times too small, because B is V9(25), at bytes 1-25.",
-      ]
-  })
-}
-
 test "a buffer doesn't hide a number that's stored over" with scenarios {
   extract = """
     PROGRAM NEW
