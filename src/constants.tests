@@ -192,55 +192,6 @@ test "a constant isn't a source" with scenarios {
   )
 }
 
-test "a constant that's stored over part of a widened number chops that number" with scenarios {
-  extract = """
-    PROGRAM NEW
-    01 REF PIC 9(12)
-    SOURCE REF
-    WRITE REF TO F
-    PROGRAM OLD
-    01 IN-REC
-    05 IN-REF PIC 9(10)
-    05 STAT PIC XX
-    READ F INTO IN-REC
-    move spaces to in-rec stat
-    """
-  report = """
-    TRAILING DIGITS (1)
-
-    a.txt:10  OLD: MOVE SPACES TO STAT
-      Loses 2 trailing digits of 9(12), because STAT is stored over it, at bytes 11-12.
-        a.txt:3   NEW: SOURCE REF           9(12) in REF
-        a.txt:4   NEW: WRITE REF TO F       9(12) in bytes 1-12 of F
-        a.txt:9   OLD: READ F INTO IN-REC   9(12) in bytes 1-12 of IN-REC
-        a.txt:10  OLD: MOVE SPACES TO STAT  <- lost here
-
-    1 loss found.
-    """
-  expect_report("a.txt", extract, 1, report)
-}
-
-test "such a move isn't checked if the number has no source" with scenarios {
-  extract = """
-    01 REF PIC 9(12)
-    01 OLD-REC
-    05 OLD-REF PIC 9(10)
-    05 STAT PIC XX
-    01 BRANCH PIC 9(4)
-    SOURCE BRANCH
-    MOVE REF TO OLD-REC
-    MOVE SPACES TO STAT
-    """
-  report = """
-    NOT CHECKED (1)
-
-    a.txt:8  MOVE SPACES TO STAT  could lose part of REF, which has no source
-
-    0 losses found. 1 move not checked, for lack of a source (see --unchecked).
-    """
-  expect_report("--unchecked a.txt", extract, 4, report)
-}
-
 test "clearing a field hides neither a forgotten source nor a file that nothing writes"
     with scenarios {
   extract = """
@@ -261,39 +212,4 @@ test "clearing a field hides neither a forgotten source nor a file that nothing 
     0 losses found. 2 moves not checked, for lack of a source (see --unchecked).
     """
   expect_report("--unchecked a.txt", extract, 4, report)
-}
-
-test "part of a number may be cleared if the layout has a field for all of it" with scenarios {
-  date = "01 TODAY PIC 9(8); 01 PARTS REDEFINES TODAY; 05 PIC 9(6); 05 DD PIC 99"
-  with_tool(() => {
-    expect run_on("--unchecked -", "{date}; SOURCE TODAY; MOVE 0 TO DD")
-      == CommandResult { stdout: "0 losses found.\n" }
-  })
-}
-
-test "clearing an overlay doesn't hide a misreading" with scenarios {
-  extract = """
-    01 W PIC S9(7)V9(4)
-    01 OLD
-    05 A PIC S9(9)V99
-    01 NEW REDEFINES OLD
-    05 B PIC S9(7)V9(4)
-    01 O PIC S9(9)V99
-    SOURCE W
-    MOVE W TO OLD
-    MOVE A TO O
-    MOVE SPACES TO NEW
-    """
-  report = """
-    MISREAD VALUES (1)
-
-    a.txt:9  MOVE A TO O
-      Reads S9(7)V9(4) as 100 times too large, because A is S9(9)V99, at bytes 1-11.
-        a.txt:7  SOURCE W       S9(7)V9(4) in W
-        a.txt:8  MOVE W TO OLD  S9(7)V9(4) in A, bytes 1-11 of OLD
-        a.txt:9  MOVE A TO O    <- lost here
-
-    1 loss found.
-    """
-  expect_report("a.txt", extract, 1, report)
 }

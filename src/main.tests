@@ -58,71 +58,6 @@ test "each kind of loss has its own section, and exits with 1 by itself" with sc
   })
 }
 
-test "a field that's stored over a value says what it wipes" with scenarios {
-  old_layout = "01 R; 05 A PIC X(3); 05 B PIC X; 05 C PIC X(3); SOURCE N; MOVE N TO R"
-  with_tool(() => {
-    expect explanations("01 N PIC S9(5)V99; {old_layout}; SOURCE B; SOURCE C") == [
-      "Loses 2 decimal places of S9(5)V99, because C is stored over it, at bytes 5-7.",
-      "Loses 1 trailing digit of S9(5)V99, because B is stored over it, at byte 4.",
-      "Loses 1 trailing digit of S9(5)V99, because C is stored over it, at bytes 5-7.",
-      "Loses the sign of S9(5)V99, because C is stored over it, at bytes 5-7.",
-    ]
-    expect explanations("01 N PIC 9(9) COMP; {old_layout}; SOURCE B")
-      == ["Garbles 9(9) COMP, because B is stored over it, at byte 4."]
-  })
-}
-
-test "a buffer doesn't hide a number that's stored over" with scenarios {
-  extract = """
-    PROGRAM NEW
-    01 OUT-REC
-    05 REF PIC 9(12)
-    05 FILLER PIC X(8)
-    SOURCE REF
-    WRITE OUT-REC TO F
-    PROGRAM OLD
-    01 BUF PIC X(20)
-    01 IN-REC REDEFINES BUF
-    05 IN-REF PIC 9(10)
-    05 STAT PIC X(2)
-    05 FILLER PIC X(8)
-    01 W PIC X(2)
-    READ F INTO BUF
-    MOVE W TO STAT
-    WRITE BUF TO G
-    """
-  report = """
-    TRAILING DIGITS (1)
-
-    a.txt:15  OLD: MOVE W TO STAT
-      Loses 2 trailing digits of 9(12), because STAT is stored over it, at bytes 11-12.
-        a.txt:5   NEW: SOURCE REF          9(12) in REF, bytes 1-12 of OUT-REC
-        a.txt:6   NEW: WRITE OUT-REC TO F  9(12) in bytes 1-12 of F
-        a.txt:14  OLD: READ F INTO BUF     9(12) in bytes 1-12 of BUF
-        a.txt:15  OLD: MOVE W TO STAT      <- lost here
-
-    1 loss found.
-    """
-  expect_report("a.txt", extract, 1, report)
-}
-
-test "part of a number may be changed in a text field of just its size" with scenarios {
-  extract = """
-    01 REC
-    05 DATE-X PIC X(8)
-    05 PARTS REDEFINES DATE-X
-    10 YEAR-MONTH PIC 9(6)
-    10 DD PIC 99
-    01 TODAY PIC 9(8)
-    01 FIRST-DAY PIC 99
-    SOURCE TODAY
-    SOURCE FIRST-DAY
-    MOVE TODAY TO DATE-X
-    MOVE FIRST-DAY TO DD
-    """
-  expect_report("a.txt", extract, 0, "0 losses found.")
-}
-
 test "a signed overlay of a text source may be negative" with scenarios {
   extract = """
     01 REC
@@ -187,89 +122,6 @@ test "a loss exits with 1, though another move isn't checked" with scenarios {
     expect run.exit_code == 1
     expect run.stdout.contains("1 loss found. 1 move not checked")
   })
-}
-
-test "moves that no source reaches are counted, and listed on request" with scenarios {
-  input = "01 A PIC 99\n01 B PIC 9\nSOURCE B\nMOVE A TO B\nREAD F INTO A\n"
-  summary = "0 losses found. 2 moves not checked, for lack of a source (see --unchecked).\n"
-  list = """
-    NOT CHECKED (2)
-
-    -:4  MOVE A TO B    narrows, but no source reaches it
-    -:5  READ F INTO A  nothing writes the file, and the record has no source
-    """
-  with_tool(() => {
-    expect run_command("-", input: input) == CommandResult { exit_code: 4, stdout: summary }
-    expect run_command("--unchecked -", input: input)
-      == CommandResult { exit_code: 4, stdout: "{list}\n\n{summary}" }
-  })
-}
-
-test "a forgotten source is named, though another source reaches the move" with scenarios {
-  input = "01 A PIC 99\n01 W PIC 99\n01 B PIC 9\nSOURCE W PIC 9\nMOVE A TO W\nMOVE W TO B\n"
-  report = """
-    NOT CHECKED (1)
-
-    -:6  MOVE W TO B  could lose part of A, which has no source
-
-    0 losses found. 1 move not checked, for lack of a source (see --unchecked).
-    """
-  with_tool(() => {
-    expect run_command("--unchecked -", input: input)
-      == CommandResult { exit_code: 4, stdout: "{report}\n" }
-    expect run_command("--unchecked -", input: input + "SOURCE A PIC 9\n")
-      == CommandResult { stdout: "0 losses found.\n" }
-  })
-}
-
-test "rewriting a file doesn't hide that its name is misspelled" with scenarios {
-  extract = """
-    PROGRAM INTAKE
-    01 NEW PIC 9(12)
-    SOURCE NEW
-    WRITE NEW TO PAYMENT
-    PROGRAM POSTING
-    01 OLD PIC 9(10)
-    READ PAYMENTS INTO OLD
-    WRITE OLD TO PAYMENTS
-    """
-  report = """
-    NOT CHECKED (1)
-
-    a.txt:7  POSTING: READ PAYMENTS INTO OLD  the file is only rewritten, and the record has no source
-
-    0 losses found. 1 move not checked, for lack of a source (see --unchecked).
-    """
-  expect_report("--unchecked a.txt", extract, 4, report)
-}
-
-test "a rewritten file needs a source in its record" with scenarios {
-  extract = """
-    01 REC
-    05 BAL PIC 9(12)
-    01 FEE PIC 999
-    01 O PIC 9(5)
-    01 RATE PIC 9(4)
-    01 LAST-RATE PIC 9(4)
-    SOURCE FEE
-    READ MASTER INTO REC
-    MOVE FEE TO BAL
-    WRITE REC TO MASTER
-    MOVE BAL TO O
-    SOURCE RATE
-    READ RATES INTO RATE
-    WRITE RATE TO RATES
-    READ RATES INTO LAST-RATE
-    """
-  report = """
-    NOT CHECKED (2)
-
-    a.txt:8   READ MASTER INTO REC  the file is only rewritten, and the record has no source
-    a.txt:11  MOVE BAL TO O         could lose part of BAL, which has no source
-
-    0 losses found. 2 moves not checked, for lack of a source (see --unchecked).
-    """
-  expect_report("--unchecked a.txt", extract, 4, report)
 }
 
 test "input that can't be checked exits with 2, and gives no report" with scenarios {

@@ -1,4 +1,5 @@
-import ./helpers { batch_of }
+import server/scenarios { CommandResult, run_command }
+import ./helpers { batch_of, expect_report, with_tool }
 
 fn unchecked_in(inputs: [Str]) -> List<Text> {
   batch = batch_of(inputs)
@@ -23,6 +24,22 @@ test "a narrowing that no source reaches isn't checked" {
   expect unchecked_in([fields, moves])
     == ["MOVE A TO B: no_source", "MOVE A TO C: A is unsourced", "MOVE R TO G: no_source"]
   expect unchecked_in([fields, moves, "SOURCE A PIC 9"]) == []
+}
+
+test "moves that no source reaches are counted, and listed on request" with scenarios {
+  input = "01 A PIC 99\n01 B PIC 9\nSOURCE B\nMOVE A TO B\nREAD F INTO A\n"
+  summary = "0 losses found. 2 moves not checked, for lack of a source (see --unchecked).\n"
+  list = """
+    NOT CHECKED (2)
+
+    -:4  MOVE A TO B    narrows, but no source reaches it
+    -:5  READ F INTO A  nothing writes the file, and the record has no source
+    """
+  with_tool(() => {
+    expect run_command("-", input: input) == CommandResult { exit_code: 4, stdout: summary }
+    expect run_command("--unchecked -", input: input)
+      == CommandResult { exit_code: 4, stdout: "{list}\n\n{summary}" }
+  })
 }
 
 test "a file that nothing writes needs a source in the record that it's read into" {
@@ -61,6 +78,56 @@ test "each reader of a file that's only rewritten needs a source" {
     == ["READ F INTO A: only_rewritten"]
 }
 
+test "rewriting a file doesn't hide that its name is misspelled" with scenarios {
+  extract = """
+    PROGRAM INTAKE
+    01 NEW PIC 9(12)
+    SOURCE NEW
+    WRITE NEW TO PAYMENT
+    PROGRAM POSTING
+    01 OLD PIC 9(10)
+    READ PAYMENTS INTO OLD
+    WRITE OLD TO PAYMENTS
+    """
+  report = """
+    NOT CHECKED (1)
+
+    a.txt:7  POSTING: READ PAYMENTS INTO OLD  the file is only rewritten, and the record has no source
+
+    0 losses found. 1 move not checked, for lack of a source (see --unchecked).
+    """
+  expect_report("--unchecked a.txt", extract, 4, report)
+}
+
+test "a rewritten file needs a source in its record" with scenarios {
+  extract = """
+    01 REC
+    05 BAL PIC 9(12)
+    01 FEE PIC 999
+    01 O PIC 9(5)
+    01 RATE PIC 9(4)
+    01 LAST-RATE PIC 9(4)
+    SOURCE FEE
+    READ MASTER INTO REC
+    MOVE FEE TO BAL
+    WRITE REC TO MASTER
+    MOVE BAL TO O
+    SOURCE RATE
+    READ RATES INTO RATE
+    WRITE RATE TO RATES
+    READ RATES INTO LAST-RATE
+    """
+  report = """
+    NOT CHECKED (2)
+
+    a.txt:8   READ MASTER INTO REC  the file is only rewritten, and the record has no source
+    a.txt:11  MOVE BAL TO O         could lose part of BAL, which has no source
+
+    0 losses found. 2 moves not checked, for lack of a source (see --unchecked).
+    """
+  expect_report("--unchecked a.txt", extract, 4, report)
+}
+
 test "a small source doesn't vouch for a field that has none" {
   merge = "01 A PIC 9(12); 01 S PIC 9(4); 01 W PIC 9(12); 01 B PIC 9(10);"
     + "SOURCE S; MOVE A TO W; MOVE S TO W; MOVE W TO B"
@@ -68,6 +135,23 @@ test "a small source doesn't vouch for a field that has none" {
     == ["MOVE W TO B: A is unsourced"]
   expect unchecked_in([merge, each("SOURCE A", "SOURCE A PIC 9")]) == []
   expect unchecked_in([merge.replace("A PIC 9(12)", "A PIC 9(10)")]) == []
+}
+
+test "a forgotten source is named, though another source reaches the move" with scenarios {
+  input = "01 A PIC 99\n01 W PIC 99\n01 B PIC 9\nSOURCE W PIC 9\nMOVE A TO W\nMOVE W TO B\n"
+  report = """
+    NOT CHECKED (1)
+
+    -:6  MOVE W TO B  could lose part of A, which has no source
+
+    0 losses found. 1 move not checked, for lack of a source (see --unchecked).
+    """
+  with_tool(() => {
+    expect run_command("--unchecked -", input: input)
+      == CommandResult { exit_code: 4, stdout: "{report}\n" }
+    expect run_command("--unchecked -", input: input + "SOURCE A PIC 9\n")
+      == CommandResult { stdout: "0 losses found.\n" }
+  })
 }
 
 test "a source doesn't vouch for the rest of its record" {
