@@ -103,3 +103,31 @@ test "using an overlay doesn't let one that's only cleared inside it excuse anyt
     + "01 V REDEFINES R; 05 BUF PIC X(13); 05 N REDEFINES BUF PIC 9(12)"
   expect harms(["{updated} {layout}; WRITE V TO H; MOVE ZERO TO N"]) == ["trailing_digits 2"]
 }
+
+test "an overlay that's only cleared doesn't excuse clearing part of its own field" with scenarios {
+  extract = """
+    01 REF PIC 9(12)
+    01 OLD
+    05 FILLER PIC X(12)
+    01 NEW REDEFINES OLD
+    05 N PIC 9(12)
+    05 PARTS REDEFINES N
+    10 FILLER PIC X(10)
+    10 TAIL PIC XX
+    SOURCE REF
+    MOVE REF TO OLD
+    MOVE SPACES TO TAIL
+    """
+  report = """
+    TRAILING DIGITS (1)
+
+    a.txt:11  MOVE SPACES TO TAIL
+      Loses 2 trailing digits of 9(12), because TAIL is stored over it, at bytes 11-12.
+        a.txt:9   SOURCE REF           9(12) in REF
+        a.txt:10  MOVE REF TO OLD      9(12) in N, bytes 1-12 of OLD
+        a.txt:11  MOVE SPACES TO TAIL  <- lost here
+
+    1 loss found.
+    """
+  expect_report("a.txt", extract, 1, report)
+}

@@ -100,6 +100,30 @@ test "a field's shortfall is given if it's more than the digits that are lost" w
   })
 }
 
+test "a key that's made of two fields is reported by its top one, with its shortfall"
+    with scenarios {
+  extract = """
+    01 KEY-PARTS
+    05 BRANCH PIC 9(4)
+    05 SERIAL PIC 9(8)
+    01 WHOLE REDEFINES KEY-PARTS PIC 9(12)
+    01 OUT PIC 9(6)
+    SOURCE KEY-PARTS
+    MOVE WHOLE TO OUT
+    """
+  report = """
+    LEADING DIGITS (1)
+
+    a.txt:7  MOVE WHOLE TO OUT
+      Loses 4 leading digits of 9(4)0(8), because OUT is 9(6). It needs 6 more whole digits.
+        a.txt:6  SOURCE KEY-PARTS   9(4) in BRANCH, bytes 1-4 of KEY-PARTS
+        a.txt:7  MOVE WHOLE TO OUT  <- lost here
+
+    1 loss found.
+    """
+  expect_report("a.txt", extract, 1, report)
+}
+
 test "with no losses but a move that isn't checked, it exits with 4" with scenarios {
   extract = """
     01 REF PIC 9(12)
@@ -135,10 +159,50 @@ test "input that can't be checked exits with 2, and gives no report" with scenar
   })
 }
 
+test "two inputs can't give one file different lengths" with scenarios {
+  with_tool(() => {
+    scenarios.write_file(
+      "a.txt",
+      "FILE LEDGER LENGTH 80\n01 REF PIC 9(12)\nSOURCE REF\nWRITE REF TO LEDGER\n",
+    )
+    scenarios.write_file("b.txt", "FILE LEDGER LENGTH 82\n")
+    expect run_command("a.txt b.txt") == refusal("b.txt:1: LEDGER has the length 80 at a.txt:1")
+  })
+}
+
 test "a comment needn't be UTF-8, and lines may end with CR LF" with scenarios {
   with_tool(() => {
     scenarios.write_file("old", concat(["* ", [0xA3], "\r\n01 A PIC 9.\r\nSOURCE A\r\n"]))
     expect run_command("old") == CommandResult { stdout: "0 losses found.\n" }
+  })
+}
+
+test "standard input may be in lower case, with comments and qualified names" with scenarios {
+  extract = """
+    * The amount has been packed.
+    01 new.
+       05 amt pic s9(5) comp-3.
+    01 old.
+       05 amt pic s9(3).
+    01 out pic s9(9).
+    source amt of new
+    move new to old *> by position
+    move amt in old to out.
+    """
+  report = """
+    GARBLED VALUES (1)
+
+    -:9  MOVE AMT OF OLD TO OUT
+      Garbles S9(5) COMP-3, because AMT OF OLD is S9(3), at bytes 1-3.
+        -:7  SOURCE AMT OF NEW       S9(5) COMP-3 in AMT, bytes 1-3 of NEW
+        -:8  MOVE NEW TO OLD         S9(5) COMP-3 in AMT, bytes 1-3 of OLD
+        -:9  MOVE AMT OF OLD TO OUT  <- lost here
+
+    1 loss found.
+    """
+  with_tool(() => {
+    expect run_command("-", input: "{extract}\n".replace("\n", "\r\n"))
+      == CommandResult { exit_code: 1, stdout: "{report}\n" }
   })
 }
 

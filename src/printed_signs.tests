@@ -160,6 +160,34 @@ test "a floating sign is lost where its minus can be, and nowhere else" with sce
   expect_report("a.txt", extract, 1, report)
 }
 
+test "a floating sign is cut off only with a byte where its minus can be" with scenarios {
+  extract = """
+    01 AMT PIC -(9)9
+    01 REC
+    05 FILLER PIC X(6)
+    05 LAST-4
+    10 FILLER PIC X
+    10 LAST-3 PIC X(3)
+    01 OUT PIC X(10)
+    SOURCE AMT PIC S9(3)
+    MOVE AMT TO REC
+    MOVE LAST-4 TO OUT
+    MOVE LAST-3 TO OUT
+    """
+  report = """
+    SIGNS (1)
+
+    a.txt:11  MOVE LAST-3 TO OUT
+      Loses the sign of S9(3) edited, because LAST-3 is X(3), at bytes 8-10.
+        a.txt:8   SOURCE AMT PIC S9(3)  S9(3) edited in AMT
+        a.txt:9   MOVE AMT TO REC       S9(3) edited in bytes 1-10 of REC
+        a.txt:11  MOVE LAST-3 TO OUT    <- lost here
+
+    1 loss found.
+    """
+  expect_report("a.txt", extract, 1, report)
+}
+
 // Reads a full value through another picture that has its five digits in the same bytes.
 fn expect_sign(printed: Str, reader: Str, is_kept: Bool) {
   expect moved(full(printed), field(reader), field("S9(5)"))
@@ -217,4 +245,28 @@ test "a sign is lost if it's read as another kind of sign" with scenarios {
     2 losses found.
     """
   expect_report("a.txt", extract, 1, report)
+}
+
+test "neither a CR's first letter nor a shorter floating sign loses the sign" with scenarios {
+  extract = """
+    01 FEE PIC 9(5)CR
+    01 ROW
+    05 FILLER PIC X(5)
+    05 FIRST-LETTER PIC X
+    05 FILLER PIC X
+    01 FLOATING PIC -(7)9
+    01 FIXED PIC +9(7)
+    01 REC
+    05 IN-AMT PIC --9(6)
+    01 OUT PIC S9(7)
+    SOURCE FEE
+    SOURCE FLOATING
+    SOURCE FIXED
+    MOVE FEE TO ROW
+    MOVE SPACE TO FIRST-LETTER
+    MOVE FLOATING TO REC
+    MOVE FIXED TO REC
+    MOVE IN-AMT TO OUT
+    """
+  expect_report("--unchecked a.txt", extract, 0, "0 losses found.")
 }

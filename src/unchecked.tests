@@ -128,6 +128,41 @@ test "a rewritten file needs a source in its record" with scenarios {
   expect_report("--unchecked a.txt", extract, 4, report)
 }
 
+test "a file that nothing writes is told from one that's rewritten, with or without a length"
+    with scenarios {
+  extract = """
+    FILE SHORT LENGTH 10
+    01 REF PIC 9(12)
+    01 A PIC X(12)
+    01 B PIC X(12)
+    01 C PIC X(12)
+    SOURCE REF
+    WRITE REF TO SHORT
+    WRITE REF TO FULL
+    READ FULL INTO A
+    READ MISSING INTO B
+    READ MASTER INTO C
+    WRITE C TO MASTER
+    FILE MISSING LENGTH 12
+    """
+  report = """
+    TRAILING DIGITS (1)
+
+    a.txt:7  WRITE REF TO SHORT
+      Loses 2 trailing digits of 9(12), because SHORT is 10 bytes long.
+        a.txt:6  SOURCE REF          9(12) in REF
+        a.txt:7  WRITE REF TO SHORT  <- lost here
+
+    NOT CHECKED (2)
+
+    a.txt:10  READ MISSING INTO B  nothing writes the file, and the record has no source
+    a.txt:11  READ MASTER INTO C   the file is only rewritten, and the record has no source
+
+    1 loss found. 2 moves not checked, for lack of a source (see --unchecked).
+    """
+  expect_report("--unchecked a.txt", extract, 1, report)
+}
+
 test "a small source doesn't vouch for a field that has none" {
   merge = "01 A PIC 9(12); 01 S PIC 9(4); 01 W PIC 9(12); 01 B PIC 9(10);"
     + "SOURCE S; MOVE A TO W; MOVE S TO W; MOVE W TO B"

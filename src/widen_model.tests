@@ -1,7 +1,7 @@
 // Compares --widen with a slow model on random systems. The model follows README.md's five widening
 // rules field by field, and shares no code with the tool.
 import random
-import server/scenarios { CommandResult, run_command }
+import server/scenarios { run_command }
 import ./helpers { rows_of, with_tool }
 
 type Format = text | zoned | packed | binary | edited
