@@ -23,22 +23,28 @@ pub data Step {
   receiver_name: Text,
 }
 
+// A file that some program reads or writes. Its length is in the steps that do so.
+pub data File { area: Size, has_file_line: Bool = false }
+
 // Each source's value starts in an area of its own, and a step moves it to its field. So a source
 // that's too wide for its own field is reported like any other narrowing.
 pub data Batch {
   areas: List<Area> = [],
   steps: List<Step> = [],
   sources: List<Value> = [],
-  unwritten_files: Set<Size> = Set(),
-  file_areas: Map<Text, Size> = Map(),
-  undeclared_files: Set<Size> = Set(),          // those without a FILE line
+  files: Map<Text, File> = Map(),
   declared_runs: Map<Text, List<Run>> = Map(),  // for each program, the bytes of its declarations
 }
 
-type Builder { batch: Batch, file_areas: Map<Text, Size> }
+pub spec fn Batch.is_file(self, area: Size) -> Bool {
+  any _, file in @files { file.area == area }
+}
+
+type Builder { batch: Batch }
   // No two files share an area.
-  claim every name, area in @file_areas {
-    area < @batch.areas.size and every other, its in @file_areas { its != area or other == name }
+  claim every name, file in @batch.files {
+    file.area < @batch.areas.size
+      and every other, its in @batch.files { its.area != file.area or other == name }
   }
 
 // A field, a file or a constant, and what the extract calls it.
@@ -54,7 +60,7 @@ table kind_of(statement: Statement) -> StepKind {
 }
 
 pub fn resolve(extract: Extract) -> Batch {
-  var builder = Builder { batch: Batch {}, file_areas: Map() }
+  var builder = Builder { batch: Batch {} }
   for name, program in extract.programs {
     var records = Layout(program.declarations, edit builder.batch.areas)
     for listed in program.statements { builder.add_statement(edit records, name, listed) }
@@ -63,12 +69,9 @@ pub fn resolve(extract: Extract) -> Batch {
   }
 
   builder.size_files(extract)
-  builder.batch.file_areas = builder.file_areas
-  for name, area in builder.file_areas {
-    if not extract.file_lengths.has(name) { builder.batch.undeclared_files.add(area) }
-  }
-
-  take builder.batch
+  var resolved = take builder.batch
+  for name, edit file in resolved.files { file.has_file_line = extract.file_lengths.has(name) }
+  resolved
 }
 
 fn Builder.add_statement(edit self, edit records: Layout, program: Str, listed: Listed) {
@@ -141,7 +144,7 @@ fn Builder.sender(
       and result.field.bytes.is_empty()
       and result.field.picture is none
       and @batch.sources == (old self).batch.sources
-      and every _, area in @file_areas { area != result.field.area }
+      and not @batch.is_file(result.field.area)
   }
 
   if not is_constant(records, reference) { return operand(edit records, reference, context) }
@@ -180,23 +183,23 @@ fn Builder.add_source(edit self, context: Context, statement: Str, item: Item, p
 
 // A file's bytes stay empty until `size_files` has seen all of its writers.
 fn Builder.file(edit self, name: Str) -> Operand {
-  claim @file_areas.get(name) == result.field.area
+  claim @batch.files.get(name)?.area == result.field.area
   claim result.field.bytes.start == 0 and result.field.picture is none
-  claim every known, area in old @file_areas { @file_areas.get(known) == area }
+  claim every known, file in (old self).batch.files { @batch.files.get(known)?.area == file.area }
 
-  area = @file_areas.get(name) else @add_area(name)
-  @file_areas[name] = area
+  area = @batch.files.get(name)?.area else @add_area(name)
+  @batch.files[name] = File { area }
   Operand { field: Field { area, bytes: Span { start: 0, end: 0 }, picture: none }, name }
 }
 
 // For each file's area, the length of the longest record that's written to it, or else 0.
 fn Builder.longest_records(self) -> Map<Size, Int> {
-  claim every area: Size { result.has(area) == @file_areas.values().has(area) }
+  claim every area: Size { result.has(area) == @batch.is_file(area) }
   claim every area, length in result { is_longest(@batch.steps, area, length) }
 
-  var lengths = Map.of(@file_areas.values(), area => (area, 0))
+  var lengths = Map.of(@batch.files.values(), file => (file.area, 0))
   for at, step in @batch.steps {
-    invariant every area: Size { lengths.has(area) == @file_areas.values().has(area) }
+    invariant every area: Size { lengths.has(area) == @batch.is_file(area) }
     invariant every area, length in lengths { is_longest(@batch.steps[..at], area, length) }
 
     if edit lengths.get(step.move.receiver.area) is some(length) {
@@ -219,27 +222,23 @@ fn Builder.size_files(edit self, extract: Extract) {
   }
 
   var lengths = @longest_records()
-  for area, length in lengths {
-    if length == 0 { @batch.unwritten_files.add(area) }
-  }
-
   for name, declared in extract.file_lengths {
-    invariant every area: Size { lengths.has(area) == @file_areas.values().has(area) }
-    invariant every file, area in @file_areas {
-      lengths.get(area) is some(length)
-        and if extract.file_lengths.get(file) is some(given) and not _rest.has(file) {
+    invariant every area: Size { lengths.has(area) == @batch.is_file(area) }
+    invariant every known, file in @batch.files {
+      lengths.get(file.area) is some(length)
+        and if extract.file_lengths.get(known) is some(given) and not _rest.has(known) {
           length == given.length
         } else {
-          is_longest(@batch.steps, area, length)
+          is_longest(@batch.steps, file.area, length)
         }
     }
 
-    area = @file_areas.get(name) else fail Mistake {
+    file = @batch.files.get(name) else fail Mistake {
       location: declared.location,
       message: "no program reads or writes {name}",
     }
 
-    lengths[area] = declared.length
+    lengths[file.area] = declared.length
   }
 
   for edit step in @batch.steps {
@@ -266,11 +265,11 @@ spec fn bytes_sent(step: Step) -> Int { step.move.sender.bytes.end - step.move.s
 spec fn Builder.is_sized(self, extract: Extract, before: Field, after: Field) -> Bool {
   (after.area, after.picture, after.bytes.start)
       == (before.area, before.picture, before.bytes.start)
-    and (@file_areas.values().has(before.area) or after.bytes.end == before.bytes.end)
-    and every name, area in @file_areas {
-      area != before.area or match extract.file_lengths.get(name) {
+    and (@batch.is_file(before.area) or after.bytes.end == before.bytes.end)
+    and every name, file in @batch.files {
+      file.area != before.area or match extract.file_lengths.get(name) {
         some(declared) => after.bytes.end == declared.length
-        none => is_longest(@batch.steps, area, after.bytes.end)
+        none => is_longest(@batch.steps, file.area, after.bytes.end)
       }
     }
 }

@@ -15,20 +15,27 @@ pub type Lining { senders: List<List<Window>>, receivers: List<List<Window>> }
     every to: Run { @receives(to, from) == @sends(from, to) }
   }
 
-// How many bytes the field has. A file without a FILE line has every position.
-fn length_of(batch: Batch, field: Field) -> Int {
-  end = if batch.undeclared_files.has(field.area) { Int.max_value() } else { field.bytes.end }
+// The areas of the files without a FILE line, which have every position.
+fn endless_areas(batch: Batch) -> Set<Size> {
+  claim every area: Size { result.has(area) == is_endless(batch, area) }
+
+  Set.of(batch.files.values().filter(file => not file.has_file_line).map(file => file.area))
+}
+
+// How many bytes the field has.
+fn length_of(endless: Set<Size>, field: Field) -> Int {
+  end = if endless.has(field.area) { Int.max_value() } else { field.bytes.end }
   end - field.bytes.start
 }
 
-fn shared_length(batch: Batch, move: Move) -> Int {
-  min(length_of(batch, move.sender), length_of(batch, move.receiver))
+fn shared_length(endless: Set<Size>, move: Move) -> Int {
+  min(length_of(endless, move.sender), length_of(endless, move.receiver))
 }
 
 // The length of the longest run that the move could copy, or none if it isn't a copy.
-fn longest_run(batch: Batch, move: Move) -> Int? {
+fn longest_run(endless: Set<Size>, move: Move) -> Int? {
   (some(from), some(to)) =
-    (move.sender.picture, move.receiver.picture) else return shared_length(batch, move)
+    (move.sender.picture, move.receiver.picture) else return shared_length(endless, move)
 
   // A move between texts only copies the parts of its sender.
   if from.usage is :text and to.usage is :text { move.sender.bytes.size() - 1 } else { none }
@@ -47,14 +54,15 @@ pub fn Lining.new(batch: Batch) -> Lining {
     }
   }
 
+  endless = endless_areas(batch)
   var senders = List.filled(batch.areas.size, List<Window>())
   var receivers = List.filled(batch.areas.size, List<Window>())
   for step in batch.steps {
     if step.kind is not :transfer { continue }
 
     Move { sender, receiver } = step.move
-    longest = longest_run(batch, step.move) else continue
-    length = shared_length(batch, step.move)
+    longest = longest_run(endless, step.move) else continue
+    length = shared_length(endless, step.move)
     senders[sender.area].push(Window(sender, receiver, length, longest))
     receivers[receiver.area].push(Window(receiver, sender, length, longest))
   }
@@ -110,7 +118,11 @@ pub spec fn copies(batch: Batch, step: Step, from: Run, to: Run) -> Bool {
 spec fn has_run(batch: Batch, field: Field, run: Run) -> Bool {
   run.area == field.area
     and field.bytes.start <= run.bytes.start < run.bytes.end
-    and (run.bytes.end <= field.bytes.end or batch.undeclared_files.has(field.area))
+    and (run.bytes.end <= field.bytes.end or is_endless(batch, field.area))
+}
+
+spec fn is_endless(batch: Batch, area: Size) -> Bool {
+  any _, file in batch.files { file.area == area and not file.has_file_line }
 }
 
 pub spec fn Lining.sends(self, from: Run, to: Run) -> Bool {

@@ -99,10 +99,10 @@ fn finding_text(batch: Batch, reached: [Reached], finding: Finding) -> Text {
 
 fn reason_text(reason: Reason) -> Text {
   match reason {
-    :no_source => "narrows, but no source reaches it"
-    :no_writer => "nothing writes the file, and the record has no source"
-    :only_rewritten => "the file is only rewritten, and the record has no source"
-    :unsourced(name) => "could lose part of {name}, which has no source"
+    :unreached_narrowing => "narrows, but no source reaches it"
+    :unwritten_file => "nothing writes the file, and the record has no source"
+    :rewritten_file => "the file is only rewritten, and the record has no source"
+    :forgotten_source(name) => "could lose part of {name}, which has no source"
   }
 }
 

@@ -10,10 +10,10 @@ import ./step_index { StepIndex, touches }
 import ./value { Value }
 
 pub type Reason =
-  | no_source        // the move narrows, and no source reaches it
-  | no_writer        // it reads a file that nothing writes, into a record that has no source
-  | only_rewritten   // the same, for a file whose every WRITE only rewrites it
-  | unsourced(Text)  // it would harm the value of this field, which has no source
+  | unreached_narrowing     // the move narrows, and no source reaches it
+  | unwritten_file          // it reads a file that nothing writes, into bytes that have no source
+  | rewritten_file          // the same, for a file whose every WRITE only rewrites it
+  | forgotten_source(Text)  // it would harm the value of this field, which has no source
 
 pub data Unchecked { step: Size, reason: Reason }
 
@@ -100,19 +100,24 @@ fn bytes_stored_from(batch: Batch, senders: Set<Size>) -> List<List<Span>> {
   stored
 }
 
+// For each area, the bytes that a SOURCE line names.
 fn sourced_bytes(batch: Batch) -> List<List<Span>> {
   bytes_stored_from(batch, Set.of(batch.sources.map(source => source.area)))
 }
 
 // Each file, with each record that it's read into and that has no source.
-fn reads_without_source(batch: Batch, files: Set<Size>) -> Set<(Size, Size)> {
+fn reads_without_source(
+  batch: Batch,
+  files: Set<Size>,
+  sourced: List<List<Span>>,
+) -> Set<(Size, Size)> {
+  proved require sourced == sourced_bytes(batch)
   claim every file in files {
     every record: Size {
       result.has((file, record)) == only_rewrites(batch, record, file)
     }
   }
 
-  sourced = sourced_bytes(batch)
   prove every record in 0..sourced.size {
     sourced[record].is_empty()
       == every source in batch.sources { not has_step(batch, source.area, record) }
@@ -133,23 +138,30 @@ fn reads_without_source(batch: Batch, files: Set<Size>) -> Set<(Size, Size)> {
   reads
 }
 
-// The files that nothing writes, or that are only written back from such a record.
-fn unknown_files(batch: Batch) -> Set<Size> {
+// The areas of the files whose contents are unknown, each with the reason: nothing writes it, or
+// it's only rewritten. A WRITE only rewrites a file if the file is also read into the WRITE's
+// record, and that record has no source.
+fn unknown_files(batch: Batch, sourced: List<List<Span>>) -> Map<Size, Reason> {
+  proved require sourced == sourced_bytes(batch)
   claim every area: Size { result.has(area) == is_unknown_file(batch, area) }
 
-  files = Set.of(batch.file_areas.values())
-  reads = reads_without_source(batch, files)
-  var unknown = copy files
+  var unknown = Map.of(batch.files.values(), file => (file.area, Reason.unwritten_file))
+  reads = reads_without_source(batch, Set.of(unknown.keys()), sourced)
   for at, step in batch.steps {
     invariant every area: Size {
       unknown.has(area)
-        == (files.has(area) and every done in batch.steps[..at] {
+        == (batch.is_file(area) and every done in batch.steps[..at] {
           done.move.receiver.area != area or reads.has((area, done.move.sender.area))
         })
     }
 
-    Move { sender, receiver } = step.move
-    if not reads.has((receiver.area, sender.area)) { unknown.swap_remove(receiver.area) }
+    (record, file) = (step.move.sender.area, step.move.receiver.area)
+    if not unknown.has(file) { continue }
+    if reads.has((file, record)) {
+      unknown[file] = :rewritten_file
+    } else {
+      _ = unknown.swap_remove(file)
+    }
   }
 
   unknown
@@ -157,16 +169,22 @@ fn unknown_files(batch: Batch) -> Set<Size> {
 
 fn any_overlaps(spans: [Span], bytes: Span) -> Bool { spans.any(span => span.overlaps(bytes)) }
 
-fn try_unsourced_fields(batch: Batch, reached: [Reached], steps: StepIndex) -> Trial {
-  proved require steps.is_for(batch)
+fn try_forgotten_sources(
+  batch: Batch,
+  reached: [Reached],
+  steps: StepIndex,
+  sourced: List<List<Span>>,
+  unknown: Map<Size, Reason>,
+) -> Trial {
+  proved require steps.is_for(batch), sourced == sourced_bytes(batch)
+  proved require every area: Size { unknown.has(area) == is_unknown_file(batch, area) }
   claim result.is_complete(batch, [])
   claim every start: Value {
     if is_forgotten(batch, reached, start) { result.seen.has(start) }
   }
 
   filled = bytes_by_area(batch, reached)
-  unknown = bytes_stored_from(batch, unknown_files(batch))
-  sourced = sourced_bytes(batch)
+  from_unknown = bytes_stored_from(batch, Set.of(unknown.keys()))
   var trial = Trial {}
   for area in 0..batch.areas.size {
     for at, element in batch.areas[area].elements {
@@ -179,7 +197,7 @@ fn try_unsourced_fields(batch: Batch, reached: [Reached], steps: StepIndex) -> T
         }
       }
 
-      is_unknown = any_overlaps(unknown[area], element.bytes)
+      is_unknown = any_overlaps(from_unknown[area], element.bytes)
         and not any_overlaps(sourced[area], element.bytes)
       if any_overlaps(filled[area], element.bytes) and not is_unknown { continue }
 
@@ -219,8 +237,8 @@ pub fn find(batch: Batch, reached: [Reached]) -> List<Unchecked> {
   }
 
   sourced = sourced_bytes(batch)
-  unknown = unknown_files(batch)
-  trial = try_unsourced_fields(batch, reached, steps)
+  unknown = unknown_files(batch, sourced)
+  trial = try_forgotten_sources(batch, reached, steps, sourced, unknown)
 
   var unchecked = List<Unchecked>()
   for step, each in batch.steps {
@@ -232,14 +250,13 @@ pub fn find(batch: Batch, reached: [Reached]) -> List<Unchecked> {
     }
 
     Move { sender, receiver } = each.move
-    if unknown.has(sender.area) and not any_overlaps(sourced[receiver.area], receiver.bytes) {
-      is_written = not batch.unwritten_files.has(sender.area)
-      reason: Reason = if is_written { :only_rewritten } else { :no_writer }
+    if unknown.get(sender.area) is some(reason)
+        and not any_overlaps(sourced[receiver.area], receiver.bytes) {
       unchecked.push(Unchecked { step, reason })
     } else if not is_reached[step] and narrows(each.move) {
-      unchecked.push(Unchecked { step, reason: :no_source })
+      unchecked.push(Unchecked { step, reason: :unreached_narrowing })
     } else if trial.harmful.get(step) is some(name) {
-      unchecked.push(Unchecked { step, reason: :unsourced(name) })
+      unchecked.push(Unchecked { step, reason: :forgotten_source(name) })
     }
   }
 
@@ -284,7 +301,7 @@ spec fn is_forgotten_in(batch: Batch, reached: [Reached], element: Element, valu
 
 // Whether the area is a file that nothing writes, or that's only rewritten.
 spec fn is_unknown_file(batch: Batch, area: Size) -> Bool {
-  batch.file_areas.values().has(area) and every step in batch.steps {
+  batch.is_file(area) and every step in batch.steps {
     step.move.receiver.area != area or only_rewrites(batch, step.move.sender.area, area)
   }
 }

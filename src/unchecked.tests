@@ -5,10 +5,10 @@ fn unchecked_in(inputs: [Str]) -> List<Text> {
   batch = batch_of(inputs)
   find(batch, flow.reach(batch)).map(each => {
     reason = match each.reason {
-      :no_source => "no_source"
-      :no_writer => "no_writer"
-      :only_rewritten => "only_rewritten"
-      :unsourced(name) => "{name} is unsourced"
+      :unreached_narrowing => "unreached_narrowing"
+      :unwritten_file => "unwritten_file"
+      :rewritten_file => "rewritten_file"
+      :forgotten_source(name) => "{name} is unsourced"
     }
 
     "{batch.steps[each.step].statement}: {reason}"
@@ -21,8 +21,11 @@ test "a narrowing that no source reaches isn't checked" {
   moves = "MOVE A TO B C; MOVE R TO G; MOVE G TO R"
 
   // A's value comes back by way of C and G, a byte longer than A.
-  expect unchecked_in([fields, moves])
-    == ["MOVE A TO B: no_source", "MOVE A TO C: A is unsourced", "MOVE R TO G: no_source"]
+  expect unchecked_in([fields, moves]) == [
+    "MOVE A TO B: unreached_narrowing",
+    "MOVE A TO C: A is unsourced",
+    "MOVE R TO G: unreached_narrowing",
+  ]
   expect unchecked_in([fields, moves, "SOURCE A PIC 9"]) == []
 }
 
@@ -45,7 +48,7 @@ test "moves that no source reaches are counted, and listed on request" with scen
 test "a file that nothing writes needs a source in the record that it's read into" {
   read = "READ F INTO R"
   expect unchecked_in([fields, read, each("", "FILE F LENGTH 8", "SOURCE C; WRITE G TO TYPO")])
-    == ["READ F INTO R: no_writer"]
+    == ["READ F INTO R: unwritten_file"]
   expect unchecked_in([fields, read, each("SOURCE A", "WRITE G TO F", "01 X PIC X; WRITE X TO F")])
     == []
 }
@@ -56,7 +59,7 @@ const rewriter = "01 R; 05 A PIC 99; 05 B PIC 99; 01 V REDEFINES R; 05 C PIC 99;
 test "a file is only rewritten from any part of its record, or of an overlay" {
   write =
     "WRITE {each("A", "B", "C", "D")} TO F; {each("", "MOVE ZERO TO R", "SOURCE W; MOVE W TO A")}"
-  expect unchecked_in([rewriter, write]) == ["READ F INTO A: only_rewritten"]
+  expect unchecked_in([rewriter, write]) == ["READ F INTO A: rewritten_file"]
 }
 
 test "a source anywhere in the record, or one other writer, does more than rewrite a file" {
@@ -73,9 +76,9 @@ test "a source anywhere in the record, or one other writer, does more than rewri
 test "each reader of a file that's only rewritten needs a source" {
   other = "PROGRAM OTHER; 01 N PIC 99; READ F INTO N"
   expect unchecked_in([rewriter, "WRITE A TO F", other + each("", "; WRITE N TO F")])
-    == ["READ F INTO A: only_rewritten", "READ F INTO N: only_rewritten"]
+    == ["READ F INTO A: rewritten_file", "READ F INTO N: rewritten_file"]
   expect unchecked_in([rewriter, "WRITE A TO F", other + "; SOURCE N"])
-    == ["READ F INTO A: only_rewritten"]
+    == ["READ F INTO A: rewritten_file"]
 }
 
 test "rewriting a file doesn't hide that its name is misspelled" with scenarios {
@@ -214,7 +217,7 @@ test "a small value doesn't vouch for a field that's also read from a file that 
 }
 
 test "a source doesn't vouch for a read into other bytes of its record" {
-  expect unchecked_in([fields, "SOURCE A; READ F INTO B"]) == ["READ F INTO B: no_writer"]
+  expect unchecked_in([fields, "SOURCE A; READ F INTO B"]) == ["READ F INTO B: unwritten_file"]
 }
 
 test "a buffer needs no source if the fields that overlay it have one" {

@@ -104,7 +104,7 @@ fn file_changes(extract: Extract, resolved: Batch, gained: Gains) -> List<Change
   claim every change in result { change.what is :file(before, after) and after > before }
 
   extract.file_lengths.filter_map((name, file) => {
-    run = Run { area: resolved.file_areas[name], bytes: Span { start: 0, end: file.length } }
+    run = Run { area: resolved.files[name].area, bytes: Span { start: 0, end: file.length } }
     after = try Length.of(file.length + gained.within(run))
     if after == file.length { return none }
 
