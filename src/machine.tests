@@ -5,6 +5,7 @@ import ./move { Field, Move }
 import ./picture { Picture, Usage }
 import ./shape { Shape }
 import ./span { Span }
+import ./spelling
 import ./value { Value }
 
 const record_size = 24
@@ -190,7 +191,7 @@ test "a printed sign is lost just when a real number's minus is cut off or store
   var rng = random.new(seed)
   for _ in 0..100 {
     symbols = random_symbols(edit rng)
-    edited = picture.parse(symbols.replace("-", if rng.below(2) == 0 { "+" } else { "-" }))
+    edited = spelling.parse(symbols.replace("-", if rng.below(2) == 0 { "+" } else { "-" }))
     (size, low) = (edited.byte_count(), rng.below(edited.digits))
     count = 1 + rng.below(edited.digits - low)
     places = Span { start: low, end: low + count }.shifted(-edited.scale)

@@ -2,14 +2,14 @@
 import ./move { Field, Move }
 import ./picture { Picture }
 import ./span { Span }
+import ./spelling { parse }
 import ./value { Value }
 
 // A picture such as "S9(5)V99 COMP-3".
 pub fn pic(spelling: Str) -> Picture {
   (symbols, usage) = spelling.cut(' ')
-  display = picture.parse(symbols)
-  name = usage else return display
-  display.stored_as(if name == "COMP-3" { :packed } else { :binary })
+  name = usage else return parse(symbols)
+  parse(symbols, if name == "COMP-3" { :packed } else { :binary })
 }
 
 // The widest value of a picture that begins at the byte `origin` of area 0.

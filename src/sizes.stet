@@ -5,6 +5,7 @@ import ./levels
 import ./lining { Lining }
 import ./move { Field }
 import ./picture { Picture }
+import ./resizing { twin_form }
 import ./syntax { Location }
 
 // Where twins could lie, and the form of their pictures. Twins with the same bytes share a slot. A
@@ -13,7 +14,7 @@ import ./syntax { Location }
 pub data Slot { run: Run, form: Frozen<Picture> }
 
 pub fn Slot.new(run: Run, picture: Picture) -> Slot {
-  Slot { run, form: Frozen.of(picture.twin_form()) }
+  Slot { run, form: Frozen.of(twin_form(picture)) }
 }
 
 fn slot_of(field: Field) -> Slot? {

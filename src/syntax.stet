@@ -1,5 +1,6 @@
 // Reads one line of an extract. README.md describes the format.
 import ./picture { Length, Picture, Usage }
+import ./spelling { parse }
 
 // `input_number` is the input's place on the command line.
 pub data Location { input: Text, line: Int, input_number: Int = 0 }
@@ -129,12 +130,7 @@ fn Words.picture(edit self) -> Picture? {
 
   usage = @usage() else :zoned
 
-  {
-    display = picture.parse(spelling)
-    if usage is :zoned { display } else { display.stored_as(usage) }
-  } catch problem {
-    fail @mistake("{spelling} {problem.message}")
-  }
+  parse(spelling, usage) catch problem { fail @mistake("{spelling} {problem.message}") }
 }
 
 fn Words.entry(edit self, level: u64) -> Entry {

@@ -5,6 +5,7 @@ import ./gains { Gains }
 import ./layout { Run }
 import ./lining { Lining }
 import ./picture { Length, Picture }
+import ./resizing { resized }
 import ./sizes { Causes, Routes, Sizes, Slot }
 import ./span { Span }
 import ./syntax { Location }
@@ -49,7 +50,7 @@ fn declared_fields(extract: Extract, resolved: Batch) -> List<Declared> {
 
 // The picture that the field needs for its sources and its twins, if it can have that.
 fn Declared.fitted(self, needs: Sizes) -> Picture {
-  @picture.resized(needs.needed(@slot)) else @picture
+  resized(@picture, needs.needed(@slot)) else @picture
 }
 
 fn gains_of(fields: [Declared], needs: Sizes, lining: Lining) -> Gains {
@@ -70,7 +71,7 @@ fn gains_of(fields: [Declared], needs: Sizes, lining: Lining) -> Gains {
 // A text makes room for the fields inside it, of which it's one itself.
 fn Declared.widened(self, needs: Sizes, gained: Gains) -> Picture {
   if @picture.usage is not :text { return @fitted(needs) }
-  @picture.resized(@picture.size() + gained.within(@slot.run)) else @picture
+  resized(@picture, @picture.size() + gained.within(@slot.run)) else @picture
 }
 
 fn field_changes(fields: [Declared], needs: Sizes, gained: Gains, causes: Causes) -> List<Change> {
@@ -121,10 +122,10 @@ fn plan(extract: Extract, resolved: Batch, fields: [Declared]) -> List<Change> {
   claim every field in fields {
     need = sizes.needed(field.slot)
     need <= field.picture.size()
-      or field.picture.resized(need) is none
+      or resized(field.picture, need) is none
       or (field.picture.usage is :text
         and (field.slot.run.bytes.is_empty()
-          or field.picture.resized(field.picture.size() + room.within(field.slot.run)) is none))
+          or resized(field.picture, field.picture.size() + room.within(field.slot.run)) is none))
       or any change in result {
         change.what is :field(_, _, _, after)
           and change.is_for(field, after)
