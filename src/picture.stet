@@ -1,4 +1,5 @@
 // A field's COBOL picture and usage: how many digits it has, and which bytes they're stored in.
+import ./mask { Mask }
 import ./shape { Room, Shape }
 import ./span { Span }
 
@@ -15,50 +16,15 @@ pub type Usage =
   | binary        // a big-endian integer of 2, 4 or 8 bytes
   | edited(Mask)  // printed, with commas, a point or a sign among the digits
 
-// How an edited picture prints its sign, if it has one.
-pub type SignStyle =
-  | fixed                        // a + or a - that stays in its byte
-  | separate                     // such a sign, just before or after a display number's digits
-  | floating(last_byte: Length)  // a + or a - just before the first digit or point that's shown
-  | credit                       // CR
-  | debit                        // DB
-
-// Where an edited picture puts its digits and its sign.
-pub data Mask {
-  spelling: Text,
-  byte_count: Int,
-  digit_bytes: List<Span>,
-  sign_byte: Int?,  // for a floating sign, the first that it can be in
-  sign_style: SignStyle,
-}
-
 // `digits` counts the characters of a text. The last `scale` of them are decimal places.
 pub data Picture { usage: Usage, digits: Length, scale: Length = 0, is_signed: Bool = false }
   where scale <= digits,
     usage is not :binary or digits <= max_binary_digits,
-    if usage is :edited(mask) { mask.is_for(digits) } else { true }
-
-// Whether the mask has this many digits, and they and its sign are within its bytes.
-fn Mask.is_for(self, digits: Length) -> Bool {
-  claim if result {
-    @digits_before(0) == 0 and @digits_before(@byte_count) == digits and @byte_count > 0
-  }
-
-  @digit_bytes.all(span => 0 <= span.start < span.end <= @byte_count)
-    and @digit_bytes.sum(span => span.end - span.start) == digits
-    and 0 <= (@sign_byte else 0) < @byte_count
-    and match @sign_style {
-      :separate => @is_sign_beside(digits)
-      :floating(last_byte) => last_byte < @byte_count
-      :fixed | :credit | :debit => true
+    if usage is :edited(mask) {
+      mask.is_for(digits) and is_signed == (mask.sign is not none)
+    } else {
+      true
     }
-}
-
-// Whether the mask is one run of this many digits, and a sign at one end.
-fn Mask.is_sign_beside(self, digits: Length) -> Bool {
-  [run] = @digit_bytes else return false
-  @byte_count == digits + 1 and @sign_byte == if run.start == 0 { digits } else { 0 }
-}
 
 pub fn Picture.byte_count(self) -> Int {
   match @usage {
@@ -85,11 +51,9 @@ pub fn Picture.widest(self) -> Shape {
 // in any one byte.
 fn Picture.digits_before(self, offset: Int) -> Int {
   require @usage is not :binary
-  claim if @usage is :edited(mask) { result == mask.digits_before(offset) } else { true }
+  claim if @usage is :edited(mask) { result == mask.digits_before_spec(offset) } else { true }
 
-  if @usage is :edited(mask) {
-    return mask.digit_bytes.sum(span => span.intersection(Span { start: 0, end: offset }).size())
-  }
+  if @usage is :edited(mask) { return mask.digits_before(offset) }
 
   // A packed number with an even count of digits begins with an unused half byte.
   slots = if @usage is :packed { 2 * offset - (1 - @digits % 2) } else { offset }
@@ -102,14 +66,10 @@ pub spec fn Picture.byte_of(self, place: Int) -> Int {
   if @usage is :packed { @digits / 2 - (from_right + 1) / 2 } else { @digits - 1 - from_right }
 }
 
-spec fn Mask.digits_before(self, offset: Int) -> Int {
-  @digit_bytes.sum(span => max(min(span.end, offset) - max(span.start, 0), 0))
-}
-
 // Whether the place's digit is stored in the first `offset` bytes of the field.
 pub spec fn Picture.is_before(self, place: Int, offset: Int) -> Bool {
   :edited(mask) = @usage else return @byte_of(place) < offset
-  @digits - @scale - place <= mask.digits_before(offset)
+  @digits - @scale - place <= mask.digits_before_spec(offset)
 }
 
 pub proof fn Picture.bytes_are_in_order(self, offset: Int, later: Int) {
@@ -142,29 +102,29 @@ pub fn Picture.places_in(self, bytes: Span) -> Span {
 }
 
 // Whether a number whose highest digit is at this place has its sign in the first `offset` bytes.
+// A floating sign is in the byte before that digit, unless it can't float so far.
 pub spec fn Picture.is_sign_before(self, place: Int, offset: Int) -> Bool {
-  :edited(Mask { sign_byte: some(byte), sign_style, .. }) =
-    @usage else return @byte_count() <= offset
-  :floating(last_byte) = sign_style else return byte < offset
-  byte < offset and (last_byte < offset or @is_before(place, offset + 1))
+  :edited(Mask { sign: some(sign), .. }) = @usage else return @byte_count() <= offset
+  if sign.style is not :floating { return sign.bytes.start < offset }
+  sign.bytes.start < offset and (sign.bytes.end <= offset or @is_before(place, offset + 1))
 }
 
-// How many of the places, from the top, would put the sign there as a number's highest digit.
-fn Picture.signs_before(self, offset: Int) -> Int {
+// How many places, counted from the top, a number's highest digit can be at if its sign is to be in
+// the first `offset` bytes.
+fn Picture.places_signed_before(self, offset: Int) -> Int {
   claim every place in -@scale..@digits - @scale {
     (@digits - @scale - place <= result) == @is_sign_before(place, offset)
   }
 
-  if @usage is :edited(Mask { sign_byte: some(byte), sign_style, .. }) {
-    if offset <= byte { return 0 }
-    if sign_style is :floating(last_byte) and offset <= last_byte {
-      return @digits_before(offset + 1)
-    }
-  } else if offset < @byte_count() {
-    return 0
-  }
+  // Any other number has its sign in its last byte.
+  :edited(Mask { sign: some(sign), .. }) = @usage
+    else return if offset < @byte_count() { 0 } else { @digits }
+  if offset <= sign.bytes.start { return 0 }
+  if offset >= sign.bytes.end { return @digits }
 
-  @digits
+  // The sign floats, and is printed in the byte before the highest digit. So it's in the first
+  // `offset` bytes just when that digit is in the first `offset + 1`.
+  @digits_before(offset + 1)
 }
 
 // The places that a number's highest digit can be at, if its sign is to be in these bytes. That's
@@ -176,22 +136,17 @@ pub fn Picture.places_signed_in(self, bytes: Span) -> Span {
   }
 
   top = @digits - @scale
-  Span { start: top - @signs_before(bytes.end), end: top - @signs_before(bytes.start) }
-}
-
-table can_read_sign(reader: SignStyle, printed: SignStyle) -> Bool {
-  :fixed or :separate or :floating(_) | :fixed or :separate => true
-  :floating(_)                        | :floating(_)        => true
-  :credit                             | :credit             => true
-  :debit                              | :debit              => true
-  _                                   | _                   => false
+  Span {
+    start: top - @places_signed_before(bytes.end),
+    end: top - @places_signed_before(bytes.start),
+  }
 }
 
 // Whether a field with this picture knows the sign of a number that ends where it does, and was
 // stored by `other`. A display number doesn't see a separate sign.
 pub fn Picture.reads_sign_of(self, other: Picture) -> Bool {
   :edited(printed) = other.usage else return @is_signed
-  @is_signed and @usage is :edited(mask) and can_read_sign(mask.sign_style, printed.sign_style)
+  @usage is :edited(mask) and mask.reads_sign_of(printed)
 }
 
 pub fn Picture.notation(self) -> Text {

@@ -1,5 +1,6 @@
 // Resizes and compares pictures, for --widen.
-import ./picture { Mask, Picture, max_binary_digits, max_length }
+import ./mask { Mask }
+import ./picture { Picture, max_binary_digits, max_length }
 import ./spelling
 
 // The picture with another size, or none if it's edited, or an extract couldn't declare that.

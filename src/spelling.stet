@@ -1,5 +1,6 @@
 // Reads a picture as an extract spells it.
-import ./picture { Length, Mask, Picture, SignStyle, Usage, max_binary_digits, max_length }
+import ./mask { Mask, Sign, SignStyle }
+import ./picture { Length, Picture, Usage, max_binary_digits, max_length }
 import ./span { Span }
 
 pub table BadPicture  | message: Str {
@@ -58,29 +59,37 @@ fn is_separately_signed(repeats: [Repeat]) -> Bool {
     and (repeats[0].symbol is '+' | '-' or repeats[repeats.size - 1].symbol is '+' | '-')
 }
 
-fn sign_style_of(spelling: Str, repeats: [Repeat]) -> SignStyle {
-  if spelling.ends_with("CR") { return :credit }
-  if spelling.ends_with("DB") { return :debit }
-  if is_separately_signed(repeats) { return :separate }
+// The sign of a picture whose first + or - is in this byte.
+fn plus_or_minus(repeats: [Repeat], start: Int) -> Sign {
+  // From the first 9 or the point on, even zeros are shown, so a sign can't float past there.
+  shown = repeats.find_where(repeat => repeat.symbol is '9' | '.' | 'V') else repeats.size
+  front = repeats[..shown]
+  if count_of(front, "+-") >= 2 {
+    return Sign { style: :floating, bytes: Span { start, end: front.sum(repeat => repeat.count) } }
+  }
 
-  // From the first 9 or the point on, even zeros are shown.
-  front =
-    repeats[..repeats.find_where(repeat => repeat.symbol is '9' | '.' | 'V') else repeats.size]
-  if count_of(front, "+-") < 2 { :fixed } else { :floating(front.sum(repeat => repeat.count) - 1) }
+  style: SignStyle = if is_separately_signed(repeats) { :separate } else { :fixed }
+  Sign { style, bytes: Span { start, end: start + 1 } }
+}
+
+// Takes any CR or DB off the end of the picture.
+fn cut_suffix(spelling: Str) -> (Str, SignStyle?) {
+  if spelling.strip_suffix("CR") is some(body) { return (body, :credit) }
+  if spelling.strip_suffix("DB") is some(body) { return (body, :debit) }
+  (spelling, none)
 }
 
 fn parse_edited(spelling: Str) -> Picture {
-  without_suffix = spelling.strip_suffix("CR") else spelling.strip_suffix("DB")
-  repeats = read_repeats(without_suffix else spelling)
-  signs = [count_of(repeats, "+") > 0, count_of(repeats, "-") > 0, without_suffix is not none]
+  (body, suffix) = cut_suffix(spelling)
+  repeats = read_repeats(body)
+  signs = [count_of(repeats, "+") > 0, count_of(repeats, "-") > 0, suffix is not none]
   if not has_only(repeats, "9Z*$+-,./B0V")
       or count_of(repeats, ".V") > 1
       or signs.count(it => it) > 1 {
     fail BadPicture.malformed
   }
 
-  sign_style = sign_style_of(spelling, repeats)
-  var mask = Mask { spelling, byte_count: 0, digit_bytes: [], sign_byte: none, sign_style }
+  var mask = Mask { spelling, byte_count: 0, digit_bytes: [], sign: none }
   var scale = 0, is_past_point = false, has_currency = false, has_fixed_digit = false
   for Repeat { symbol, count } in repeats {
     if symbol is '.' | 'V' { is_past_point = true }
@@ -94,8 +103,8 @@ fn parse_edited(spelling: Str) -> Picture {
     if symbol == '$' and not has_currency {
       has_currency = true
       digits.start += 1
-    } else if symbol is '+' | '-' and mask.sign_byte is none {
-      mask.sign_byte = digits.start
+    } else if symbol is '+' | '-' and mask.sign is none {
+      mask.sign = plus_or_minus(repeats, digits.start)
       digits.start += 1
     }
 
@@ -110,15 +119,15 @@ fn parse_edited(spelling: Str) -> Picture {
     if is_past_point { scale += digits.size() }
   }
 
-  if without_suffix is not none {
+  if suffix is some(style) {
     mask.byte_count += 2
-    mask.sign_byte = mask.byte_count - 1
+    mask.sign = Sign { style, bytes: Span { start: mask.byte_count - 1, end: mask.byte_count } }
   }
 
   digits = mask.digit_bytes.sum(span => span.size())
   if digits == 0 { fail BadPicture.malformed }
 
-  Picture { digits, scale, is_signed: mask.sign_byte is not none, usage: :edited(mask) }
+  Picture { digits, scale, is_signed: mask.sign is not none, usage: :edited(mask) }
 }
 
 fn parse_display(spelling: Str) -> Picture {

@@ -16,20 +16,26 @@ test "what isn't a picture is refused" {
   expect parse("9(19)", :binary) fails :too_long_for_binary
 }
 
-fn sign_style(spelling: Str) -> SignStyle {
+// The style of an edited picture's sign, and the bytes that it can be in.
+fn sign_of(spelling: Str) -> Text {
   :edited(mask) = parse(spelling).usage else panic("not an edited picture")
-  mask.sign_style
+  sign = mask.sign else return "none"
+  "{sign.style.name} {sign.bytes.start}..{sign.bytes.end}"
 }
 
-test sign_style {
-  "-(9)9"   => :floating(8)
-  "$++9.99" => :floating(2)
-  "-,--9"   => :floating(3)
-  "--.--"   => :floating(1)
-  "-$$9"    => :fixed
-  "-.--"    => :fixed
-  ".--"     => :fixed
-  "-99"     => :separate
+test sign_of {
+  "-(9)9"   => "floating 0..9"
+  "$++9.99" => "floating 1..3"
+  "-,--9"   => "floating 0..4"
+  "--.--"   => "floating 0..2"
+  "-$$9"    => "fixed 0..1"
+  "-.--"    => "fixed 0..1"
+  ".--"     => "fixed 1..2"
+  "-99"     => "separate 0..1"
+  "99+"     => "separate 2..3"
+  "99CR"    => "credit 3..4"
+  "99DB"    => "debit 3..4"
+  "ZZ9"     => "none"
 }
 
 test "an edited picture has one point, one sign and some digits" {

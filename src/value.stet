@@ -1,7 +1,8 @@
 // A source's value, or what's left of it, as it lies in storage.
 part proofs/value
 
-import ./picture { Length, Mask, Picture }
+import ./mask { Mask, Sign }
+import ./picture { Length, Picture }
 import ./shape { Damage, Room, Shape }
 import ./span { Span }
 
@@ -150,7 +151,10 @@ fn point_position(picture: Picture, origin: Int) -> Int {
     :text | :zoned => origin + picture.digits - picture.scale
     :packed => 2 * (origin + picture.byte_count()) - 1 - picture.scale
     :binary => -picture.scale
-    :edited(mask) => origin + Int(mask.sign_byte == 0) + picture.digits - picture.scale
+
+    // This counts as a display number that begins at its first digit, past any leading sign. That's
+    // exact for a separate sign. Any other mask is only read by one with the same digit bytes.
+    :edited(mask) => origin + mask.digit_bytes[0].start + picture.digits - picture.scale
   }
 }
 
@@ -169,14 +173,13 @@ fn Value.is_legible_to(self, reader: Picture, field: Span) -> Bool {
       and (not @shape.may_be_negative or (reader.is_signed and field.start >= @bytes.start))
 
     // A separate sign mustn't be taken for a digit either, unless it's been cut off.
-    :edited(mask) if mask.sign_style is :separate and reader.usage is :zoned => {
-      sign_byte = @origin + (mask.sign_byte else panic("a separate sign has a byte"))
-      not field.intersection(@bytes).has(sign_byte)
+    :edited(Mask { sign: some(Sign { style: :separate, bytes }), .. })
+        if reader.usage is :zoned => {
+      not field.intersection(@bytes).overlaps(bytes.shifted(@origin))
     }
 
     :edited(mask) => reader.usage is :edited(other)
-      and other.digit_bytes == mask.digit_bytes
-      and other.sign_byte == mask.sign_byte
+      and other.is_aligned_with(mask)
       and field == Span { start: @origin, end: @end() }
   }
 }
@@ -393,16 +396,18 @@ pub spec fn Value.may_show_minus(self, reader: Picture, field: Span) -> Bool {
 // A minus, a CR and a DB are only read as themselves, and a floating sign isn't read as a fixed
 // one.
 spec fn are_signs_alike(stored: Picture, reader: Picture) -> Bool {
-  :edited(Mask { sign_style: ours, .. }) = stored.usage else return reader.usage is not :edited(_)
-  reader.usage is :edited(Mask { sign_style: theirs, .. })
-    and (ours is :credit) == (theirs is :credit)
-    and (ours is :debit) == (theirs is :debit)
-    and (ours is not :floating(_) or theirs is :floating(_))
+  :edited(printed) = stored.usage else return reader.usage is not :edited(_)
+  printed.sign is some(ours)
+    and reader.usage is :edited(Mask { sign: some(theirs), .. })
+    and (ours.style is :credit) == (theirs.style is :credit)
+    and (ours.style is :debit) == (theirs.style is :debit)
+    and (ours.style is not :floating or theirs.style is :floating)
 }
 
 // Whether the value has a separate sign, and the field takes only its digits' bytes.
 pub spec fn Value.has_plain_digits_in(self, field: Span) -> Bool {
-  @picture.usage is :edited(Mask { sign_style: :separate, digit_bytes: [run], .. })
+  @picture.usage is :edited(Mask { sign: some(sign), digit_bytes: [run], .. })
+    and sign.style is :separate
     and (max(field.start, @bytes.start) >= min(field.end, @bytes.end)
       or (@origin + run.start <= max(field.start, @bytes.start)
         and min(field.end, @bytes.end) <= @origin + run.end))
@@ -422,7 +427,8 @@ pub spec fn Value.is_own_field(self, picture: Picture, field: Span) -> Bool {
     :binary => picture.usage is :binary and (picture.is_signed or not @shape.may_be_negative)
     :edited(_) if picture.usage is :zoned => @has_plain_digits_in(field)
     :edited(mask) => picture.usage is :edited(other)
-      and (other.digit_bytes, other.sign_byte) == (mask.digit_bytes, mask.sign_byte)
+      and other.digit_bytes == mask.digit_bytes
+      and other.sign?.bytes.start == mask.sign?.bytes.start
       and (field.start, field.end) == (@origin, @origin + mask.byte_count)
   }
 
