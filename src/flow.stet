@@ -1,5 +1,8 @@
 // Finds every value that the moves can put anywhere, if they run in any order and any number of
 // times.
+//
+// A function `f` is proved to agree with the `f_spec` below it, which states the same rule in its
+// own way. Keep the two apart, so that one slip can't change both.
 import ./batch { Batch }
 import ./layout { Element }
 import ./move { Loss, Move, Outcome }
@@ -13,36 +16,53 @@ pub data Link { from: Size, step: Size }
 // A source's own value has no link.
 pub data Reached { value: Value, link: Link? }
 
-// Whether the value's record has such a field, outside any overlay that's unused or only cleared.
+// Some moves are only losses if the layout is out of step with the data. A field that suits the
+// value shows that it isn't, and so excuses them, unless its overlay is unused or only cleared.
 fn has_excuse(batch: Batch, value: Value, is_suitable: fn(Element) -> Bool) -> Bool {
   batch.areas[value.area].elements.any(element => element.can_excuse and is_suitable(element))
 }
 
 // Whether the layout has a numeric field for all of the number.
 fn has_own_field(batch: Batch, value: Value) -> Bool {
-  has_excuse(batch, value, element => value.belongs_in(element.picture, element.bytes))
+  claim result == has_own_field_spec(batch, value)
+
+  has_excuse(batch, value, element => value.is_own_field(element.picture, element.bytes))
+}
+
+spec fn has_own_field_spec(batch: Batch, value: Value) -> Bool {
+  value.area < batch.areas.size and any element in batch.areas[value.area].elements {
+    element.can_excuse and value.is_own_field_spec(element.picture, element.bytes)
+  }
+}
+
+// Whether the layout has such a field that also reads the number's digits in their right places.
+fn has_right_field(batch: Batch, value: Value) -> Bool {
+  claim result == has_right_field_spec(batch, value)
+
+  has_excuse(batch, value, element => value.is_right_field(element.picture, element.bytes))
+}
+
+spec fn has_right_field_spec(batch: Batch, value: Value) -> Bool {
+  value.area < batch.areas.size and any element in batch.areas[value.area].elements {
+    element.can_excuse and value.is_right_field_spec(element.picture, element.bytes)
+  }
 }
 
 // Whether the move sends any of the value. A field that holds only a number's padding zeros is a
 // harmless overlay if the number has its own field. If it hasn't, the layout is out of step with
 // the data, and the move sends those zeros in place of the number.
 pub fn sends(batch: Batch, move: Move, value: Value) -> Bool {
-  claim result == is_followed(batch, move, value)
+  claim result == sends_spec(batch, move, value)
 
   move.sender.area == value.area
     and move.sender.bytes.overlaps(value.bytes)
-    and (value.has_digits_in(move.sender.bytes) or not has_own_field(batch, value))
+    and not (value.is_padding(move.sender.bytes) and has_own_field(batch, value))
 }
 
 // Each move that takes any of a value's bytes is followed, with this one exception.
-spec fn is_followed(batch: Batch, move: Move, value: Value) -> Bool {
+spec fn sends_spec(batch: Batch, move: Move, value: Value) -> Bool {
   sent = move.sender.bytes
-  is_excused = value.is_padding(sent)
-    and value.area < batch.areas.size
-    and any element in batch.areas[value.area].elements {
-      element.can_excuse and value.is_own_field(element.picture, element.bytes)
-    }
-
+  is_excused = value.is_padding_spec(sent) and has_own_field_spec(batch, value)
   move.sender.area == value.area
     and max(sent.start, value.bytes.start) < min(sent.end, value.bytes.end)
     and not is_excused
@@ -52,34 +72,34 @@ spec fn is_followed(batch: Batch, move: Move, value: Value) -> Bool {
 // that the program knows where the number is.
 fn is_field_for(element: Element, value: Value) -> Bool {
   is_number_in_text = element.picture.usage is :text and value.picture.usage is not :text
-  if is_number_in_text { element.bytes == value.bytes } else { value.is_within(element.bytes) }
+  if is_number_in_text { element.bytes == value.bytes } else { value.lies_within(element.bytes) }
 }
 
 // Whether the move stores over part of a value that lies across the layout's fields. A program
 // that has a field for the value, or replaces all of it, is taken to know what it's doing.
 fn overwrites(batch: Batch, move: Move, value: Value) -> Bool {
-  claim result == is_overwritten(batch, move, value)
+  claim result == overwrites_spec(batch, move, value)
 
   move.receiver.area == value.area
     and move.receiver.bytes.overlaps(value.bytes)
-    and not value.is_within(move.receiver.bytes)
+    and not value.lies_within(move.receiver.bytes)
     and not has_excuse(batch, value, element => is_field_for(element, value))
 }
 
-spec fn is_overwritten(batch: Batch, move: Move, value: Value) -> Bool {
+spec fn overwrites_spec(batch: Batch, move: Move, value: Value) -> Bool {
   stored = move.receiver.bytes
   has_field = value.area < batch.areas.size and any element in batch.areas[value.area].elements {
     element.can_excuse
       and if element.picture.usage is :text and value.picture.usage is not :text {
         element.bytes == value.bytes
       } else {
-        value.lies_within(element.bytes.start, element.bytes.end)
+        value.lies_within_spec(element.bytes.start, element.bytes.end)
       }
   }
 
   move.receiver.area == value.area
     and max(stored.start, value.bytes.start) < min(stored.end, value.bytes.end)
-    and not value.lies_within(stored.start, stored.end)
+    and not value.lies_within_spec(stored.start, stored.end)
     and not has_field
 }
 
@@ -87,9 +107,9 @@ spec fn is_overwritten(batch: Batch, move: Move, value: Value) -> Bool {
 // which reads it rightly is taken to mean that, as with cents that overlay an amount.
 fn misreading(batch: Batch, move: Move, value: Value) -> Loss? {
   claim (result is not none)
-    == (is_followed(batch, move, value)
+    == (sends_spec(batch, move, value)
       and move.misplacement(value) != 0
-      and not has_right_field(batch, value))
+      and not has_right_field_spec(batch, value))
   claim if result is some(loss) {
     loss == Loss { kind: :misread, count: move.misplacement(value).abs(), stage: :reading, value }
   }
@@ -97,24 +117,15 @@ fn misreading(batch: Batch, move: Move, value: Value) -> Loss? {
   if not sends(batch, move, value) { return none }
 
   shift = move.misplacement(value)
-  if shift == 0
-      or has_excuse(batch, value, each => value.is_read_rightly_by(each.picture, each.bytes)) {
-    return none
-  }
+  if shift == 0 or has_right_field(batch, value) { return none }
 
   Loss { kind: :misread, count: shift.abs(), stage: :reading, value }
-}
-
-spec fn has_right_field(batch: Batch, value: Value) -> Bool {
-  value.area < batch.areas.size and any element in batch.areas[value.area].elements {
-    element.can_excuse and value.is_right_field(element.picture, element.bytes)
-  }
 }
 
 // What the step numbered `step` does by sending the value, which is nothing if it doesn't send it.
 fn carried(batch: Batch, step: Size, value: Value) -> Outcome {
   spec listed = batch.steps[step].move
-  claim if is_followed(batch, listed, value) {
+  claim if sends_spec(batch, listed, value) {
     result == listed.carry(value)
   } else {
     result.losses.is_empty() and result.arrival is none
@@ -140,13 +151,13 @@ pub fn outcome(batch: Batch, step: Size, value: Value) -> Outcome {
   claim result.losses
     == carried(batch, step, value).losses
       + (if misreading(batch, listed, value) is some(loss) { [loss] } else { [] })
-      + if is_overwritten(batch, listed, value) { listed.overwrite(value) } else { [] }
+      + if overwrites_spec(batch, listed, value) { listed.overwrite(value) } else { [] }
 
   // A number that's read as one keeps its size, or has a loss, unless a field reads it rightly.
-  claim if is_followed(batch, listed, value) and listed.reads_as_number(value) {
+  claim if sends_spec(batch, listed, value) and listed.reads_as_number(value) {
     (result.arrival is some(made) and made.shape.places == value.shape.places)
       or not result.losses.is_empty()
-      or has_right_field(batch, value)
+      or has_right_field_spec(batch, value)
   }
 
   // A constant, which has no bytes, sends nothing. It only harms a value that it clears part of.
@@ -157,7 +168,7 @@ pub fn outcome(batch: Batch, step: Size, value: Value) -> Outcome {
         and loss.value == value
         and listed.receiver.area == value.area
         and cleared.overlaps(value.bytes)
-        and not value.lies_within(cleared.start, cleared.end)
+        and not value.lies_within_spec(cleared.start, cleared.end)
     }
   }
 
@@ -175,7 +186,7 @@ pub fn arrival(batch: Batch, step: Size, value: Value) -> Value? {
   }
 
   spec move = batch.steps[step].move
-  claim result == if is_followed(batch, move, value) { move.carry(value).arrival } else { none }
+  claim result == if sends_spec(batch, move, value) { move.carry(value).arrival } else { none }
 
   carried(batch, step, value).arrival
 }

@@ -90,7 +90,7 @@ fn Move.read(self, value: Value) -> Fate {
   }
 
   claim if @copies_bytes() {
-    is_harmless(result) == value.lies_within(@sender.bytes.start, @sender.bytes.end)
+    is_harmless(result) == value.lies_within_spec(@sender.bytes.start, @sender.bytes.end)
       and value.is_remainder(remainder(result), @sender.bytes.start, @sender.bytes.end)
   }
 
@@ -118,7 +118,7 @@ fn Move.store(self, value: Value) -> Fate {
   spec start = @sender.bytes.start
   spec end = @receiver.bytes.end - (@receiver.bytes.start - start)
   claim if @copies_bytes() {
-    is_harmless(result) == value.lies_within(start, end)
+    is_harmless(result) == value.lies_within_spec(start, end)
       and value.is_remainder(remainder(result), start, end)
   }
 
@@ -196,7 +196,7 @@ pub fn Move.carry(self, value: Value) -> Outcome {
 
   // It reports a loss just when a digit or the sign is outside the bytes that both records have.
   claim if @copies_bytes() {
-    result.losses.is_empty() == value.lies_within(@sender.bytes.start, shared_end)
+    result.losses.is_empty() == value.lies_within_spec(@sender.bytes.start, shared_end)
   }
 
   // So a value whose bytes all fit raises no alarm, and arrives as it was.
@@ -254,7 +254,7 @@ pub fn Move.overwrite(self, value: Value) -> List<Loss> {
     has_kind(result, :leading_digits) == (value.lost_leading(sieve) > 0)
       and has_kind(result, :trailing_digits) == (value.lost_trailing(sieve) > 0)
       and has_kind(result, :decimal_places) == (value.lost_decimals(sieve) > 0)
-      and has_kind(result, :sign) == value.may_have_minus_in(@receiver.bytes)
+      and has_kind(result, :sign) == value.may_have_minus_stored_in(@receiver.bytes)
   }
 
   var losses = List<Loss>()
@@ -303,7 +303,7 @@ spec fn Move.finds_sign_in(self, value: Value) -> Bool {
   value.picture.usage is :text
     and not @copies_bytes()
     and @sender.picture is some(from)
-    and value.may_show_minus(from, @sender.bytes)
+    and value.may_be_read_as_negative(from, @sender.bytes)
 }
 
 // Whether the value lies in the field just as the field would store it.

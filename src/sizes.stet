@@ -140,7 +140,7 @@ pub fn Routes.sizes(self) -> Sizes {
   // No field grows more than it or a twin needs.
   claim every other: Sizes {
     every slot: Slot {
-      if other.are_enough(self) { result.need(slot) <= other.need(slot) }
+      if other.are_enough(self) { result.needed_spec(slot) <= other.needed_spec(slot) }
     }
   }
 
@@ -152,9 +152,13 @@ pub fn Routes.sizes(self) -> Sizes {
 
 // The size that a field in this slot needs, whether or not its picture can have it.
 pub fn Sizes.needed(self, slot: Slot) -> Int {
-  claim result == @need(slot)
+  claim result == @needed_spec(slot)
 
   @levels.get(:needed(slot)) else slot.form.size()
+}
+
+pub spec fn Sizes.needed_spec(self, slot: Slot) -> Int {
+  @levels.get(:needed(slot)) else (slot.form.digits - slot.form.scale)
 }
 
 // `ranked` has the sources from the smallest to the largest, and from the last to the first if they
@@ -180,21 +184,17 @@ pub fn Causes.first_of_size(self, slot: Slot, size: Int) -> Location? {
 pub spec fn Sizes.are_enough(self, routes: Routes) -> Bool {
   every source in routes.sources { @largest(source.slot) >= source.size }
     and every slot: Slot {
-      @need(slot) >= slot.form.digits - slot.form.scale
-        and @need(slot) >= @largest(slot)
-        and @largest(slot) >= if routes.filled.has(slot) { @need(slot) } else { 0 }
+      @needed_spec(slot) >= slot.form.digits - slot.form.scale
+        and @needed_spec(slot) >= @largest(slot)
+        and @largest(slot) >= if routes.filled.has(slot) { @needed_spec(slot) } else { 0 }
     }
     and every from: Slot {
       every to: Slot {
         (not routes.has_move(from, to) or @largest(to) >= @largest(from))
           and (not routes.carries(from, to)
-            or (@largest(to) >= @largest(from) and @need(to) == @need(from)))
+            or (@largest(to) >= @largest(from) and @needed_spec(to) == @needed_spec(from)))
       }
     }
-}
-
-pub spec fn Sizes.need(self, slot: Slot) -> Int {
-  @levels.get(:needed(slot)) else (slot.form.digits - slot.form.scale)
 }
 
 spec fn Sizes.largest(self, slot: Slot) -> Int { @levels.get(:largest(slot)) else 0 }

@@ -1,4 +1,7 @@
 // A source's value, or what's left of it, as it lies in storage.
+//
+// A function `f` is proved to agree with the `f_spec` below it, which states the same rule in its
+// own way. Keep the two apart, so that one slip can't change both.
 part proofs/value
 
 import ./mask { Mask, Sign }
@@ -20,7 +23,7 @@ pub type Value {
   // A value never has digits or a sign that its bytes couldn't hold.
   claim @origin <= @bytes.start < @bytes.end <= @origin + @picture.byte_count()
   claim fits(@shape, @picture)
-  claim @lies_within(@bytes.start, @bytes.end)
+  claim @lies_within_spec(@bytes.start, @bytes.end)
 
 // Text has no decimal point to keep track of, so a piece of one is just a shorter text.
 fn is_whole_text(picture: Picture, origin: Int, bytes: Span, shape: Shape) -> Bool {
@@ -76,21 +79,27 @@ fn Value.room_in(self, window: Span) -> Room? {
   @picture.room()
 }
 
-// Whether `window` holds any of the value's digits, and not just the zeros around them.
-pub fn Value.has_digits_in(self, window: Span) -> Bool {
-  claim if window.overlaps(@bytes) { result == not @is_padding(window) }
+// Whether `window` holds none of the value's digits, but at most the zeros or spaces around them.
+pub fn Value.is_padding(self, window: Span) -> Bool {
+  claim if window.overlaps(@bytes) { result == @is_padding_spec(window) }
 
-  room = @room_in(window) else return true
+  room = @room_in(window) else return false
   prove if @shape.places.overlaps(room.places) and @picture.usage is not :binary {
     @has_digit_in(max(@shape.places.start, room.places.start), window.start, window.end)
   }
 
-  @shape.places.overlaps(room.places)
+  not @shape.places.overlaps(room.places)
+}
+
+// Whether these bytes have none of the value's digits. Any byte of a binary number may matter.
+pub spec fn Value.is_padding_spec(self, bytes: Span) -> Bool {
+  @picture.usage is not :binary
+    and every place: Int { not @has_digit_in(place, bytes.start, bytes.end) }
 }
 
 // Keeps only the bytes that are in `window`.
 pub fn Value.clipped(self, window: Span) -> Fate {
-  claim is_harmless(result) == @lies_within(window.start, window.end)
+  claim is_harmless(result) == @lies_within_spec(window.start, window.end)
   claim @picture.usage is :binary or result is :cut(_, _)
   claim @is_remainder(remainder(result), window.start, window.end)
   claim if remainder(result) is some(rest) {
@@ -111,10 +120,25 @@ pub fn Value.clipped(self, window: Span) -> Fate {
 }
 
 // Whether these bytes hold all of the digits, and the sign if it's needed.
-pub fn Value.is_within(self, window: Span) -> Bool {
-  claim result == @lies_within(window.start, window.end)
+pub fn Value.lies_within(self, window: Span) -> Bool {
+  claim result == @lies_within_spec(window.start, window.end)
 
   @clipped(window) is :cut(Damage { leading: 0, trailing: 0, decimals: 0, sign: false }, some(_))
+}
+
+// Whether the bytes from `start` up to `end` hold all of the digits, and the sign if it's needed.
+pub spec fn Value.lies_within_spec(self, start: Int, end: Int) -> Bool {
+  if @picture.usage is :binary {
+    last = @origin + @picture.byte_count()
+    bits = 8 * (last - max(start, @bytes.start)) - 1
+    return start < last <= end and 10 * (@shape.places.end + @picture.scale) <= 3 * bits
+  }
+
+  not @is_before(@shape.places.end - 1, start)
+    and @is_before(@shape.places.start, end)
+    and (not @shape.may_be_negative
+      or (@has_sign_in(@shape.places.start, start, end)
+        and @has_sign_in(@shape.places.end - 1, start, end)))
 }
 
 // What's lost if something else is stored in `window`. The rest isn't given, since the whole value
@@ -124,7 +148,8 @@ pub fn Value.overwritten(self, window: Span) -> Fate {
   claim @is_tally(result, :outside(window.start, window.end))
   claim match result {
     :garbled => @picture.usage is :binary
-    :cut(damage, _) => @picture.usage is not :binary and damage.sign == @may_have_minus_in(window)
+    :cut(damage, _) =>
+      @picture.usage is not :binary and damage.sign == @may_have_minus_stored_in(window)
   }
 
   if @picture.usage is :binary { return :garbled }
@@ -200,7 +225,7 @@ pub fn Value.read_as(self, reader: Picture, field: Span) -> Fate {
 
   // The number may be negative just when the field may find a minus, and any other minus is lost.
   claim if result is :cut(damage, left) {
-    has_minus = @may_show_minus(reader, field)
+    has_minus = @may_be_read_as_negative(reader, field)
     damage.sign == (@shape.may_be_negative and not has_minus)
       and if left is some(number) { number.shape.may_be_negative == has_minus } else { true }
   }
@@ -255,17 +280,42 @@ pub fn Value.shift_in(self, picture: Picture, field: Span) -> Int? {
 }
 
 // Whether this is a numeric field that takes just the value's bytes, and reads all of its digits.
-pub fn Value.belongs_in(self, picture: Picture, field: Span) -> Bool {
-  claim result == @is_own_field(picture, field)
+pub fn Value.is_own_field(self, picture: Picture, field: Span) -> Bool {
+  claim result == @is_own_field_spec(picture, field)
 
   field == @bytes and @shift_in(picture, field) is not none
 }
 
+// Whether it's a numeric field in the value's format, with its bytes and a place for each digit.
+pub spec fn Value.is_own_field_spec(self, picture: Picture, field: Span) -> Bool {
+  has_same_format = match @picture.usage {
+    :text | :zoned => picture.usage is :zoned
+    :packed => picture.usage is :packed
+    :binary => picture.usage is :binary and (picture.is_signed or not @shape.may_be_negative)
+    :edited(_) if picture.usage is :zoned => @has_plain_digits_in(field)
+    :edited(mask) => picture.usage is :edited(other)
+      and other.digit_bytes == mask.digit_bytes
+      and other.sign?.bytes.start == mask.sign?.bytes.start
+      and (field.start, field.end) == (@origin, @origin + mask.byte_count)
+  }
+
+  field == @bytes
+    and has_same_format
+    and @is_read_by(@shape.places.start, picture, field.start)
+    and @is_read_by(@shape.places.end - 1, picture, field.start)
+}
+
 // Whether the field also reads those digits in their right places.
-pub fn Value.is_read_rightly_by(self, picture: Picture, field: Span) -> Bool {
-  claim result == @is_right_field(picture, field)
+pub fn Value.is_right_field(self, picture: Picture, field: Span) -> Bool {
+  claim result == @is_right_field_spec(picture, field)
 
   field == @bytes and @shift_in(picture, field) == 0
+}
+
+// Whether it's the value's own field, and leaves its digits in their places.
+pub spec fn Value.is_right_field_spec(self, picture: Picture, field: Span) -> Bool {
+  top = @shape.places.end - 1
+  @is_own_field_spec(picture, field) and @place_in(top, picture, field.start) == top
 }
 
 // Stores the value as a number, lined up on the decimal point, in the field at `origin` of `area`.
@@ -292,7 +342,7 @@ pub fn Value.spelled_in(self, area: Size, field: Span) -> Fate {
   :cut(Damage { ..damage, sign: @shape.may_be_negative }, left)
 }
 
-// The words that claims about values use.
+// The other words that claims about values use.
 
 pub spec fn fits(shape: Shape, picture: Picture) -> Bool {
   -picture.scale <= shape.places.start
@@ -305,28 +355,14 @@ pub spec fn Value.is_before(self, place: Int, byte: Int) -> Bool {
   @picture.is_before(place, byte - @origin)
 }
 
-// Whether the bytes from `start` up to `end` hold all of the digits, and the sign if it's needed.
-pub spec fn Value.lies_within(self, start: Int, end: Int) -> Bool {
-  if @picture.usage is :binary {
-    last = @origin + @picture.byte_count()
-    bits = 8 * (last - max(start, @bytes.start)) - 1
-    return start < last <= end and 10 * (@shape.places.end + @picture.scale) <= 3 * bits
-  }
-
-  not @is_before(@shape.places.end - 1, start)
-    and @is_before(@shape.places.start, end)
-    and (not @shape.may_be_negative
-      or (@has_sign_in(@shape.places.start, start, end)
-        and @has_sign_in(@shape.places.end - 1, start, end)))
-}
-
 // Whether the sign is in these bytes when the number's highest digit is at this place.
 pub spec fn Value.has_sign_in(self, place: Int, start: Int, end: Int) -> Bool {
   @picture.is_sign_before(place, end - @origin)
     and not @picture.is_sign_before(place, start - @origin)
 }
 
-pub spec fn Value.may_have_minus_in(self, bytes: Span) -> Bool {
+// Whether the minus of a negative value can be in these bytes, so that storing over them loses it.
+pub spec fn Value.may_have_minus_stored_in(self, bytes: Span) -> Bool {
   @shape.may_be_negative and any place in @shape.places.start..@shape.places.end {
     @has_sign_in(place, bytes.start, bytes.end)
   }
@@ -336,7 +372,7 @@ pub spec fn Value.may_have_minus_in(self, bytes: Span) -> Bool {
 pub spec fn Value.has_digit_in(self, place: Int, start: Int, end: Int) -> Bool {
   @shape.places.start <= place < @shape.places.end
     and if @picture.usage is :binary {
-      @lies_within(start, end)
+      @lies_within_spec(start, end)
     } else {
       @is_before(place, end) and not @is_before(place, start)
     }
@@ -380,9 +416,9 @@ pub spec fn Value.place_in(self, place: Int, reader: Picture, start: Int) -> Int
   from_right - reader.scale
 }
 
-// Whether a field that can read the value may find a minus where it keeps its own sign. Any
-// character of a text may be a digit with a minus.
-pub spec fn Value.may_show_minus(self, reader: Picture, field: Span) -> Bool {
+// Whether a field that can read the value may get a negative number, by finding a minus where it
+// keeps its own sign. Any character of a text may be a digit with a minus.
+pub spec fn Value.may_be_read_as_negative(self, reader: Picture, field: Span) -> Bool {
   reader.is_signed
     and if @picture.usage is :text {
       @bytes.start < field.end <= @bytes.end
@@ -394,7 +430,7 @@ pub spec fn Value.may_show_minus(self, reader: Picture, field: Span) -> Bool {
 }
 
 // A minus, a CR and a DB are only read as themselves, and a floating sign isn't read as a fixed
-// one.
+// one. The claims of `read_as` check `Picture.reads_sign_of` against this.
 spec fn are_signs_alike(stored: Picture, reader: Picture) -> Bool {
   :edited(printed) = stored.usage else return reader.usage is not :edited(_)
   printed.sign is some(ours)
@@ -411,37 +447,6 @@ pub spec fn Value.has_plain_digits_in(self, field: Span) -> Bool {
     and (max(field.start, @bytes.start) >= min(field.end, @bytes.end)
       or (@origin + run.start <= max(field.start, @bytes.start)
         and min(field.end, @bytes.end) <= @origin + run.end))
-}
-
-// Whether these bytes have none of the value's digits. Any byte of a binary number may matter.
-pub spec fn Value.is_padding(self, bytes: Span) -> Bool {
-  @picture.usage is not :binary
-    and every place: Int { not @has_digit_in(place, bytes.start, bytes.end) }
-}
-
-// Whether it's a numeric field in the value's format, with its bytes and a place for each digit.
-pub spec fn Value.is_own_field(self, picture: Picture, field: Span) -> Bool {
-  has_same_format = match @picture.usage {
-    :text | :zoned => picture.usage is :zoned
-    :packed => picture.usage is :packed
-    :binary => picture.usage is :binary and (picture.is_signed or not @shape.may_be_negative)
-    :edited(_) if picture.usage is :zoned => @has_plain_digits_in(field)
-    :edited(mask) => picture.usage is :edited(other)
-      and other.digit_bytes == mask.digit_bytes
-      and other.sign?.bytes.start == mask.sign?.bytes.start
-      and (field.start, field.end) == (@origin, @origin + mask.byte_count)
-  }
-
-  field == @bytes
-    and has_same_format
-    and @is_read_by(@shape.places.start, picture, field.start)
-    and @is_read_by(@shape.places.end - 1, picture, field.start)
-}
-
-// Whether it's the value's own field, and leaves its digits in their places.
-pub spec fn Value.is_right_field(self, picture: Picture, field: Span) -> Bool {
-  top = @shape.places.end - 1
-  @is_own_field(picture, field) and @place_in(top, picture, field.start) == top
 }
 
 // What decides which of a value's digits are kept.

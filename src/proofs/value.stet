@@ -15,7 +15,7 @@ proof fn Value.cuts_are_in_order(self, window: Span) {
 }
 
 pub proof fn Value.lies_within_more(self, start: Int, end: Int) {
-  claim if start <= @bytes.start and @bytes.end <= end { @lies_within(start, end) }
+  claim if start <= @bytes.start and @bytes.end <= end { @lies_within_spec(start, end) }
 }
 
 // Cutting a value at `end`, and then at `next_end`, is the same as cutting it once at the nearer.
@@ -27,9 +27,9 @@ pub proof fn Value.cuts_add_up(self, rest: Value, start: Int, end: Int, next_end
     if rest.is_remainder(left, start, next_end) { @is_remainder(left, start, nearer) }
   }
 
-  claim if @lies_within(start, nearer) { @lies_within(start, end) }
-  claim if @lies_within(start, end) and rest.shape.may_be_negative == @shape.may_be_negative {
-    rest.lies_within(start, next_end) == @lies_within(start, nearer)
+  claim if @lies_within_spec(start, nearer) { @lies_within_spec(start, end) }
+  claim if @lies_within_spec(start, end) and rest.shape.may_be_negative == @shape.may_be_negative {
+    rest.lies_within_spec(start, next_end) == @lies_within_spec(start, nearer)
   }
 
   @picture.bytes_are_in_order(end - @origin, next_end - @origin)
