@@ -72,13 +72,11 @@ spec fn covers(worst: Map<Narrowing, Finding>, batch: Batch, step: Size, loss: L
 
 spec fn is_real(batch: Batch, reached: [Reached], finding: Finding) -> Bool {
   finding.sent < reached.size
-    and flow.losses(batch, finding.step, reached[finding.sent].value) is some(losses)
-    and losses.has(finding.loss)
+    and flow.outcome(batch, finding.step, reached[finding.sent].value).losses.has(finding.loss)
 }
 
 spec fn has_losses(worst: Map<Narrowing, Finding>, batch: Batch, step: Size, value: Value) -> Bool {
-  losses = flow.losses(batch, step, value) else return true
-  every loss in losses { covers(worst, batch, step, loss) }
+  every loss in flow.outcome(batch, step, value).losses { covers(worst, batch, step, loss) }
 }
 
 spec fn are_real(worst: Map<Narrowing, Finding>, batch: Batch, reached: [Reached]) -> Bool {
@@ -128,8 +126,8 @@ pub fn find(batch: Batch, reached: [Reached]) -> List<Finding> {
   // Each loss has a finding, and a field that's widened for that finding is wide enough for it.
   claim every each in reached {
     every step in 0..batch.steps.size {
-      if flow.losses(batch, step, each.value) is some(losses) {
-        every loss in losses { is_reported(result, batch, step, loss) }
+      every loss in flow.outcome(batch, step, each.value).losses {
+        is_reported(result, batch, step, loss)
       }
     }
   }
@@ -151,9 +149,7 @@ pub fn find(batch: Batch, reached: [Reached]) -> List<Finding> {
 
       invariant every done in near[..at] { has_losses(worst, batch, done, each.value) }
 
-      if flow.losses(batch, step, each.value) is some(losses) {
-        keep_worst(edit worst, batch, step, sent, losses)
-      }
+      keep_worst(edit worst, batch, step, sent, flow.outcome(batch, step, each.value).losses)
     }
   }
 

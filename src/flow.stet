@@ -123,6 +123,7 @@ fn misreading(batch: Batch, move: Move, value: Value) -> Loss? {
 }
 
 // What the step numbered `step` does by sending the value, which is nothing if it doesn't send it.
+// `outcome` and `arrival` share this, so they can't disagree about where a value goes.
 fn carried(batch: Batch, step: Size, value: Value) -> Outcome {
   spec listed = batch.steps[step].move
   claim if sends_spec(batch, listed, value) {
@@ -144,9 +145,10 @@ fn carried(batch: Batch, step: Size, value: Value) -> Outcome {
   if sends(batch, move, value) { move.carry(value) } else { Outcome { losses: [], arrival: none } }
 }
 
-// All that the step does to the value, by sending it or by storing over it.
+// All that the step does to the value: what `carried` gives, and any misreading or storing over.
 pub fn outcome(batch: Batch, step: Size, value: Value) -> Outcome {
   spec listed = batch.steps[step].move
+  claim if not result.losses.is_empty() { step < batch.steps.size and touches(listed, value) }
   claim result.arrival == carried(batch, step, value).arrival
   claim result.losses
     == carried(batch, step, value).losses
@@ -179,7 +181,8 @@ pub fn outcome(batch: Batch, step: Size, value: Value) -> Outcome {
   all
 }
 
-// What the step leaves of the value in its receiver.
+// What the step leaves of the value in its receiver. That's all that the search needs of `outcome`,
+// so this spares it looking through the layout for a misreading or a storing over.
 pub fn arrival(batch: Batch, step: Size, value: Value) -> Value? {
   claim if result is not none {
     step < batch.steps.size and touches(batch.steps[step].move, value)
@@ -189,18 +192,6 @@ pub fn arrival(batch: Batch, step: Size, value: Value) -> Value? {
   claim result == if sends_spec(batch, move, value) { move.carry(value).arrival } else { none }
 
   carried(batch, step, value).arrival
-}
-
-// The same step's losses, if it has any.
-pub fn losses(batch: Batch, step: Size, value: Value) -> List<Loss>? {
-  claim if result is not none {
-    step < batch.steps.size and touches(batch.steps[step].move, value)
-  }
-
-  claim (result else []) == outcome(batch, step, value).losses
-
-  found = outcome(batch, step, value).losses
-  if found.is_empty() { none } else { found }
 }
 
 // Whether each value is a source's, or is what a step makes of an earlier one.
