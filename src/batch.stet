@@ -1,6 +1,6 @@
 // The whole batch system, with every name resolved to bytes and every statement to moves.
 import ./extract { Extract, Listed }
-import ./layout { Area, Item, Layout, Run, Use }
+import ./layout { Area, Item, Layout, Purpose, Run }
 import ./move { Field, Move }
 import ./picture { Picture }
 import ./span { Span }
@@ -64,7 +64,7 @@ pub fn resolve(extract: Extract) -> Batch {
   for name, program in extract.programs {
     var records = Layout(program.declarations, edit builder.batch.areas)
     for listed in program.statements { builder.add_statement(edit records, name, listed) }
-    records.list_elements(edit builder.batch.areas)
+    records.list_used_elements(edit builder.batch.areas)
     builder.batch.declared_runs[name] = records.runs()
   }
 
@@ -78,28 +78,27 @@ fn Builder.add_statement(edit self, edit records: Layout, program: Str, listed: 
   context = Context { program, location: listed.location, kind: kind_of(listed.statement) }
   match listed.statement {
     :source(reference, declared) => {
-      item = records.find(reference, context.location)
+      item = records.use_item(reference, context.location)
       statement = "SOURCE {reference.notation()}"
       if declared is some(picture) {
         return @add_source(context, "{statement} PIC {picture.notation()}", item, picture)
       }
 
-      elements = records.elements(item)
-      if elements.is_empty() {
+      fields = records.elementary_items(item)
+      if fields.is_empty() {
         message = "{item.name} has only fillers and overlays, so name an overlay as the source"
         fail Mistake { location: context.location, message }
       }
 
-      for element in elements {
-        picture = element.field.picture else panic("an elementary field has a picture")
-        @add_source(context, statement, element, picture)
+      for each in fields {
+        picture = each.field.picture else panic("an elementary field has a picture")
+        @add_source(context, statement, each, picture)
       }
     }
     :move(sender, receivers) => {
-      from = @sender(edit records, sender, context)
-      use: Use = if is_constant(records, sender) { :clearing } else { :values }
+      (from, purpose) = @sender(edit records, sender, context)
       for receiver in receivers {
-        to = operand(edit records, receiver, context, use)
+        to = operand(edit records, receiver, context, purpose)
         @add_step(context, "MOVE {from.name} TO {to.name}", from, to)
       }
     }
@@ -120,40 +119,36 @@ fn operand(
   edit records: Layout,
   reference: Reference,
   context: Context,
-  use: Use = :values,
+  purpose: Purpose = :values,
 ) -> Operand {
-  item = records.find(reference, context.location, use)
+  item = records.use_item(reference, context.location, purpose)
   Operand { field: item.field, name: reference.notation() }
 }
 
-fn is_constant(records: Layout, reference: Reference) -> Bool {
-  reference.spells_constant() and not records.has_name(reference.name)
-}
-
-// A constant has an area of its own, and no bytes. So its move sends nothing and lines nothing up,
-// but stores over what's in its receiver like any other.
+// A MOVE's sender, and what the MOVE names its receivers for. A constant has an area of its own,
+// and no bytes. So its move sends nothing and lines nothing up, but stores over what's in its
+// receiver like any other.
 fn Builder.sender(
   edit self,
   edit records: Layout,
   reference: Reference,
   context: Context,
-) -> Operand {
+) -> (Operand, Purpose) {
   // A constant is never refused, and is neither a source nor a file.
   claim if reference.spells_constant() and not (old records).has_name(reference.name) {
     succeeds
-      and result.field.bytes.is_empty()
-      and result.field.picture is none
+      and result.0.field.bytes.is_empty()
+      and result.0.field.picture is none
       and @batch.sources == (old self).batch.sources
-      and not @batch.is_file(result.field.area)
+      and not @batch.is_file(result.0.field.area)
   }
-
-  if not is_constant(records, reference) { return operand(edit records, reference, context) }
 
   name = reference.name
-  Operand {
-    field: Field { area: @add_area(name), bytes: Span { start: 0, end: 0 }, picture: none },
-    name,
-  }
+  is_constant = reference.spells_constant() and not records.has_name(name)
+  if not is_constant { return (operand(edit records, reference, context), :values) }
+
+  field = Field { area: @add_area(name), bytes: Span { start: 0, end: 0 }, picture: none }
+  (Operand { field, name }, :clearing)
 }
 
 fn Builder.add_area(edit self, name: Str) -> Size {

@@ -1,6 +1,6 @@
 // Adds up the bytes that the fields inside a text or a file have gained.
 import ./layout { Run }
-import ./levels
+import ./heights
 import ./lining { Lining }
 import ./span { Span }
 
@@ -16,7 +16,7 @@ pub fn Gains.new(lining: Lining, grown: [(Run, Int)]) -> Gains {
   claim every each in grown { each.1 <= 0 or result.has_gain(each.0, each.1) }
 
   var by_area = Map<Size, List<Gain>>()
-  for run, count in levels.spread(grown, _ => 0, run => lining.either_way(run)) {
+  for run, count in heights.spread(grown, _ => 0, run => lining.either_way(run)) {
     by_area.get_or_insert(run.area, []).push(Gain { bytes: run.bytes, count })
   }
 

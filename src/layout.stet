@@ -6,16 +6,18 @@ import ./picture { Picture }
 import ./span { Span }
 import ./syntax { Entry, Location, Mistake, Reference }
 
-// A record, with any others that redefine it, or a file. `elements` leaves out unused overlays.
+// Bytes that are numbered from 0, and that nothing else shares. A record has an area, along with
+// any records that redefine it. So does each file, each source and each move of a constant. Only a
+// record's has `elements`, which leave out its unused overlays.
 pub data Area { name: Text, elements: List<Element> = [] }
 
 // Some consecutive bytes of an area.
 pub data Run { area: Size, bytes: Span }
 
-// What a program does with a field or an overlay.
-pub type Use =
-  | clearing  // it only moves constants there, which doesn't show that it knows where a value is
-  | values
+// What a program names a field or an overlay for.
+pub type Purpose =
+  | clearing  // only to move constants there, which doesn't show that it knows where a value is
+  | values    // anything else
 
 // A named elementary field of an area. One in an overlay that's only cleared can't excuse a loss.
 pub data Element { name: Text, bytes: Span, picture: Picture, can_excuse: Bool }
@@ -39,7 +41,7 @@ pub data Item {
 pub type Layout {
   items: List<Item>,
   by_name: Map<Text, List<Size>>,
-  used_overlays: Map<Size, Use> = Map(),
+  used_overlays: Map<Size, Purpose> = Map(),
 }
 
 // Makes an item of each declaration, and adds an area for each record that doesn't redefine
@@ -222,7 +224,7 @@ fn add_item(
   items[index].children = members.siblings
 }
 
-fn Layout.is_within(self, item: Item, groups: [Text]) -> Bool {
+fn Layout.is_in_groups(self, item: Item, groups: [Text]) -> Bool {
   var rest = groups, parent = item.parent
   while parent is some(index) and rest.first() is some(name) {
     if @items[index].name == name { rest = rest[1..] }
@@ -234,7 +236,7 @@ fn Layout.is_within(self, item: Item, groups: [Text]) -> Bool {
 
 fn Layout.index_of(self, reference: Reference, location: Location) -> Size {
   namesakes = if @by_name.get(reference.name) is some(found) { found[..] } else { [] }
-  matches = namesakes.filter(index => @is_within(@items[index], reference.groups))
+  matches = namesakes.filter(index => @is_in_groups(@items[index], reference.groups))
   if matches is [index] { return index }
 
   problem = if matches.is_empty() {
@@ -248,18 +250,19 @@ fn Layout.index_of(self, reference: Reference, location: Location) -> Size {
 
 pub fn Layout.has_name(self, name: Str) -> Bool { @by_name.has(name) }
 
-// The item that a statement names. Any overlay that it's in is then in use.
-pub fn Layout.find(
+// Records that a statement names this item, which puts any overlay that it's in into use, and
+// returns the item.
+pub fn Layout.use_item(
   edit self,
   reference: Reference,
   location: Location,
-  use: Use = :values,
+  purpose: Purpose = :values,
 ) -> Item {
   found = @index_of(reference, location)
   var next: Size? = found
   while next is some(index) {
-    if @items[index].is_overlay and @used_overlays.get(index) != Use.values {
-      @used_overlays[index] = use
+    if @items[index].is_overlay and @used_overlays.get(index) != Purpose.values {
+      @used_overlays[index] = purpose
     }
 
     next = @items[index].parent
@@ -269,7 +272,7 @@ pub fn Layout.find(
 }
 
 // The named elementary fields that make up an item, leaving out any overlays inside it.
-pub fn Layout.elements(self, item: Item) -> List<Item> {
+pub fn Layout.elementary_items(self, item: Item) -> List<Item> {
   if item.field.picture is not none {
     return if item.name == syntax.filler { [] } else { [item] }
   }
@@ -277,7 +280,7 @@ pub fn Layout.elements(self, item: Item) -> List<Item> {
   item.children.flat_map(child => if @items[child].is_overlay {
     []
   } else {
-    @elements(@items[child])
+    @elementary_items(@items[child])
   })
 }
 
@@ -286,21 +289,16 @@ pub fn Layout.runs(self) -> List<Run> {
   @items.map(item => Run { area: item.field.area, bytes: item.field.bytes })
 }
 
-// Lists the elements of each record, and of each overlay that's in use. Call it once all of the
-// program's statements have found their fields.
-pub fn Layout.list_elements(self, edit areas: List<Area>) {
+// Lists the elements of each record, and of each overlay that `use_item` has put into use. So call
+// it after all of the program's statements.
+pub fn Layout.list_used_elements(self, edit areas: List<Area>) {
   for index, item in @items {
     if not item.is_overlay and item.parent is not none { continue }
 
-    use = if item.is_overlay { @used_overlays.get(index) else continue } else { Use.values }
-    areas[item.field.area].elements.append(@elements(item).map(element => {
-      picture = element.field.picture else panic("an elementary field has a picture")
-      Element {
-        name: element.name,
-        bytes: element.field.bytes,
-        picture,
-        can_excuse: use is :values,
-      }
+    purpose = if item.is_overlay { @used_overlays.get(index) else continue } else { Purpose.values }
+    areas[item.field.area].elements.append(@elementary_items(item).map(each => {
+      picture = each.field.picture else panic("an elementary field has a picture")
+      Element { name: each.name, bytes: each.field.bytes, picture, can_excuse: purpose is :values }
     }))
   }
 }

@@ -15,7 +15,7 @@ fn layout_of(text: Str) -> Layout {
 fn position(text: Str, name: Str, groups: List<Text> = []) -> Text {
   {
     var layout = layout_of(text)
-    field = layout.find(Reference { name, groups }, here).field
+    field = layout.use_item(Reference { name, groups }, here).field
     "{field.area}:{field.bytes.start}..{field.bytes.end}"
   } catch mistake {
     mistake.message
@@ -62,9 +62,9 @@ test "a layout that makes no sense is refused" {
     == "B redefines A, which isn't an earlier item at the same level"
 }
 
-test "a group's elements leave out fillers and overlays" {
+test "a group's elementary items leave out fillers and overlays" {
   var layout = layout_of(payment)
   (name, expected) = each(("R", "A B E"), ("H", "C D"), ("D", "D"))
-  item = layout.find(Reference { name }, here)
-  expect layout.elements(item).map(element => element.name).join(" ") == expected
+  item = layout.use_item(Reference { name }, here)
+  expect layout.elementary_items(item).map(each => each.name).join(" ") == expected
 }

@@ -4,7 +4,8 @@ import ./shape { Damage }
 import ./span { Span }
 import ./value { Fate, Sieve, Value, is_harmless, remainder }
 
-// Some bytes of a record or a file, whose number is `area`. A group or a file has no picture.
+// One side of a move: some bytes of the area numbered `area`, which is a record's, a file's, a
+// source's or a constant's. A group or a file has no picture, and a constant has no bytes either.
 pub data Field { area: Size, bytes: Span, picture: Picture? }
 
 pub data Move { sender: Field, receiver: Field }

@@ -1,7 +1,7 @@
 // Works out the size that each field needs, for the sources that reach it or its twins.
 import ./batch { Batch }
 import ./layout { Run }
-import ./levels
+import ./heights
 import ./lining { Lining }
 import ./move { Field }
 import ./picture { Picture }
@@ -132,7 +132,7 @@ fn Routes.raised_by(self, measure: Measure) -> List<Measure> {
   }
 }
 
-pub type Sizes { levels: Map<Measure, Int> }
+pub type Sizes { by_measure: Map<Measure, Int> }
 
 pub fn Routes.sizes(self) -> Sizes {
   claim result.are_enough(self)
@@ -146,7 +146,7 @@ pub fn Routes.sizes(self) -> Sizes {
 
   starts = @sources.map(source => (Measure.largest(source.slot), source.size))
   Sizes {
-    levels: levels.spread(starts, measure => measure.floor(), measure => @raised_by(measure)),
+    by_measure: heights.spread(starts, measure => measure.floor(), measure => @raised_by(measure)),
   }
 }
 
@@ -154,11 +154,11 @@ pub fn Routes.sizes(self) -> Sizes {
 pub fn Sizes.needed(self, slot: Slot) -> Int {
   claim result == @needed_spec(slot)
 
-  @levels.get(:needed(slot)) else slot.form.size()
+  @by_measure.get(:needed(slot)) else slot.form.size()
 }
 
 pub spec fn Sizes.needed_spec(self, slot: Slot) -> Int {
-  @levels.get(:needed(slot)) else (slot.form.digits - slot.form.scale)
+  @by_measure.get(:needed(slot)) else (slot.form.digits - slot.form.scale)
 }
 
 // `ranked` has the sources from the smallest to the largest, and from the last to the first if they
@@ -168,7 +168,7 @@ pub type Causes { ranked: List<Source>, ranks: Map<Slot, Int> }
 pub fn Routes.causes(self) -> Causes {
   ranked = @sources.sorted_by(source => (-source.size, source.location.order())).reversed()
   starts = List.filled_by(ranked.size, rank => (ranked[rank].slot, rank))
-  ranks = levels.spread(starts, _ => -1, slot => @onward(slot))
+  ranks = heights.spread(starts, _ => -1, slot => @onward(slot))
   Causes { ranked, ranks }
 }
 
@@ -197,7 +197,7 @@ pub spec fn Sizes.are_enough(self, routes: Routes) -> Bool {
     }
 }
 
-spec fn Sizes.largest(self, slot: Slot) -> Int { @levels.get(:largest(slot)) else 0 }
+spec fn Sizes.largest(self, slot: Slot) -> Int { @by_measure.get(:largest(slot)) else 0 }
 
 spec fn Routes.has_move(self, from: Slot, to: Slot) -> Bool {
   @moves.get(from) is some(receivers) and receivers.has(to)

@@ -5,18 +5,18 @@ import ./span { Span }
 import ./value { Value }
 
 // The step numbered `step` sends from these bytes, or stores in them.
-data Use { step: Size, bytes: Span }
+data Contact { step: Size, bytes: Span }
 
-pub type StepIndex { by_area: List<List<Use>> }
+pub type StepIndex { by_area: List<List<Contact>> }
 
 pub fn StepIndex.new(batch: Batch) -> StepIndex {
   claim result.is_for(batch)
 
-  var index = StepIndex { by_area: List.filled(batch.areas.size, List<Use>()) }
+  var index = StepIndex { by_area: List.filled(batch.areas.size, List<Contact>()) }
   for step, each in batch.steps {
     Move { sender, receiver } = each.move
-    index.by_area[sender.area].push(Use { step, bytes: sender.bytes })
-    index.by_area[receiver.area].push(Use { step, bytes: receiver.bytes })
+    index.by_area[sender.area].push(Contact { step, bytes: sender.bytes })
+    index.by_area[receiver.area].push(Contact { step, bytes: receiver.bytes })
   }
 
   index

@@ -9,8 +9,9 @@ import ./picture { Length, Picture }
 import ./shape { Damage, Room, Shape }
 import ./span { Span }
 
-// The value lies in a record or a file, whose number is `area`. It was last stored by `picture`,
-// which begins at the byte `origin`. After a whole-record move, only `bytes` of that may be left.
+// The value lies in the area numbered `area`, which is a record's, a file's or at first its
+// source's own. It was last stored by `picture`, which begins at the byte `origin`. After a
+// whole-record move, only `bytes` of that may be left.
 pub type Value {
   pub readonly area: Size,
   pub readonly picture: Picture,
