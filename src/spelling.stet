@@ -160,12 +160,14 @@ pub fn parse(spelling: Str, usage: Usage = :zoned) -> Picture {
   Picture { ..display, usage }
 }
 
-// Writes a picture that has been read with a count for each symbol, so that ZZ9 and Z(2)9 are
-// equal.
+// Respells a valid picture with a count for each symbol, so that ZZ9 and Z(2)9 are equal.
 pub fn counted(spelling: Str) -> Text {
-  repeats = read_repeats(spelling) catch _ { panic("the picture has been read before") }
-  repeats
-    .chunks_by(repeat => repeat.symbol)
-    .map(same => "{Char(same[0].symbol)}({same.sum(repeat => repeat.count)})")
-    .join("")
+  (body, _) = cut_suffix(spelling)
+  repeats = read_repeats(body) catch _ { panic("the picture has been read before") }
+  var text = ""
+  for same in repeats.chunks_by(repeat => repeat.symbol) {
+    text.add("{Char(same[0].symbol)}({same.sum(repeat => repeat.count)})")
+  }
+
+  text + spelling[body.size..]
 }
