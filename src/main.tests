@@ -5,6 +5,9 @@ import ./helpers { expect_report, explanations, refusal, run_on, with_tool }
 const intake: [u8] = embed "../example/intake.txt"
 const posting: [u8] = embed "../example/posting.txt"
 const example_report: [u8] = embed "../example/report.txt"
+const payments: [u8] = embed "../example/payments.txt"
+const planned: [u8] = embed "../example/planned.txt"
+const readme: [u8] = embed "../README.md"
 
 fn with_example(scene: fn()) {
   with_tool(() => {
@@ -18,6 +21,19 @@ test "the example gives its report, and exits with 1" with scenarios {
   with_example(() => {
     expect run_command("intake.txt posting.txt")
       == CommandResult { exit_code: 1, stdout: example_report.utf8_lossy() }
+  })
+}
+
+test "README.md shows each example's input and output as they are" with scenarios {
+  (options, name, extract) =
+    each(("", "payments.txt", payments), ("--widen ", "planned.txt", planned))
+  with_tool(() => {
+    scenarios.write_file(name, extract)
+    run = run_command("{options}{name}")
+    expect run.exit_code == 1
+    expect readme.contains("truncations {options}{name}")
+    expect readme.contains(concat(["```\n", extract, "```\n"]))
+    expect readme.contains("```\n{run.stdout}```\n")
   })
 }
 
