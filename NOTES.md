@@ -50,8 +50,8 @@ README.md explains the words that are used here.
   over is still traced whole, since the other moves may come first.
 - What's left of a chopped value is traced further, and so are misread digits, in their new places. A
   garbled value isn't. So what's left of a number that lost its last digits may then be misread.
-- A read that loses only a number's sign can also misread it. A text is never misread, but a number
-  that's been moved into a text field is still a number.
+- A read that loses only a number's sign can also misread it. A move that only copies bytes misreads
+  nothing. A text is never misread, but a number that's been moved into a text field is still a number.
 - A number goes into a text field from the left, with its leading zeros and without its sign or its
   point. A text goes into a number as an unsigned whole number as long as the text's field.
 - A binary field has 2, 4 or 8 bytes, and holds no more digits than its picture. Reading a wider
