@@ -82,7 +82,10 @@ fn field_changes(fields: [Declared], needs: Sizes, gained: Gains, causes: Causes
   }
 
   claim every change in result {
-    any field in fields { change.is_for(field, field.widened(needs, gained)) }
+    any field in fields {
+      change.is_for(field, field.widened(needs, gained))
+        and field.widened(needs, gained) != field.picture
+    }
   }
 
   var found = List<Change>()
@@ -151,6 +154,15 @@ fn plan(extract: Extract, resolved: Batch, fields: [Declared]) -> List<Change> {
   gained = gains_of(fields, needs, routes.lining)
   found =
     field_changes(fields, needs, gained, routes.causes()) + file_changes(extract, resolved, gained)
+
+  // Only a field whose picture differs is listed, which rules out the edited ones.
+  prove every change in found {
+    change.what is :file(_, _) or any field in fields {
+      change.is_for(field, field.widened(needs, gained))
+        and field.widened(needs, gained) != field.picture
+    }
+  }
+
   found.sorted_by(change => change.location.order())
 }
 
